@@ -1,0 +1,69 @@
+// Every seam of the bag is a chain of short, straight links.
+import ./vector { Vector }
+
+// Each link of a zipper is this long, so an opening can be measured by counting links.
+pub const link_length = 25
+
+pub data Link { from: Vector, to: Vector }
+
+pub fn Link.nearest_to(self, point: Vector) -> Vector {
+  along = @to - @from
+  reach = (point - @from).dot(along)
+  if reach <= 0.0 { return @from }
+  if reach >= along.dot(along) { return @to }
+  @from + along * (reach / along.dot(along))
+}
+
+pub fn Link.distance_to(self, point: Vector) -> F64 { @nearest_to(point).distance_to(point) }
+
+// A point that's exactly on the line counts as being on one side of it. So a path through the joint
+// between two links crosses one of them, and can't slip between.
+fn Link.separates(self, a: Vector, b: Vector) -> Bool {
+  along = @to - @from
+  (along.cross(a - @from) > 0.0) != (along.cross(b - @from) > 0.0)
+}
+
+pub fn Link.crosses(self, other: Link) -> Bool {
+  @separates(other.from, other.to) and other.separates(@from, @to)
+}
+
+pub fn links_between(joints: [Vector]) -> List<Link> {
+  List.filled_by(max(joints.size - 1, 0), i => Link { from: joints[i], to: joints[i + 1] })
+}
+
+// Lays links end to end along a path whose corners have been rounded, and returns their joints. The
+// chain stops less than one link short of the path's end.
+pub fn joints_along(corners: [Vector]) -> List<Vector> {
+  require corners.size >= 2
+
+  var joints: List<Vector> = [corners[0]], latest = corners[0]
+  for stretch in links_between(rounded(rounded(rounded(corners)))) {
+    while latest.distance_to(stretch.to) >= F64(link_length) - 0.001 {
+      latest = next_joint(latest, stretch)
+      joints.push(latest)
+    }
+  }
+
+  joints
+}
+
+// This is Chaikin's method, which cuts off each corner and keeps both ends.
+fn rounded(corners: [Vector]) -> List<Vector> {
+  var points: List<Vector> = [corners[0]]
+  for side in links_between(corners) {
+    points.push(side.from * 0.75 + side.to * 0.25)
+    points.push(side.from * 0.25 + side.to * 0.75)
+  }
+
+  points.push(corners[corners.size - 1])
+  points
+}
+
+// Finds where `stretch` leaves the circle that one link can reach from `joint`.
+fn next_joint(joint: Vector, stretch: Link) -> Vector {
+  heading = (stretch.to - stretch.from) / stretch.from.distance_to(stretch.to)
+  offset = joint - stretch.from
+  aside = heading.cross(offset)
+  onward = (F64(link_length * link_length) - aside * aside).sqrt()
+  stretch.from + heading * (heading.dot(offset) + onward)
+}

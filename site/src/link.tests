@@ -1,0 +1,24 @@
+const shelf = Link { from: Vector(0, 0), to: Vector(25, 0) }
+
+expect shelf.distance_to(Vector(10, -7)) == 7.0
+expect shelf.distance_to(Vector(28, 4)) == 5.0
+expect shelf.distance_to(Vector(-6, 8)) == 10.0
+
+expect shelf.crosses(Link { from: Vector(5, -1), to: Vector(6, 1) })
+expect not shelf.crosses(Link { from: Vector(5, -3), to: Vector(6, -1) })
+expect not shelf.crosses(Link { from: Vector(26, -1), to: Vector(26, 1) })
+
+test "a path through a chain crosses exactly one link, even at a joint" {
+  chain = links_between(joints_along([Vector(0, 0), Vector(100, 0)]))
+  x = F64(each(1..100))
+  expect chain.size == 4
+  expect chain.count(link => link.crosses(Link { from: Vector(x, -1), to: Vector(x, 1) })) == 1
+}
+
+test "all links are the same length, however the path bends" (bends: List<(i8, i8)>) {
+  var corners: List<Vector> = [Vector(-200, 0), Vector(-150, 10)]
+  for (x, y) in bends { corners.push(Vector(F64(x), F64(y))) }
+  for link in links_between(joints_along(corners)) {
+    expect (link.from.distance_to(link.to) - 25.0).abs() < 0.000001
+  }
+}
