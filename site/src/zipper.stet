@@ -1,0 +1,52 @@
+// A zipper's two sliders are tied together, so its opening can move but can't grow or shrink.
+import ./link { Link, link_length }
+import ./vector { Vector }
+
+// The opening covers `span` links, and begins at the link numbered `notch`.
+pub type Zipper {
+  pub readonly links: List<Link>,
+  pub readonly span: Size,
+  pub readonly notch: Size,
+}
+  // The whole opening is always on the zipper.
+  claim 1 <= @span and @notch + @span <= @links.size
+
+// Returns none if the opening doesn't fit.
+pub fn Zipper.of(take links: List<Link>, span: Size, notch: Size) -> Zipper? {
+  if span < 1 or notch + span > links.size { return none }
+  Zipper { links, span, notch }
+}
+
+pub fn Zipper.last_notch(self) -> Int { @links.size - @span }
+pub fn Zipper.opening_length(self) -> Int { @span * link_length }
+pub fn Zipper.is_open(self, link: Int) -> Bool { @notch <= link < @notch + @span }
+
+pub fn Zipper.can_slide_to(self, notch: Int) -> Bool {
+  0 <= notch <= @last_notch() and notch != @notch
+}
+
+pub fn Zipper.slide_to(edit self, notch: Int) {
+  require 0 <= notch <= @last_notch()
+  claim identical(@links, old @links) and @span == old @span
+  claim every link: Int { @is_open(link) == (notch <= link < notch + old @span) }
+
+  @notch = notch
+}
+
+// The point that's `distance` links along, which needn't be a whole number.
+pub fn Zipper.point_at(self, distance: F64) -> Vector {
+  index = distance.floor().to_int_clamped(0, @links.size - 1)
+  link = @links[index]
+  link.from + (link.to - link.from) * (distance - F64(index))
+}
+
+// How many links along the zipper its nearest place to `point` is.
+pub fn Zipper.distance_along(self, point: Vector) -> F64 {
+  var nearest = 0
+  for i, link in @links {
+    if link.distance_to(point) < @links[nearest].distance_to(point) { nearest = i }
+  }
+
+  link = @links[nearest]
+  F64(nearest) + link.from.distance_to(link.nearest_to(point)) / F64(link_length)
+}
