@@ -1,0 +1,49 @@
+// Weighs the two sides of the bag, and works out how far that makes it lean.
+import ./item { Item }
+
+// A lean is the slope of the bag's floor, in millionths. It's positive when the right side is
+// lower.
+pub const steepest_lean = 230_000
+
+// A difference of this many grams gives half of the steepest lean.
+const half_lean_grams = 150
+
+pub data Balance { left: Int, right: Int }
+
+// An item that lies across the middle is shared between the sides, by how much of its width is on
+// each.
+fn grams_on_right(item: Item) -> Int {
+  claim 0 <= result <= grams_inside(item)
+  claim if item.position.x >= item.radius() { result == grams_inside(item) }
+  claim if item.position.x <= -item.radius() { result == 0 }
+
+  grams = grams_inside(item)
+  if item.position.x >= item.radius() { return grams }
+  if item.position.x <= -item.radius() { return 0 }
+  share = 0.5 + item.position.x / F64(item.kind.width)
+  (F64(grams) * share).round().to_int_clamped(0, grams)
+}
+
+fn grams_inside(item: Item) -> Int {
+  if item.has_fallen { 0 } else { Int(item.kind.grams) }
+}
+
+pub fn weigh(items: [Item]) -> Balance {
+  claim result.left + result.right == items.sum(grams_inside)
+  claim result.right == items.sum(grams_on_right)
+
+  right = items.sum(grams_on_right)
+  Balance { left: items.sum(grams_inside) - right, right }
+}
+
+pub fn Balance.lean(self) -> Int {
+  claim (result > 0) == (@right > @left)
+  claim (result < 0) == (@left > @right)
+
+  // No load can turn the bag over.
+  claim -steepest_lean <= result <= steepest_lean
+
+  excess = (@right - @left).abs()
+  slope = steepest_lean * excess / (excess + half_lean_grams)
+  if @right > @left { slope } else { -slope }
+}

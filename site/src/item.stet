@@ -1,0 +1,25 @@
+import ./vector { Vector }
+
+// Everything in the bag is round. The three widths go through gaps of two, three and four links.
+pub table Kind | label: Str    | width: u8 | grams: u16 | is_noisy: Bool {
+  marshmallow  | "Marshmallow" | 36        | 50         | false
+  cup          | "Tin cup"     | 36        | 100        | true
+  apple        | "Apple"       | 58        | 200        | false
+  kettle       | "Kettle"      | 58        | 400        | true
+  pot          | "Pot"         | 82        | 700        | true
+  melon        | "Melon"       | 82        | 1200       | false
+}
+
+// Positions are in the bag's own frame, which turns with it. The knot that it hangs by is at the
+// origin, so x is negative on its left side.
+pub data Item {
+  kind: Kind,
+  position: Vector,
+  velocity: Vector = Vector {},
+  // These are in radians, and only matter to the drawing.
+  angle: F64 = 0.0,
+  spin: F64 = 0.0,
+  has_fallen: Bool = false,
+}
+
+pub fn Item.radius(self) -> F64 { F64(@kind.width) / 2.0 }
