@@ -1,0 +1,154 @@
+// The hanging bag. All of the game's rules meet here, and nothing else can change a Bag.
+import ./balance { weigh }
+import ./item { Item }
+import ./link { Link }
+import ./seams { Seams, keeps_to_gaps }
+import ./tumble { Motion, propose_motions, step_seconds, steps_a_second }
+import ./vector { Vector }
+
+// An item that gets this far below the knot has fallen to the raccoon.
+pub const drop_depth = 630.0
+
+// The bag has settled once its swing has died away, and no item has strayed for this many steps.
+const calm_steps_to_settle = 24
+const calm_distance = 0.5
+const calm_swing = 4000
+
+const longest_settling = 30 * steps_a_second
+
+pub data Tug { zipper: Int, notch: Int }
+
+pub type Bag {
+  pub readonly seams: Seams,
+  pub readonly items: List<Item>,
+  // The slope of the floor in millionths, which swings toward the lean that the weights call for.
+  pub readonly tilt: Int,
+  pub readonly is_settled: Bool = false,
+  swing: Int = 0,
+  walls: List<Link>,
+  // Where the items were when they last stirred, which was `calm_steps` ago.
+  stirred: List<Item>,
+  calm_steps: Int = 0,
+}
+  claim if @is_settled { @tilt == weigh(@items).lean() }
+  claim if @is_settled { @calm_steps >= calm_steps_to_settle }
+
+pub fn Bag.new(take seams: Seams, take items: List<Item>) -> Bag {
+  Bag { walls: seams.walls(), tilt: weigh(items).lean(), stirred: items, seams, items }
+}
+
+// The way that things fall, in the bag's own frame.
+pub fn Bag.down(self) -> Vector {
+  slant = Vector(F64(@tilt) / 1_000_000.0, 1.0)
+  slant / slant.length()
+}
+
+pub fn Bag.can_tug(self, tug: Tug) -> Bool {
+  @is_settled and @seams.zippers.get(tug.zipper) is some(zipper) and zipper.can_slide_to(tug.notch)
+}
+
+// Returns false if the tug is refused.
+pub fn Bag.tug(edit self, tug: Tug) -> Bool {
+  claim result == old @can_tug(tug)
+  claim if result { old @is_settled and not @is_settled } else { identical(self, old self) }
+  claim identical(@items, old @items) and identical(@seams.stitches, old @seams.stitches)
+  claim @seams.zippers.size == old @seams.zippers.size
+  claim every i, before in old @seams.zippers {
+    identical(@seams.zippers[i].links, before.links)
+      and @seams.zippers[i].span == before.span
+      and @seams.zippers[i].notch
+        == (if result and i == tug.zipper { tug.notch } else { before.notch })
+  }
+
+  if not @can_tug(tug) { return false }
+  @seams.zippers[tug.zipper].slide_to(tug.notch)
+  @walls = @seams.walls()
+  @is_settled = false
+  @calm_steps = 0
+  true
+}
+
+pub fn Bag.step(edit self) {
+  claim identical(@seams, old @seams)
+  claim if old @is_settled { identical(self, old self) }
+  claim @items.size == old @items.size
+  claim every i in 0..@items.size { is_fair_move(@seams, (old @items)[i], @items[i]) }
+
+  // A step only counts as calm if every item is still where it was when the count began.
+  claim if @calm_steps > 0 and not old @is_settled {
+    @calm_steps == old @calm_steps + 1
+      and identical(@stirred, old @stirred)
+      and are_still(@items, @stirred)
+  }
+
+  if @is_settled { return }
+  motions = propose_motions(@items, @walls, @down())
+  @items = move_all(@items, motions, @seams, @down())
+  lean = weigh(@items).lean()
+  @swing = next_swing(@swing, lean - @tilt)
+  @tilt += @swing / steps_a_second
+
+  has_swung = (lean - @tilt).abs() < calm_swing and @swing.abs() < 4 * calm_swing
+  if has_swung and are_still(@items, @stirred) {
+    @calm_steps += 1
+  } else {
+    @calm_steps = 0
+    @stirred = @items
+  }
+
+  if @calm_steps >= calm_steps_to_settle {
+    @tilt = lean
+    @swing = 0
+    @is_settled = true
+  }
+}
+
+// Runs the bag ahead without showing it, for at most half a minute of its own time.
+pub fn Bag.settle(edit self) {
+  for _ in 0..longest_settling {
+    if @is_settled { return }
+    @step()
+  }
+}
+
+// A damped spring, which overshoots a little.
+fn next_swing(swing: Int, to_go: Int) -> Int { swing + (36 * to_go - 7 * swing) / steps_a_second }
+
+fn are_still(items: [Item], before: [Item]) -> Bool {
+  for i, item in items {
+    if item.position.distance_to(before[i].position) > calm_distance { return false }
+  }
+
+  true
+}
+
+// An item stays what it is, and either stays where it is or moves by the rule of gaps.
+spec fn is_fair_move(seams: Seams, before: Item, after: Item) -> Bool {
+  path = Link { from: before.position, to: after.position }
+  after.kind == before.kind
+    and (identical(after.position, before.position)
+      or keeps_to_gaps(seams, before.kind.width, path))
+}
+
+fn move_all(items: [Item], motions: [Motion], seams: Seams, down: Vector) -> List<Item> {
+  claim result.size == items.size
+  claim every i in 0..items.size { is_fair_move(seams, items[i], result[i]) }
+
+  List.filled_by(items.size, i => moved(items[i], motions[i], seams, down))
+}
+
+fn moved(item: Item, motion: Motion, seams: Seams, down: Vector) -> Item {
+  claim is_fair_move(seams, item, result)
+
+  if item.has_fallen { return item }
+  path = Link { from: item.position, to: item.position + motion.velocity * step_seconds }
+  if not seams.allow(item.kind.width, path) { return Item { ..item, velocity: Vector {} } }
+  Item {
+    kind: item.kind,
+    position: path.to,
+    velocity: motion.velocity,
+    angle: item.angle + motion.spin * step_seconds,
+    spin: motion.spin,
+    has_fallen: path.to.dot(down) >= drop_depth,
+  }
+}

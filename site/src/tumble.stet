@@ -1,0 +1,120 @@
+// The physics, which works out how fast each item wants to go. It uses a fixed step and only the
+// arithmetic that every browser rounds alike, so the same tugs always have the same result.
+import ./item { Item }
+import ./link { Link, link_length }
+import ./vector { Vector }
+
+pub const steps_a_second = 120
+pub const step_seconds = 1.0 / F64(steps_a_second)
+
+const gravity = 2000.0
+const seam_radius = 3.0
+
+// Things this near each other could meet within a step.
+const contact_range = 8.0
+const solver_rounds = 8
+
+const top_falling_speed = 760.0
+const top_unsquashing_speed = 90.0
+
+// Canvas is slow to roll on, which stops an item from skipping over a gap that it fits.
+const top_rolling_speed = 190.0
+const rolling_friction = 30.0
+const rolling_drag = 1.2
+
+// `normal` points toward `item`, from `other` or else from a wall. `gap` is negative for an
+// overlap.
+data Contact { item: Int, other: Int?, normal: Vector, gap: F64, impulse: F64 = 0.0 }
+
+pub data Motion { velocity: Vector, spin: F64 }
+
+// Returns how each item should move for the next step. `down` is a unit vector.
+pub fn propose_motions(items: [Item], walls: [Link], down: Vector) -> List<Motion> {
+  pull = down * (gravity * step_seconds)
+  var motions = items.map(item => {
+    Motion { velocity: (item.velocity + pull).limited_to(top_falling_speed), spin: item.spin }
+  })
+
+  var contacts = find_contacts(items, walls)
+  for _ in 0..solver_rounds {
+    for edit contact in contacts { push_apart(edit contact, items, edit motions) }
+  }
+
+  for i, item in items {
+    support = contacts.first_where(it => it.impulse > 0.0 and (it.item == i or it.other == i))
+    if support is some(contact) {
+      roll(edit motions[i], item, if contact.item == i { contact.normal } else { -contact.normal })
+    }
+  }
+
+  motions
+}
+
+fn find_contacts(items: [Item], walls: [Link]) -> List<Contact> {
+  var contacts = List<Contact>()
+  for i, item in items {
+    if not item.has_fallen { add_wall_contacts(edit contacts, i, item, walls) }
+  }
+
+  for i, item in items {
+    for j, other in items[..i] {
+      if item.has_fallen or other.has_fallen { continue }
+      clearance = item.radius() + other.radius()
+      add_contact(edit contacts, i, j, item.position - other.position, clearance)
+    }
+  }
+
+  contacts
+}
+
+fn add_wall_contacts(edit contacts: List<Contact>, index: Int, item: Item, walls: [Link]) {
+  center = item.position
+  clearance = item.radius() + seam_radius
+  reach = clearance + contact_range + F64(link_length)
+  for wall in walls {
+    if (wall.from.y - center.y).abs() < reach and (wall.from.x - center.x).abs() < reach {
+      add_contact(edit contacts, index, none, center - wall.nearest_to(center), clearance)
+    }
+  }
+}
+
+fn add_contact(edit contacts: List<Contact>, item: Int, other: Int?, away: Vector, clearance: F64) {
+  distance = away.length()
+  if 0.0 < distance < clearance + contact_range {
+    contacts.push(Contact { item, other, normal: away / distance, gap: distance - clearance })
+  }
+}
+
+// Pushes just hard enough that the gap won't close within this step. Nothing bounces.
+fn push_apart(edit contact: Contact, items: [Item], edit motions: List<Motion>) {
+  var relative = motions[contact.item].velocity, total_give = give(items[contact.item])
+  if contact.other is some(other) {
+    relative -= motions[other].velocity
+    total_give += give(items[other])
+  }
+
+  shortfall = least_parting_speed(contact.gap) - relative.dot(contact.normal)
+  impulse = max(shortfall / total_give, -contact.impulse)
+  contact.impulse += impulse
+  motions[contact.item].velocity += contact.normal * (impulse * give(items[contact.item]))
+  if contact.other is some(other) {
+    motions[other].velocity -= contact.normal * (impulse * give(items[other]))
+  }
+}
+
+// An overlap is undone gently, so a zipper that closes under a pot lifts it and doesn't fling it.
+fn least_parting_speed(gap: F64) -> F64 {
+  if gap > 0.0 { return -gap / step_seconds }
+  min(-0.2 * gap / step_seconds, top_unsquashing_speed)
+}
+
+// How easily an item is shoved. This goes by size and not by weight, since the solver would let a
+// melon sink into a marshmallow that's 24 times lighter.
+fn give(item: Item) -> F64 { 1.0 / item.radius() }
+
+fn roll(edit motion: Motion, item: Item, normal: Vector) {
+  speed = motion.velocity.length()
+  slowed = speed - (rolling_friction + rolling_drag * speed) * step_seconds
+  motion.velocity = motion.velocity.limited_to(slowed.clamp(0.0, top_rolling_speed))
+  motion.spin = normal.cross(motion.velocity) / item.radius()
+}
