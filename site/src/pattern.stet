@@ -1,0 +1,75 @@
+// Sews a bag's seams from a pattern. Every bag has the same outline, and its own seams inside.
+import ./link { Link, joints_along, links_between }
+import ./seams { Seams }
+import ./vector { Vector }
+import ./zipper { Zipper }
+
+// A hem is a zipper in the outline. Its ends are counted in links from the middle of the bottom.
+pub type Piece =
+  | stitched(corners: List<(Int, Int)>)
+  | zipped(span: Size, notch: Size, corners: List<(Int, Int)>)
+  | hem(span: Size, notch: Size, from: Int, to: Int)
+
+const right_side = joints_along([
+  Vector(0, 540), Vector(110, 530), Vector(232, 490), Vector(246, 300), Vector(232, 105),
+  Vector(90, 62), Vector(8, 30),
+])
+
+// The outline's joints go from the neck down the left side, and back up the right.
+pub const outline = right_side[1..].reversed().map(joint => Vector(-joint.x, joint.y)) + right_side
+
+const longest_tack = 42.0
+
+pub fn sew(pattern: [Piece]) -> Seams {
+  chains = pattern.map(links_of)
+  var seams = Seams { stitches: stitched_outline(pattern), zippers: [] }
+  for i, piece in pattern {
+    match piece {
+      :stitched(_) => seams.stitches.extend(chains[i])
+      :zipped(span, notch, _) | :hem(span, notch, _, _) => {
+        seams.zippers.push(Zipper.of(chains[i], span, notch) else panic("an opening doesn't fit"))
+      }
+    }
+
+    if piece is not :hem(_, _, _, _) {
+      others = (chains[..i] + chains[i + 1..]).flat_map(chain => chain) + links_between(outline)
+      seams.stitches.extend(tacks(chains[i], others))
+    }
+  }
+
+  seams
+}
+
+fn links_of(piece: Piece) -> List<Link> {
+  match piece {
+    :stitched(corners) | :zipped(_, _, corners) => {
+      links_between(joints_along(corners.map(((x, y)) => Vector(F64(x), F64(y)))))
+    }
+    :hem(_, _, from, to) => links_between(outline[outline.size / 2 + from..=outline.size / 2 + to])
+  }
+}
+
+// The outline apart from its hems, and tied shut at the neck.
+fn stitched_outline(pattern: [Piece]) -> List<Link> {
+  hems = pattern.filter(piece => piece is :hem(_, _, _, _)).flat_map(links_of)
+  neck = [Vector(10, 30), Vector(-10, 30), outline[0]]
+  links_between(outline + neck).filter(link => not hems.has(link))
+}
+
+// Stitches each end of a chain to the nearest other seam, if there's one close by.
+fn tacks(chain: [Link], others: [Link]) -> List<Link> {
+  var links = List<Link>()
+  for end in [chain[0].from, chain[chain.size - 1].to] {
+    var anchor = others[0].from
+    for other in others {
+      if other.distance_to(end) < anchor.distance_to(end) { anchor = other.nearest_to(end) }
+    }
+
+    // A tack is made of two links, since the physics counts on none being longer than a zipper's.
+    if anchor.distance_to(end) <= longest_tack {
+      links.extend(links_between([end, (end + anchor) / 2.0, anchor]))
+    }
+  }
+
+  links
+}
