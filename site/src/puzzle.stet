@@ -1,0 +1,49 @@
+// A puzzle is a packed bag, and how a raid on it turns out.
+import ./bag { Bag, Tug }
+import ./item { Item, Kind }
+import ./pattern { Piece, sew }
+import ./vector { Vector }
+
+pub data Puzzle {
+  key name: Text,
+  tip: Text,
+  pattern: List<Piece>,
+  contents: List<(Kind, Int, Int)>,
+  // The shortest known way to win. Each tug is a zipper's number, and the notch to slide it to.
+  route: List<(Int, Int)>,
+}
+
+pub fn Puzzle.par(self) -> Int { @route.size }
+pub fn Puzzle.solution(self) -> List<Tug> { @route.map(((zipper, notch)) => Tug { zipper, notch }) }
+
+pub fn Puzzle.hang(self) -> Bag {
+  items = @contents.map(((kind, x, y)) => Item { kind, position: Vector(F64(x), F64(y)) })
+  var bag = Bag(sew(@pattern), items)
+  bag.settle()
+  bag
+}
+
+pub type Outcome = undecided | feast | caught
+
+pub fn outcome_of(bag: Bag) -> Outcome {
+  spec is_quiet = every item in bag.items { not (item.kind.is_noisy and item.has_fallen) }
+  spec has_all = every item in bag.items { item.kind != :marshmallow or item.has_fallen }
+  claim (result == :caught) == not is_quiet
+  claim (result == :feast) == (is_quiet and has_all and bag.is_settled)
+
+  if culprit(bag) is not none { return :caught }
+  are_any_left = bag.items.any(item => item.kind == :marshmallow and not item.has_fallen)
+  if are_any_left or not bag.is_settled { :undecided } else { :feast }
+}
+
+// Something noisy that has fallen out.
+pub fn culprit(bag: Bag) -> Kind? {
+  bag.items.first_where(item => item.kind.is_noisy and item.has_fallen)?.kind
+}
+
+// Returns the bag as it will be once it has settled after this tug, or none if the tug is refused.
+pub fn after_tug(take bag: Bag, tug: Tug) -> Bag? {
+  if not bag.tug(tug) { return none }
+  bag.settle()
+  bag
+}
