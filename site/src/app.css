@@ -1,0 +1,1 @@
+main { height: 100dvh; overflow: clip }
