@@ -1,13 +1,16 @@
 // The picture that the game is played in.
 import ./art/bag_art { Cloth, Rope }
+import ./art/campsite { Campsite }
 import ./art/item_art { ItemArt }
 import ./art/paths { placed }
 import ./art/zipper_art { ZipperArt, tape_of }
 import ./camera
+import ./puzzle { outcome_of }
 import ./raid
 
 pub view Stage() {
   <svg class="stage" viewBox={camera.view_box} role="group" aria-label="The hanging bag">
+    <Campsite is_awake={outcome_of(raid.bag) == :caught}/>
     <Rope/>
     <HangingBag/>
   </svg>
