@@ -82,7 +82,7 @@ pub fn Bag.step(edit self) {
   }
 
   if @is_settled { return }
-  motions = propose_motions(@items, @walls, @down())
+  motions = propose_motions(@items, @walls, @seams.zippers, @down())
   @items = move_all(@items, motions, @seams, @down())
   lean = weigh(@items).lean()
   @swing = next_swing(@swing, lean - @tilt)

@@ -10,11 +10,11 @@ pub const puzzles: List<Puzzle> = [
       (:pot, -80, 235), (:marshmallow, -10, 290), (:marshmallow, 30, 290), (:marshmallow, 70, 280),
       (:marshmallow, 10, 250), (:marshmallow, -70, 500),
     ],
-    route: [(1, 1), (0, 9)],
+    route: [(1, 1), (0, 8)],
   },
   Puzzle {
     name: "Mind the Kettle",
-    tip: "These openings are long enough for the kettle, and it would wake the camper. Leave it a floor to land on.",
+    tip: "These openings are long enough for the kettle. If it falls out of the bag, the camper wakes.",
     pattern: [
       :zipped(3, 17, [(-228, 230), (-130, 345), (0, 290), (130, 345), (228, 230)]),
       :stitched([(0, 50), (0, 300)]),
@@ -24,11 +24,11 @@ pub const puzzles: List<Puzzle> = [
       (:pot, -90, 260), (:marshmallow, -160, 265), (:marshmallow, -180, 225), (:kettle, 70, 270),
       (:marshmallow, 125, 290), (:marshmallow, 122, 248),
     ],
-    route: [(0, 3), (1, 3), (0, 13)],
+    route: [(1, 0), (0, 13), (0, 4)],
   },
   Puzzle {
     name: "Half and Half",
-    tip: "That opening would let everything out. But a seam across it leaves two narrow gaps.",
+    tip: "That opening would let anything out. But a seam across it leaves two narrow gaps.",
     pattern: [
       :stitched([(0, 50), (0, 525)]),
       :stitched([(-225, 220), (-120, 300), (-15, 250)]),
@@ -45,15 +45,16 @@ pub const puzzles: List<Puzzle> = [
     name: "Ballast",
     tip: "The bag leans toward its heavier side. A melon lands softly, so you can drop it to swing the bag.",
     pattern: [
-      :zipped(2, 5, [(-225, 320), (-50, 320)]),
-      :stitched([(-50, 320), (225, 320)]),
-      :stitched([(0, 335), (0, 525)]),
-      :hem(4, 9, -11, 7),
+      :zipped(2, 2, [(-225, 340), (-50, 340)]),
+      :stitched([(-50, 340), (225, 340)]),
+      :stitched([(0, 355), (0, 525)]),
+      :stitched([(-225, 190), (-120, 265), (-30, 215), (-25, 50)]),
+      :hem(4, 0, -11, 7),
     ],
     contents: [
-      (:marshmallow, 210, 295), (:marshmallow, 170, 295), (:marshmallow, 130, 295),
-      (:marshmallow, 90, 295), (:melon, 100, 470), (:pot, -60, 480),
+      (:marshmallow, 210, 315), (:marshmallow, 170, 315), (:marshmallow, 130, 315),
+      (:marshmallow, 90, 315), (:melon, 100, 470), (:pot, -100, 185),
     ],
-    route: [(1, 12), (1, 2)],
+    route: [(1, 13), (1, 5)],
   },
 ]

@@ -45,3 +45,9 @@ test "dropping a pot loses the raid" {
   bag = after_tug(puzzles[2].hang(), Tug { zipper: 0, notch: 11 }) else panic("it was refused")
   expect outcome_of(bag) == :caught
 }
+
+test "marshmallows don't jam in an arch over a gap that they fit" {
+  dropped = after_tug(puzzles[0].hang(), Tug { zipper: 0, notch: each(8, 9) }) else panic("refused")
+  emptied = after_tug(dropped, Tug { zipper: 1, notch: each(1, 2) }) else panic("refused")
+  expect outcome_of(emptied) == :feast
+}

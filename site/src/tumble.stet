@@ -3,6 +3,7 @@
 import ./item { Item }
 import ./link { Link, link_length }
 import ./vector { Vector }
+import ./zipper { Zipper }
 
 pub const steps_a_second = 120
 pub const step_seconds = 1.0 / F64(steps_a_second)
@@ -13,6 +14,7 @@ const seam_radius = 3.0
 // Things this near each other could meet within a step.
 const contact_range = 8.0
 const solver_rounds = 8
+const right_of_way = 12.0
 
 const top_falling_speed = 760.0
 const top_unsquashing_speed = 90.0
@@ -29,15 +31,21 @@ data Contact { item: Int, other: Int?, normal: Vector, gap: F64, impulse: F64 = 
 pub data Motion { velocity: Vector, spin: F64 }
 
 // Returns how each item should move for the next step. `down` is a unit vector.
-pub fn propose_motions(items: [Item], walls: [Link], down: Vector) -> List<Motion> {
+pub fn propose_motions(
+  items: [Item],
+  walls: [Link],
+  zippers: [Zipper],
+  down: Vector,
+) -> List<Motion> {
   pull = down * (gravity * step_seconds)
   var motions = items.map(item => {
     Motion { velocity: (item.velocity + pull).limited_to(top_falling_speed), spin: item.spin }
   })
 
+  gives = gives_of(items, zippers)
   var contacts = find_contacts(items, walls)
   for _ in 0..solver_rounds {
-    for edit contact in contacts { push_apart(edit contact, items, edit motions) }
+    for edit contact in contacts { push_apart(edit contact, gives, edit motions) }
   }
 
   for i, item in items {
@@ -86,19 +94,19 @@ fn add_contact(edit contacts: List<Contact>, item: Int, other: Int?, away: Vecto
 }
 
 // Pushes just hard enough that the gap won't close within this step. Nothing bounces.
-fn push_apart(edit contact: Contact, items: [Item], edit motions: List<Motion>) {
-  var relative = motions[contact.item].velocity, total_give = give(items[contact.item])
+fn push_apart(edit contact: Contact, gives: [F64], edit motions: List<Motion>) {
+  var relative = motions[contact.item].velocity, total_give = gives[contact.item]
   if contact.other is some(other) {
     relative -= motions[other].velocity
-    total_give += give(items[other])
+    total_give += gives[other]
   }
 
   shortfall = least_parting_speed(contact.gap) - relative.dot(contact.normal)
   impulse = max(shortfall / total_give, -contact.impulse)
   contact.impulse += impulse
-  motions[contact.item].velocity += contact.normal * (impulse * give(items[contact.item]))
+  motions[contact.item].velocity += contact.normal * (impulse * gives[contact.item])
   if contact.other is some(other) {
-    motions[other].velocity -= contact.normal * (impulse * give(items[other]))
+    motions[other].velocity -= contact.normal * (impulse * gives[other])
   }
 }
 
@@ -108,9 +116,34 @@ fn least_parting_speed(gap: F64) -> F64 {
   min(-0.2 * gap / step_seconds, top_unsquashing_speed)
 }
 
-// How easily an item is shoved. This goes by size and not by weight, since the solver would let a
+// How easily each item is shoved. This goes by size and not by weight, since the solver would let a
 // melon sink into a marshmallow that's 24 times lighter.
-fn give(item: Item) -> F64 { 1.0 / item.radius() }
+fn gives_of(items: [Item], zippers: [Zipper]) -> List<F64> {
+  var gives = items.map(item => 1.0 / item.radius())
+
+  // Two items that lean on each other over a gap would stay there as an arch, so one has to win.
+  for zipper in zippers {
+    if next_through(zipper, items) is some(i) { gives[i] /= right_of_way }
+  }
+
+  gives
+}
+
+// Of the items that are at an opening and narrow enough for it, the one nearest its middle.
+fn next_through(zipper: Zipper, items: [Item]) -> Int? {
+  middle = zipper.point_at(F64(zipper.notch) + F64(zipper.span) / 2.0)
+  var next: Int? = none, least = F64.infinity()
+  for i, item in items {
+    if item.has_fallen or item.kind.width > zipper.opening_length() { continue }
+    distance = item.position.distance_to(middle)
+    if distance < min(least, F64(zipper.opening_length()) / 2.0 + item.radius()) {
+      next = i
+      least = distance
+    }
+  }
+
+  next
+}
 
 fn roll(edit motion: Motion, item: Item, normal: Vector) {
   speed = motion.velocity.length()
