@@ -14,7 +14,8 @@ const calm_steps_to_settle = 24
 const calm_distance = 0.5
 const calm_swing = 4000
 
-const longest_settling = 30 * steps_a_second
+// Once in many thousands of tugs, a wedged pile trembles without end. It's stopped after this long.
+const longest_settling = 15 * steps_a_second
 
 pub data Tug { zipper: Int, notch: Int }
 
@@ -29,9 +30,11 @@ pub type Bag {
   // Where the items were when they last stirred, which was `calm_steps` ago.
   stirred: List<Item>,
   calm_steps: Int = 0,
+  pub readonly steps_since_tug: Int = 0,
 }
   claim if @is_settled { @tilt == weigh(@items).lean() }
-  claim if @is_settled { @calm_steps >= calm_steps_to_settle }
+  claim @is_settled == (@calm_steps >= calm_steps_to_settle or @steps_since_tug >= longest_settling)
+  claim @steps_since_tug >= 0
 
 pub fn Bag.new(take seams: Seams, take items: List<Item>) -> Bag {
   Bag { walls: seams.walls(), tilt: weigh(items).lean(), stirred: items, seams, items }
@@ -65,12 +68,14 @@ pub fn Bag.tug(edit self, tug: Tug) -> Bool {
   @walls = @seams.walls()
   @is_settled = false
   @calm_steps = 0
+  @steps_since_tug = 0
   true
 }
 
 pub fn Bag.step(edit self) {
   claim identical(@seams, old @seams)
   claim if old @is_settled { identical(self, old self) }
+  claim if not old @is_settled { @steps_since_tug == old @steps_since_tug + 1 }
   claim @items.size == old @items.size
   claim every i in 0..@items.size { is_fair_move(@seams, (old @items)[i], @items[i]) }
 
@@ -96,16 +101,21 @@ pub fn Bag.step(edit self) {
     @stirred = @items
   }
 
-  if @calm_steps >= calm_steps_to_settle {
+  @steps_since_tug += 1
+  if @calm_steps >= calm_steps_to_settle or @steps_since_tug >= longest_settling {
     @tilt = lean
     @swing = 0
     @is_settled = true
   }
 }
 
-// Runs the bag ahead without showing it, for at most half a minute of its own time.
+// Runs the bag ahead without showing it.
 pub fn Bag.settle(edit self) {
-  for _ in 0..longest_settling {
+  claim @is_settled
+
+  for steps in 0..longest_settling {
+    invariant @is_settled or @steps_since_tug >= steps
+
     if @is_settled { return }
     @step()
   }

@@ -59,3 +59,10 @@ test "things fall toward the side that's heavier" {
   bag = Bag(Seams { stitches: [], zippers: [] }, [Item { kind: :pot, position: Vector(100, 200) }])
   expect bag.tilt > 0 and bag.down().x > 0.0
 }
+
+test "a bag that can't come to rest is stopped after fifteen seconds" {
+  far_above = Item { kind: :apple, position: Vector(0, -20_000) }
+  var bag = Bag(Seams { stitches: [], zippers: [] }, [far_above])
+  bag.settle()
+  expect bag.is_settled and bag.steps_since_tug == 1800
+}
