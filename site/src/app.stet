@@ -1,5 +1,6 @@
+import ./paw
 import ./stage { Stage }
 
 view Page() {
-  <main class="dark"><Stage/></main>
+  <main class="dark" on.keydown.escape={paw.cancel()}><Stage/></main>
 }

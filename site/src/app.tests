@@ -1,10 +1,79 @@
-import test_tabs { css, open_tab }
+import test_tabs { BrowserTab, css, wait }
+import ./playing { blue, gold, hold_at, let_settle, marshmallows_inside, notch, open_game, tug }
 
 with test_tabs
 
 test "the first bag is drawn with its contents, leaning toward the pot" {
-  tab = open_tab("/")
-  expect tab.count(css(".packed-marshmallow")) == 5 and tab.count(css(".packed-pot")) == 1
+  tab = open_game()
+  expect marshmallows_inside(tab) == 5 and tab.count(css(".packed-pot")) == 1
   expect tab.count(css(".pull")) == 2 and tab.count(css(".slider")) == 4
   expect tab.attribute(css(".bag"), "transform") == "rotate(-11.00)"
+}
+
+// In the first bag, the blue ring hangs at (231, 512), and a marshmallow lies just above (2, 537).
+fn drag_blue_ring(tab: BrowserTab) {
+  tab.point_at(css(".stage"), 231, 512)
+  tab.pointer_down()
+  tab.point_at(css(".stage"), 2, 560)
+}
+
+test "a dragged opening follows the pointer, and nothing falls until it's let go" {
+  tab = open_game()
+  drag_blue_ring(tab)
+  wait(2s)
+  expect notch(tab, blue) == 1 and marshmallows_inside(tab) == 5
+  tab.pointer_up()
+  let_settle(tab)
+  expect notch(tab, blue) == 1 and marshmallows_inside(tab) == 4
+}
+
+test "a click on the teeth brings the opening there, and a click elsewhere does nothing" {
+  tab = open_game()
+  for (x, y, expected) in [(50.0, 430.0, 10), (231.0, 512.0, 10), (2.0, 540.0, 1)] {
+    tab.point_at(css(".stage"), x, y)
+    tab.pointer_down()
+    tab.pointer_up()
+    expect notch(tab, blue) == expected and notch(tab, gold) == 17
+  }
+}
+
+test "Escape puts a dragged opening back" {
+  tab = open_game()
+  drag_blue_ring(tab)
+  tab.press("escape")
+  tab.pointer_up()
+  expect notch(tab, blue) == 10
+}
+
+test "a second finger can't take over a drag, and an interrupted one is put back" {
+  tab = open_game()
+  tab.finger_down(css(".stage"), 231, 512)
+  tab.finger_move(css(".stage"), 2, 560)
+  tab.finger_down(css(".stage"), 30, 318, finger: 2)
+  tab.finger_up(finger: 2)
+  expect notch(tab, blue) == 1 and notch(tab, gold) == 17
+  tab.cancel_touch()
+  expect notch(tab, blue) == 10
+}
+
+test "the keys stop at a zipper's ends, and leaving it puts the opening back" {
+  tab = open_game()
+  hold_at(tab, gold, 0)
+  tab.press("left")
+  expect notch(tab, gold) == 0
+  tab.press("tab")
+  expect notch(tab, gold) == 17
+}
+
+test "no zipper moves while things are tumbling" {
+  tab = open_game()
+  hold_at(tab, gold, 9)
+  tab.press("enter")
+  tab.press("left")
+  drag_blue_ring(tab)
+  tab.pointer_up()
+  let_settle(tab)
+  expect notch(tab, gold) == 9 and notch(tab, blue) == 10
+  tug(tab, blue, 1)
+  expect marshmallows_inside(tab) == 0
 }

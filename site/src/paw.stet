@@ -1,0 +1,99 @@
+// The zipper that the player is holding, by the pointer or by the keys. Nothing in the bag moves
+// until it's let go, so a tug counts once however much the player dithers.
+import ./art/zipper_art { ring_position }
+import ./bag { Tug }
+import ./raid
+import ./vector { Vector }
+import ./zipper { Zipper }
+
+const ring_reach = 42.0
+const tape_reach = 22.0
+
+// `offset` is how far along the opening it was grabbed, so that it doesn't jump under the pointer.
+type Holder = keys | pointer(id: Int, offset: F64)
+
+data Grip { zipper: Int, place: F64, holder: Holder }
+
+var grip: Grip? = none
+
+pub live held = @grip?.zipper
+live zippers = raid.bag.seams.zippers
+
+// The notch that a zipper would be at, if the player let go now.
+pub fn notch_of(zipper: Int) -> Int {
+  if @grip is some(grip) and grip.zipper == zipper { return grip.place.round().to_int_clamped() }
+  @zippers[zipper].notch
+}
+
+// Where to draw an opening. A held one clings to each notch, which shows where it will end up.
+pub fn place_of(zipper: Int) -> F64 {
+  notch = F64(notch_of(zipper))
+  if @grip is some(grip) and grip.zipper == zipper {
+    return notch + 16.0 * (grip.place - notch).powi(5)
+  }
+
+  notch
+}
+
+fn ring_distance(zipper: Zipper, point: Vector) -> F64 {
+  ring_position(zipper, F64(zipper.notch)).distance_to(point)
+}
+
+fn tape_distance(zipper: Zipper, point: Vector) -> F64 {
+  zipper.point_at(zipper.distance_along(point)).distance_to(point)
+}
+
+fn nearest(distances: [F64], reach: F64) -> Int? {
+  distances.find_where(distance => distance <= reach and distances.all(other => distance <= other))
+}
+
+// Takes hold of the ring at `point`. A press on a zipper's teeth brings its opening there.
+pub fn press(id: Int, point: Vector) {
+  if not raid.is_ready or @grip?.holder is some(:pointer(_, _)) { return }
+
+  if nearest(@zippers.map(it => ring_distance(it, point)), ring_reach) is some(zipper) {
+    grab(zipper, id, @zippers[zipper].distance_along(point) - F64(@zippers[zipper].notch))
+  } else if nearest(@zippers.map(it => tape_distance(it, point)), tape_reach) is some(zipper) {
+    grab(zipper, id, F64(@zippers[zipper].span) / 2.0)
+  }
+
+  drag(id, point)
+}
+
+fn grab(zipper: Int, id: Int, offset: F64) {
+  @grip = Grip { zipper, place: F64(@zippers[zipper].notch), holder: :pointer(id, offset) }
+}
+
+pub fn drag(id: Int, point: Vector) {
+  if @grip is some(grip) and grip.holder is :pointer(holder, offset) and holder == id {
+    zipper = @zippers[grip.zipper]
+    place = (zipper.distance_along(point) - offset).clamp(0.0, F64(zipper.last_notch()))
+    @grip = Grip { ..grip, place }
+  }
+}
+
+pub fn is_held_by(id: Int) -> Bool { @grip?.holder is some(:pointer(holder, _)) and holder == id }
+pub fn is_held_by_keys() -> Bool { @grip?.holder is some(:keys) }
+
+pub fn nudge(zipper: Int, notches: Int) {
+  if not raid.is_ready or @grip?.holder is some(:pointer(_, _)) { return }
+  notch = (notch_of(zipper) + notches).clamp(0, @zippers[zipper].last_notch())
+  @grip = Grip { zipper, place: F64(notch), holder: :keys }
+}
+
+pub fn let_go() {
+  zipper = @held else return
+  tug = Tug { zipper, notch: notch_of(zipper) }
+  @grip = none
+  raid.pull(tug)
+}
+
+pub fn cancel() { @grip = none }
+
+// A button that's released over another window is never reported.
+task cancel_on_leaving {
+  loop {
+    await Window.wait_for(["blur"])
+    cancel()
+  }
+}

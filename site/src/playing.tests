@@ -1,0 +1,32 @@
+// Steps and questions that the page tests share.
+import test_tabs { BrowserTab, becomes_true, css, open_tab }
+
+pub const gold = "The gold zipper"
+pub const blue = "The blue zipper"
+
+pub fn open_game() -> BrowserTab {
+  tab = open_tab("/")
+  tab.set_frame_rate(10)
+  tab
+}
+
+pub fn notch(tab: BrowserTab, zipper: Str) -> Int? {
+  (try tab.attribute(zipper, "aria-valuenow")).to_int()
+}
+
+pub fn hold_at(tab: BrowserTab, zipper: Str, to: Int) {
+  tab.press_in(zipper, "home")
+  for _ in 0..to { tab.press("right") }
+}
+
+pub fn let_settle(tab: BrowserTab) {
+  expect becomes_true(30s, () => tab.attribute(css(".bag"), "aria-busy") != "true")
+}
+
+pub fn tug(tab: BrowserTab, zipper: Str, to: Int) {
+  hold_at(tab, zipper, to)
+  tab.press("enter")
+  let_settle(tab)
+}
+
+pub fn marshmallows_inside(tab: BrowserTab) -> Int { tab.count(css(".packed-marshmallow")) }
