@@ -77,3 +77,16 @@ test "no zipper moves while things are tumbling" {
   tug(tab, blue, 1)
   expect marshmallows_inside(tab) == 0
 }
+
+test "the raccoon reaches up while things tumble, and eats what falls" {
+  tab = open_game()
+  expect tab.name_of(css(".raccoon")) == "The raccoon is waiting"
+  hold_at(tab, blue, 1)
+  tab.press("enter")
+  expect tab.name_of(css(".raccoon")) == "The raccoon is eager"
+  let_settle(tab)
+  expect tab.count(css(".gulped")) == 1
+  tug(tab, gold, 8)
+  expect tab.count(css(".gulped")) == 5 and tab.count(css(".dropped")) == 0
+  expect tab.name_of(css(".raccoon")) == "The raccoon is delighted"
+}

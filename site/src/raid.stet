@@ -1,17 +1,17 @@
 // The state of the raid that's being played.
+import ./attempt { Attempt }
 import ./bag { Tug }
 import ./puzzle { outcome_of }
 import ./puzzles { puzzles }
 import ./tumble { step_seconds }
 
-pub var bag = puzzles[0].hang()
+pub var attempt = Attempt(puzzles[0].hang())
 
+pub live bag = @attempt.bag
 pub live outcome = outcome_of(@bag)
-pub live is_ready = @bag.is_settled and @outcome == :undecided
+pub live is_ready = @attempt.is_ready()
 
-pub fn pull(tug: Tug) {
-  if @is_ready { _ = @bag.tug(tug) }
-}
+pub fn pull(tug: Tug) { _ = @attempt.tug(tug) }
 
 task tumble_until_settled {
   run while not @bag.is_settled
@@ -24,7 +24,7 @@ task tumble_until_settled {
     seconds_owed += min(now - last_frame, 100.0) / 1000.0
     last_frame = now
     while seconds_owed >= step_seconds {
-      @bag.step()
+      @attempt.step()
       seconds_owed -= step_seconds
     }
   }

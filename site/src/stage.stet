@@ -5,6 +5,7 @@ import ./art/item_art { ItemArt }
 import ./art/paths { placed }
 import ./art/zipper_art { ZipperArt, stretch, tape_of }
 import ./camera
+import ./ground { Ground }
 import ./puzzle { outcome_of }
 import ./paw
 import ./raid
@@ -30,6 +31,7 @@ pub view Stage() {
     on.pointercancel={if paw.is_held_by(event.id) { paw.cancel() }}
   >
     <Campsite is_awake={outcome_of(raid.bag) == :caught}/>
+    <Ground/>
     <Rope/>
     <HangingBag/>
   </svg>

@@ -131,7 +131,7 @@ fn gives_of(items: [Item], zippers: [Zipper]) -> List<F64> {
 
 // Of the items that are at an opening and narrow enough for it, the one nearest its middle.
 fn next_through(zipper: Zipper, items: [Item]) -> Int? {
-  middle = zipper.point_at(F64(zipper.notch) + F64(zipper.span) / 2.0)
+  middle = zipper.opening_middle()
   var next: Int? = none, least = F64.infinity()
   for i, item in items {
     if item.has_fallen or item.kind.width > zipper.opening_length() { continue }

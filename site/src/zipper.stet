@@ -40,6 +40,8 @@ pub fn Zipper.point_at(self, distance: F64) -> Vector {
   link.from + (link.to - link.from) * (distance - F64(index))
 }
 
+pub fn Zipper.opening_middle(self) -> Vector { @point_at(F64(@notch) + F64(@span) / 2.0) }
+
 // How many links along the zipper its nearest place to `point` is.
 pub fn Zipper.distance_along(self, point: Vector) -> F64 {
   var nearest = 0

@@ -1,0 +1,43 @@
+// One go at a puzzle: the bag, how many tugs it has had, and where things have landed.
+import ./bag { Bag, Tug }
+import ./camera { bag_to_scene }
+import ./item { Kind }
+import ./puzzle { outcome_of }
+
+// `x` is in the scene.
+pub data Landing { key item: Int, kind: Kind, x: F64 }
+
+pub type Attempt {
+  pub readonly bag: Bag,
+  pub readonly tugs: Int = 0,
+  pub readonly landings: List<Landing> = [],
+}
+
+pub fn Attempt.new(take bag: Bag) -> Attempt { Attempt { bag } }
+
+pub fn Attempt.is_ready(self) -> Bool { @bag.is_settled and outcome_of(@bag) == :undecided }
+
+// Returns false if the tug is refused, and then it isn't counted.
+pub fn Attempt.tug(edit self, tug: Tug) -> Bool {
+  claim result == (outcome_of(old @bag) == :undecided and (old @bag).can_tug(tug))
+  claim if result { @tugs == old @tugs + 1 } else { identical(self, old self) }
+
+  if not @is_ready() or not @bag.tug(tug) { return false }
+  @tugs += 1
+  true
+}
+
+pub fn Attempt.step(edit self) {
+  @bag.step()
+  for i, item in @bag.items {
+    if item.has_fallen and not @landings.any(landing => landing.item == i) {
+      @landings.push(Landing { item: i, kind: item.kind, x: bag_to_scene(@bag, item.position).x })
+    }
+  }
+}
+
+// The raccoon waits under the lowest zipper's opening, which every pattern lists last.
+pub fn Attempt.waiting_place(self) -> F64 {
+  hem = @bag.seams.zippers.last() else return 0.0
+  bag_to_scene(@bag, hem.opening_middle()).x.clamp(-230.0, 230.0)
+}
