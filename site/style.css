@@ -27,3 +27,11 @@ body {
     transition: none !important;
   }
 }
+
+.panel {
+  z-index: 1;
+  padding: 0.55rem 0.8rem;
+  border: 1px solid var(--panel-edge);
+  border-radius: var(--radius);
+  background: var(--panel);
+}

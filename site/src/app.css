@@ -1,1 +1,41 @@
-main { height: 100dvh; overflow: clip }
+main {
+  display: grid;
+  grid-template: "title" "briefing" "scene" minmax(0, 1fr) "scales" "controls" / minmax(0, 1fr);
+  gap: 0.4rem;
+  align-items: start;
+  height: 100dvh;
+  min-height: 21rem;
+  padding: 0.5rem;
+  overflow: clip;
+  color: var(--cream);
+}
+
+header { grid-area: title; z-index: 1; display: flex; gap: 0.5rem; align-items: center; justify-content: space-between }
+h1 { margin: 0; font-size: 1.3rem; line-height: 1; text-shadow: 0 2px 8px var(--night) }
+h1 span { display: block; color: var(--gold); font-size: 0.6em; font-style: italic }
+
+.scene { grid-area: scene; position: relative; height: 100%; margin-inline: -0.5rem }
+
+@media (orientation: landscape) {
+  main {
+    grid-template:
+      "title scene" "briefing scene" "controls scene" "scales scene" minmax(0, 1fr)
+      / 19rem minmax(0, 1fr);
+  }
+}
+
+@media (orientation: landscape) and (min-width: 1100px) {
+  main {
+    grid-template:
+      ". scene ." minmax(0, 1fr)
+      "title scene scales" "briefing scene packing" "controls scene packing"
+      ". scene packing" minmax(0, 2fr)
+      / 19rem minmax(0, 100dvh) 17.5rem;
+    gap: 0.7rem;
+    justify-content: center;
+    padding: 0 1.5rem;
+  }
+
+  header { flex-direction: column; gap: 1rem; align-items: stretch }
+  h1 { font-size: 3rem }
+}

@@ -1,6 +1,22 @@
-import ./paw
+import widgets/shortcuts
+import ./commands { Controls }
+import ./panels { Briefing, PackingList, Scales }
 import ./stage { Stage }
 
+var listener = shortcuts.Listener()
+
 view Page() {
-  <main class="dark" on.keydown.escape={paw.cancel()}><Stage/></main>
+  <main
+    class="dark"
+    on.keydown={if @listener.press(event, commands.all) is some(id) { commands.run(id) }}
+  >
+    <header>
+      <h1>"Raccoon "<span>"and the Zippers"</span></h1>
+    </header>
+    <Briefing/>
+    <div class="scene"><Stage/></div>
+    <Scales/>
+    <PackingList/>
+    <Controls/>
+  </main>
 }

@@ -30,3 +30,6 @@ pub fn tug(tab: BrowserTab, zipper: Str, to: Int) {
 }
 
 pub fn marshmallows_inside(tab: BrowserTab) -> Int { tab.count(css(".packed-marshmallow")) }
+
+// The tugs, the par and the marshmallows eaten.
+pub fn score(tab: BrowserTab) -> List<Text> { tab.texts(css("#tugs, #par, #eaten")) }

@@ -1,17 +1,34 @@
 // The state of the raid that's being played.
+import extra/undo
 import ./attempt { Attempt }
 import ./bag { Tug }
 import ./puzzle { outcome_of }
 import ./puzzles { puzzles }
 import ./tumble { step_seconds }
 
-pub var attempt = Attempt(puzzles[0].hang())
+pub var number = 0
+pub var attempt = Attempt(puzzles[@number].hang())
+var history = undo.History<Attempt>.new()
 
+pub live puzzle = puzzles[@number]
+pub live can_undo = @history.can_undo()
 pub live bag = @attempt.bag
 pub live outcome = outcome_of(@bag)
 pub live is_ready = @attempt.is_ready()
 
-pub fn pull(tug: Tug) { _ = @attempt.tug(tug) }
+pub fn pull(tug: Tug) {
+  before = @attempt
+  if @attempt.tug(tug) { @history.record(before) }
+}
+
+pub fn take_back() { @history.undo(edit @attempt) }
+
+// A restart can be undone, as a tug can.
+pub fn restart() {
+  if @attempt.tugs == 0 { return }
+  @history.record(@attempt)
+  @attempt = Attempt(@puzzle.hang())
+}
 
 task tumble_until_settled {
   run while not @bag.is_settled

@@ -92,7 +92,7 @@ view Pines(spots: [Spot], scale: F64, color: Literal) {
 
 view Tree() {
   <g fill="#3a2a2e">
-    <path d="M -850 780 Q -785 740 -785 560 V -2000 H -655 V 560 Q -655 740 -590 780 Q -720 800 -850 780 Z"/>
+    <path d="M -875 780 Q -810 740 -810 560 V -2000 H -695 V 560 Q -695 740 -615 780 Q -745 800 -875 780 Z"/>
     <path d="M -720 -110 Q -420 -40 -200 -62 Q 0 -52 110 -56 L 215 -72 L 120 -36 Q -20 -22 -200 -26 Q -440 10 -720 -30 Z"/>
     <path d="M -300 -30 Q -250 0 -205 4 Q -260 12 -330 -20 Z"/>
   </g>
@@ -112,7 +112,7 @@ const leaves = [
 ]
 
 view Tent(is_awake: Bool) {
-  <g class="tent" class.awake={is_awake} transform="translate(275 735)">
+  <g class="tent" class.awake={is_awake} transform="translate(-270 732)">
     <circle class="lamplight" cy="-45" r="230" fill="url(#glow)"/>
     <path class="roof" d="M -30 -108 L 70 -98 L 140 -4 L 45 0 Z"/>
     <path class="front" d="M -30 -108 L 45 0 H -105 Z"/>

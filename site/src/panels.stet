@@ -1,0 +1,70 @@
+// The words and figures around the picture.
+import ./art/item_art { ItemArt }
+import ./balance { weigh }
+import ./camera { tilt_degrees }
+import ./item { Kind }
+import ./paw
+import ./raid
+
+pub view Briefing() {
+  live marshmallows = raid.bag.items.filter(item => item.kind == :marshmallow)
+
+  <section class="panel briefing" aria-label="This bag">
+    <h2><small>"Bag {raid.number + 1} "</small>{raid.puzzle.name}</h2>
+    <p class="tip" role="status">{raid.puzzle.tip}</p>
+    <dl>
+      <div><dt>"Tugs"</dt><dd id="tugs">"{raid.attempt.tugs}"</dd></div>
+      <div><dt>"Par"</dt><dd id="par">"{raid.puzzle.par()}"</dd></div>
+      <div>
+        <dt>"Eaten"</dt>
+        <dd id="eaten">"{@marshmallows.count(item => item.has_fallen)}/{@marshmallows.size}"</dd>
+      </div>
+    </dl>
+  </section>
+}
+
+pub view Scales() {
+  live weights = weigh(raid.bag.items)
+
+  <section class="panel scales" aria-label="The weight on each side">
+    <p class.heavier={@weights.left > @weights.right}>
+      <small>"Left "</small>"{@weights.left.with_commas()} g"
+    </p>
+    <svg viewBox="-40 -14 80 32" aria-hidden="true">
+      <path class="fulcrum" d="M 0 2 L 10 17 H -10 Z"/>
+      <path class="beam" d="M -36 0 H 36" transform="rotate({tilt_degrees(raid.bag).to_fixed(2)})"/>
+    </svg>
+    <p class.heavier={@weights.right > @weights.left}>
+      <small>"Right "</small>"{@weights.right.with_commas()} g"
+    </p>
+  </section>
+}
+
+pub view PackingList() {
+  live kinds = Kind.all.filter(kind => raid.puzzle.contents.any(packed => packed.0 == kind))
+
+  <section class="panel packing" aria-label="What was packed">
+    <ul>
+      for kind in @kinds {
+        <li>
+          <svg viewBox="-43 -43 86 86" aria-hidden="true"><ItemArt kind={kind}/></svg>
+          <p>
+            "{kind.label} "
+            <small class.noisy={kind.is_noisy}>
+              "{Int(kind.grams).with_commas()} g · {remark(kind)}"
+            </small>
+          </p>
+        </li>
+      }
+    </ul>
+  </section>
+}
+
+fn remark(kind: Kind) -> Str {
+  if paw.held is some(held) and kind.width > raid.bag.seams.zippers[held].opening_length() {
+    return "too wide for this"
+  }
+
+  if kind.is_noisy { return "noisy, keep it in" }
+  if kind == :marshmallow { "get them all" } else { "quiet, may fall" }
+}
