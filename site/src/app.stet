@@ -2,6 +2,7 @@ import widgets/shortcuts
 import ./commands { Controls }
 import ./panels { Briefing, PackingList, Scales }
 import ./stage { Stage }
+import ./verdict { Verdict }
 
 var listener = shortcuts.Listener()
 
@@ -14,7 +15,7 @@ view Page() {
       <h1>"Raccoon "<span>"and the Zippers"</span></h1>
     </header>
     <Briefing/>
-    <div class="scene"><Stage/></div>
+    <div class="scene"><Stage/><Verdict/></div>
     <Scales/>
     <PackingList/>
     <Controls/>

@@ -4,7 +4,7 @@ import widgets/shortcuts
 import ./paw
 import ./raid
 
-pub type Command = put_back | undo | restart
+pub type Command = put_back | undo | restart | open(number: Int)
 
 pub const all: List<shortcuts.Command<Command>> = [
   shortcuts.Command { id: Command.put_back, label: "Put a held opening back", keys: "escape" },
@@ -20,6 +20,7 @@ pub fn run(command: Command) {
     :put_back => return
     :undo => raid.take_back()
     :restart => raid.restart()
+    :open(number) => raid.open(number)
   }
 }
 

@@ -2,11 +2,12 @@
 import extra/undo
 import ./attempt { Attempt }
 import ./bag { Tug }
+import ./progress
 import ./puzzle { outcome_of }
 import ./puzzles { puzzles }
 import ./tumble { step_seconds }
 
-pub var number = 0
+pub var number: Int = progress.first_unraided else 0
 pub var attempt = Attempt(puzzles[@number].hang())
 var history = undo.History<Attempt>.new()
 
@@ -15,6 +16,12 @@ pub live can_undo = @history.can_undo()
 pub live bag = @attempt.bag
 pub live outcome = outcome_of(@bag)
 pub live is_ready = @attempt.is_ready()
+
+pub fn open(number: Int) {
+  @number = number
+  @attempt = Attempt(puzzles[number].hang())
+  @history.clear()
+}
 
 pub fn pull(tug: Tug) {
   before = @attempt
@@ -30,6 +37,12 @@ pub fn restart() {
   @attempt = Attempt(@puzzle.hang())
 }
 
+fn step() {
+  if @attempt.bag.is_settled { return }
+  @attempt.step()
+  if outcome_of(@attempt.bag) == :feast { progress.add_win(@puzzle, @attempt.tugs) }
+}
+
 task tumble_until_settled {
   run while not @bag.is_settled
 
@@ -41,7 +54,7 @@ task tumble_until_settled {
     seconds_owed += min(now - last_frame, 100.0) / 1000.0
     last_frame = now
     while seconds_owed >= step_seconds {
-      @attempt.step()
+      step()
       seconds_owed -= step_seconds
     }
   }

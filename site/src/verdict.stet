@@ -1,0 +1,53 @@
+// The card that says how a raid ended.
+import ./art/stars { Stars }
+import ./commands
+import ./item { Kind }
+import ./progress
+import ./puzzle { culprit }
+import ./puzzles { puzzles }
+import ./raid
+import ./records { stars_for }
+
+pub view Verdict() {
+  if culprit(raid.bag) is some(kind) {
+    <Caught kind={kind}/>
+  } else if raid.outcome == :feast {
+    <Feast tugs={raid.attempt.tugs} par={raid.puzzle.par()}/>
+  }
+}
+
+view Caught(kind: Kind) {
+  <section class="panel verdict" role="alert">
+    <h2>"Busted!"</h2>
+    <p>"The {kind.label.lower_ascii()} fell out and woke the camper."</p>
+    <footer>
+      <button on.click={commands.run(:restart)}>"Start over"</button>
+      <button class="primary" autofocus on.click={commands.run(:undo)}>"Take it back"</button>
+    </footer>
+  </section>
+}
+
+view Feast(tugs: Int, par: Int) {
+  live next: Int? = if raid.number + 1 < puzzles.size {
+    raid.number + 1
+  } else {
+    progress.first_unraided
+  }
+
+  <section class="panel verdict" role="alert">
+    <div class="rating"><Stars count={stars_for(tugs, par)}/></div>
+    <h2>
+      if tugs <= par { "A perfect heist!" } else { "Delicious!" }
+    </h2>
+    <p>"That took {tugs.with_noun("tug", "tugs")}, and par is {par}."</p>
+    if @next is none {
+      <p>"You've raided every bag, for {progress.total_stars} of {3 * puzzles.size} stars."</p>
+    }
+    <footer>
+      <button autofocus={@next is none} on.click={commands.run(:restart)}>"Play again"</button>
+      if @next is some(next) {
+        <button class="primary" autofocus on.click={commands.run(:open(next))}>"Next bag"</button>
+      }
+    </footer>
+  </section>
+}
