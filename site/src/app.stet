@@ -1,5 +1,6 @@
 import widgets/shortcuts
-import ./commands { Controls }
+import ./commands { Controls, Menu }
+import ./dialogs { Dialogs }
 import ./panels { Briefing, PackingList, Scales }
 import ./stage { Stage }
 import ./verdict { Verdict }
@@ -13,11 +14,13 @@ view Page() {
   >
     <header>
       <h1>"Raccoon "<span>"and the Zippers"</span></h1>
+      <Menu/>
     </header>
     <Briefing/>
     <div class="scene"><Stage/><Verdict/></div>
     <Scales/>
     <PackingList/>
     <Controls/>
+    <Dialogs/>
   </main>
 }

@@ -1,6 +1,8 @@
 .controls { grid-area: controls; z-index: 1; display: flex; gap: 0.4rem }
 .controls button { flex: 1; min-height: 2.75rem; padding-inline: 0.4rem }
 
+.menu { display: flex; gap: 0.4rem }
+
 button { border: 1px solid var(--panel-edge); background: var(--panel); color: var(--cream) }
 button:hover:enabled { border-color: var(--gold) }
 button:disabled { color: rgb(185 196 226 / 0.45); opacity: 1 }

@@ -4,23 +4,30 @@ import widgets/shortcuts
 import ./paw
 import ./raid
 
-pub type Command = put_back | undo | restart | open(number: Int)
+pub type Topic = bags | help
+pub type Command = put_back | undo | restart | open(number: Int) | show(Topic)
 
 pub const all: List<shortcuts.Command<Command>> = [
   shortcuts.Command { id: Command.put_back, label: "Put a held opening back", keys: "escape" },
   shortcuts.Command { id: Command.undo, label: "Undo", keys: "z" },
   shortcuts.Command { id: Command.restart, label: "Restart", keys: "r" },
+  shortcuts.Command { id: Command.show(:bags), label: "Choose a bag", keys: "b" },
+  shortcuts.Command { id: Command.show(:help), label: "How to play", keys: "?" },
 ]
+
+pub var open_dialog: Topic? = none
 
 pub fn run(command: Command) {
   // A zipper that stayed held might belong to a bag that's no longer there.
   paw.cancel()
+  @open_dialog = none
 
   match command {
     :put_back => return
     :undo => raid.take_back()
     :restart => raid.restart()
     :open(number) => raid.open(number)
+    :show(topic) => @open_dialog = topic
   }
 }
 
@@ -31,6 +38,15 @@ pub view Controls() {
     </button>
     <button disabled={raid.attempt.tugs == 0} on.click={run(:restart)}>
       <Icon name={icons.rotate_ccw}/>"Restart"
+    </button>
+  </div>
+}
+
+pub view Menu() {
+  <div class="menu">
+    <button on.click={run(:show(:bags))}><Icon name={icons.backpack}/>"Bags"</button>
+    <button class="icon" aria-label="How to play" on.click={run(:show(:help))}>
+      <Icon name={icons.circle_question_mark}/>
     </button>
   </div>
 }

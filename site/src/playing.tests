@@ -1,5 +1,5 @@
 // Steps and questions that the page tests share.
-import test_tabs { BrowserTab, becomes_true, css, open_tab }
+import test_tabs { BrowserTab, becomes_true, css, open_tab, role }
 
 pub const gold = "The gold zipper"
 pub const blue = "The blue zipper"
@@ -33,3 +33,8 @@ pub fn marshmallows_inside(tab: BrowserTab) -> Int { tab.count(css(".packed-mars
 
 // The tugs, the par and the marshmallows eaten.
 pub fn score(tab: BrowserTab) -> List<Text> { tab.texts(css("#tugs, #par, #eaten")) }
+
+pub fn choose_bag(tab: BrowserTab, name: Str) {
+  tab.click("Bags")
+  tab.click(role(:button, name))
+}
