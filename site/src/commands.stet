@@ -5,12 +5,13 @@ import ./paw
 import ./raid
 
 pub type Topic = bags | help
-pub type Command = put_back | undo | restart | open(number: Int) | show(Topic)
+pub type Command = put_back | undo | restart | hint | open(number: Int) | show(Topic)
 
 pub const all: List<shortcuts.Command<Command>> = [
   shortcuts.Command { id: Command.put_back, label: "Put a held opening back", keys: "escape" },
   shortcuts.Command { id: Command.undo, label: "Undo", keys: "z" },
   shortcuts.Command { id: Command.restart, label: "Restart", keys: "r" },
+  shortcuts.Command { id: Command.hint, label: "Hint", keys: "h" },
   shortcuts.Command { id: Command.show(:bags), label: "Choose a bag", keys: "b" },
   shortcuts.Command { id: Command.show(:help), label: "How to play", keys: "?" },
 ]
@@ -26,6 +27,7 @@ pub fn run(command: Command) {
     :put_back => return
     :undo => raid.take_back()
     :restart => raid.restart()
+    :hint => raid.ask_for_hint()
     :open(number) => raid.open(number)
     :show(topic) => @open_dialog = topic
   }
@@ -38,6 +40,9 @@ pub view Controls() {
     </button>
     <button disabled={raid.attempt.tugs == 0} on.click={run(:restart)}>
       <Icon name={icons.rotate_ccw}/>"Restart"
+    </button>
+    <button disabled={not raid.is_ready} on.click={run(:hint)}>
+      <Icon name={icons.lightbulb}/>"Hint"
     </button>
   </div>
 }

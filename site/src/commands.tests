@@ -1,5 +1,5 @@
-import test_tabs { wait }
-import ./playing { blue, gold, hold_at, notch, open_game, score, tug }
+import test_tabs { css, wait }
+import ./playing { blue, choose_bag, gold, hold_at, notch, open_game, score, tug }
 
 with test_tabs
 
@@ -24,4 +24,33 @@ test "a restart drops what's held, and can be undone even if it's done twice" {
   expect score(tab) == ["0", "2", "0/5"] and notch(tab, gold) == 17
   tab.click("Undo")
   expect score(tab) == ["1", "2", "1/5"]
+}
+
+test "a hint marks the place where the ring should go, and following it wins" {
+  tab = open_game()
+  choose_bag(tab, "Half and Half")
+  expect tab.count(css(".hint")) == 0
+  tab.click("Hint")
+  expect tab.texts(css(".tip")) == ["Slide the gold opening 9 notches, to the white mark."]
+  mark = tab.attribute(css(".hint circle"), "transform")
+  tug(tab, gold, 9)
+  expect tab.attribute(css(".pull"), "transform") == mark and tab.count(css(".hint")) == 0
+  expect tab.is_visible("That took 1 tug, and par is 1.") and tab.is_disabled("Hint")
+}
+
+test "a new player is shown the first tug" {
+  tab = open_game()
+  expect tab.count(css(".hint")) == 1
+  tug(tab, gold, 8)
+  expect tab.count(css(".hint")) == 0
+}
+
+test "a hint that finds no way says to undo, and then finds one" {
+  tab = open_game()
+  choose_bag(tab, "Mind the Kettle")
+  tug(tab, gold, 11)
+  tab.press("h")
+  expect tab.has_text(css(".tip"), "Undo, and ask again.") and tab.count(css(".hint")) == 0
+  for key in ["z", "h"] { tab.press(key) }
+  expect tab.texts(css(".tip")) == ["Slide the blue opening 12 notches, to the white mark."]
 }

@@ -1,5 +1,6 @@
 // The words and figures around the picture.
 import ./art/item_art { ItemArt }
+import ./art/zipper_art { tape_of }
 import ./balance { weigh }
 import ./camera { tilt_degrees }
 import ./item { Kind }
@@ -11,7 +12,7 @@ pub view Briefing() {
 
   <section class="panel briefing" aria-label="This bag">
     <h2><small>"Bag {raid.number + 1} "</small>{raid.puzzle.name}</h2>
-    <p class="tip" role="status">{raid.puzzle.tip}</p>
+    <p class="tip" role="status">{tip()}</p>
     <dl>
       <div><dt>"Tugs"</dt><dd id="tugs">"{raid.attempt.tugs}"</dd></div>
       <div><dt>"Par"</dt><dd id="par">"{raid.puzzle.par()}"</dd></div>
@@ -21,6 +22,19 @@ pub view Briefing() {
       </div>
     </dl>
   </section>
+}
+
+fn tip() -> Text {
+  match raid.hint {
+    none => raid.puzzle.tip
+    some(:go_back) =>
+      "The raccoon can't see a way from here, though there may be one. Undo, and ask again."
+    some(:make(tug)) => {
+      notches =
+        (tug.notch - raid.bag.seams.zippers[tug.zipper].notch).abs().with_noun("notch", "notches")
+      "Slide the {tape_of(tug.zipper).label} opening {notches}, to the white mark."
+    }
+  }
 }
 
 pub view Scales() {

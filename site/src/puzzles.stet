@@ -4,13 +4,13 @@ import ./puzzle { Puzzle }
 pub const puzzles: List<Puzzle> = [
   Puzzle {
     name: "Midnight Snack",
-    tip: "Drag a zipper's ring to slide its opening under the marshmallows, and let go. The pot is too wide to follow.",
+    tip: "Drag a ring to slide its opening under the marshmallows. Get them all out, and keep the noisy pot in.",
     pattern: [:zipped(2, 17, [(-222, 200), (-90, 320), (90, 320), (222, 200)]), :hem(2, 10, -6, 6)],
     contents: [
       (:pot, -80, 235), (:marshmallow, -10, 290), (:marshmallow, 30, 290), (:marshmallow, 70, 280),
       (:marshmallow, 10, 250), (:marshmallow, -70, 500),
     ],
-    route: [(1, 1), (0, 8)],
+    route: [(0, 8), (1, 1)],
   },
   Puzzle {
     name: "Mind the Kettle",

@@ -1,14 +1,6 @@
+import ./advice { every_tug }
 import ./bag { Bag, Tug }
 import ./puzzle { after_tug, outcome_of }
-
-fn every_tug(bag: Bag) -> List<Tug> {
-  var tugs = List<Tug>()
-  for i, zipper in bag.seams.zippers {
-    for notch in 0..=zipper.last_notch() { tugs.push(Tug { zipper: i, notch }) }
-  }
-
-  tugs.filter(tug => bag.can_tug(tug))
-}
 
 fn can_win_within(bag: Bag, tugs: Int) -> Bool {
   if tugs == 0 or outcome_of(bag) != :undecided { return outcome_of(bag) == :feast }

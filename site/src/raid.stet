@@ -1,5 +1,6 @@
 // The state of the raid that's being played.
 import extra/undo
+import ./advice { Advice, advise }
 import ./attempt { Attempt }
 import ./bag { Tug }
 import ./progress
@@ -9,6 +10,7 @@ import ./tumble { step_seconds }
 
 pub var number: Int = progress.first_unraided else 0
 pub var attempt = Attempt(puzzles[@number].hang())
+pub var hint: Advice? = none
 var history = undo.History<Attempt>.new()
 
 pub live puzzle = puzzles[@number]
@@ -17,24 +19,42 @@ pub live bag = @attempt.bag
 pub live outcome = outcome_of(@bag)
 pub live is_ready = @attempt.is_ready()
 
+// A new player is shown the first tug without having to ask.
+pub live marked_tug: Tug? = match @hint {
+  some(:make(tug)) => tug
+  none if @number == 0 and @attempt.tugs == 0 and progress.total_stars == 0 => @puzzle.solution()[0]
+  else => none
+}
+
 pub fn open(number: Int) {
   @number = number
   @attempt = Attempt(puzzles[number].hang())
   @history.clear()
+  @hint = none
 }
 
 pub fn pull(tug: Tug) {
   before = @attempt
-  if @attempt.tug(tug) { @history.record(before) }
+  if not @attempt.tug(tug) { return }
+  @history.record(before)
+  @hint = none
 }
 
-pub fn take_back() { @history.undo(edit @attempt) }
+pub fn take_back() {
+  @history.undo(edit @attempt)
+  @hint = none
+}
 
 // A restart can be undone, as a tug can.
 pub fn restart() {
   if @attempt.tugs == 0 { return }
   @history.record(@attempt)
   @attempt = Attempt(@puzzle.hang())
+  @hint = none
+}
+
+pub fn ask_for_hint() {
+  if @is_ready and @hint is none { @hint = advise(@bag, @puzzle.solution()) }
 }
 
 fn step() {

@@ -1,6 +1,7 @@
 // The picture that the game is played in.
 import ./art/bag_art { Cloth, Rope }
 import ./art/campsite { Campsite }
+import ./art/hint_art { HintArt }
 import ./art/item_art { ItemArt }
 import ./art/paths { placed }
 import ./art/zipper_art { ZipperArt, stretch, tape_of }
@@ -46,6 +47,9 @@ view HangingBag() {
     <Cloth stitches={raid.bag.seams.stitches}/>
     for i, zipper in raid.bag.seams.zippers key i {
       <ZipperControl number={i} zipper={zipper}/>
+    }
+    if raid.marked_tug is some(tug) {
+      <HintArt zipper={raid.bag.seams.zippers[tug.zipper]} notch={tug.notch}/>
     }
     for i, item in raid.bag.items key i {
       if item.has_fallen { continue }

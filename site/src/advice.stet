@@ -1,0 +1,35 @@
+// Finds a hint. A full search would keep the player waiting, so this only tries a few likely plans,
+// and plays each one out before it recommends it.
+import ./bag { Bag, Tug }
+import ./puzzle { after_tug, outcome_of }
+
+pub type Advice = make(Tug) | go_back
+
+// The plans are every single tug, and then each ending of the known route, shortest first.
+pub fn advise(bag: Bag, route: [Tug]) -> Advice {
+  for tug in every_tug(bag) {
+    if wins(bag, [tug]) { return :make(tug) }
+  }
+
+  for first in reverse 0..route.size {
+    if bag.can_tug(route[first]) and wins(bag, route[first..]) { return :make(route[first]) }
+  }
+
+  :go_back
+}
+
+pub fn every_tug(bag: Bag) -> List<Tug> {
+  var tugs = List<Tug>()
+  for i, zipper in bag.seams.zippers {
+    for notch in 0..=zipper.last_notch() { tugs.push(Tug { zipper: i, notch }) }
+  }
+
+  tugs.filter(tug => bag.can_tug(tug))
+}
+
+// A tug is skipped if its opening is already there, as when the player has made it out of order.
+fn wins(bag: Bag, plan: [Tug]) -> Bool {
+  tug = plan.first() else return outcome_of(bag) == :feast
+  next = after_tug(bag, tug) else return wins(bag, plan[1..])
+  wins(next, plan[1..])
+}
