@@ -3,15 +3,17 @@ import icons { Icon }
 import widgets/shortcuts
 import ./paw
 import ./raid
+import ./sound
 
 pub type Topic = bags | help
-pub type Command = put_back | undo | restart | hint | open(number: Int) | show(Topic)
+pub type Command = put_back | undo | restart | hint | mute | open(number: Int) | show(Topic)
 
 pub const all: List<shortcuts.Command<Command>> = [
   shortcuts.Command { id: Command.put_back, label: "Put a held opening back", keys: "escape" },
   shortcuts.Command { id: Command.undo, label: "Undo", keys: "z" },
   shortcuts.Command { id: Command.restart, label: "Restart", keys: "r" },
   shortcuts.Command { id: Command.hint, label: "Hint", keys: "h" },
+  shortcuts.Command { id: Command.mute, label: "Sound on or off", keys: "m" },
   shortcuts.Command { id: Command.show(:bags), label: "Choose a bag", keys: "b" },
   shortcuts.Command { id: Command.show(:help), label: "How to play", keys: "?" },
 ]
@@ -28,6 +30,7 @@ pub fn run(command: Command) {
     :undo => raid.take_back()
     :restart => raid.restart()
     :hint => raid.ask_for_hint()
+    :mute => sound.toggle()
     :open(number) => raid.open(number)
     :show(topic) => @open_dialog = topic
   }
@@ -50,6 +53,13 @@ pub view Controls() {
 pub view Menu() {
   <div class="menu">
     <button on.click={run(:show(:bags))}><Icon name={icons.backpack}/>"Bags"</button>
+    <button
+      class="icon"
+      aria-label={if sound.is_on { "Mute" } else { "Unmute" }}
+      on.click={run(:mute)}
+    >
+      <Icon name={if sound.is_on { icons.volume_2 } else { icons.volume_x }}/>
+    </button>
     <button class="icon" aria-label="How to play" on.click={run(:show(:help))}>
       <Icon name={icons.circle_question_mark}/>
     </button>

@@ -54,3 +54,12 @@ test "a hint that finds no way says to undo, and then finds one" {
   for key in ["z", "h"] { tab.press(key) }
   expect tab.texts(css(".tip")) == ["Slide the blue opening 12 notches, to the white mark."]
 }
+
+test "muting lasts through a reload" {
+  tab = open_game()
+  tab.click("Mute")
+  tab.reload()
+  expect tab.is_visible("Unmute")
+  tab.press("m")
+  expect tab.is_visible("Mute")
+}

@@ -3,6 +3,7 @@
 import ./art/zipper_art { ring_position }
 import ./bag { Tug }
 import ./raid
+import ./sound
 import ./vector { Vector }
 import ./zipper { Zipper }
 
@@ -68,7 +69,7 @@ pub fn drag(id: Int, point: Vector) {
   if @grip is some(grip) and grip.holder is :pointer(holder, offset) and holder == id {
     zipper = @zippers[grip.zipper]
     place = (zipper.distance_along(point) - offset).clamp(0.0, F64(zipper.last_notch()))
-    @grip = Grip { ..grip, place }
+    move_to(Grip { ..grip, place })
   }
 }
 
@@ -78,7 +79,13 @@ pub fn is_held_by_keys() -> Bool { @grip?.holder is some(:keys) }
 pub fn nudge(zipper: Int, notches: Int) {
   if not raid.is_ready or @grip?.holder is some(:pointer(_, _)) { return }
   notch = (notch_of(zipper) + notches).clamp(0, @zippers[zipper].last_notch())
-  @grip = Grip { zipper, place: F64(notch), holder: :keys }
+  move_to(Grip { zipper, place: F64(notch), holder: :keys })
+}
+
+fn move_to(grip: Grip) {
+  before = notch_of(grip.zipper)
+  @grip = grip
+  if notch_of(grip.zipper) != before { sound.play(:tooth) }
 }
 
 pub fn let_go() {

@@ -3,9 +3,11 @@ import extra/undo
 import ./advice { Advice, advise }
 import ./attempt { Attempt }
 import ./bag { Tug }
+import ./noises { noises_between }
 import ./progress
 import ./puzzle { outcome_of }
 import ./puzzles { puzzles }
+import ./sound
 import ./tumble { step_seconds }
 
 pub var number: Int = progress.first_unraided else 0
@@ -59,8 +61,13 @@ pub fn ask_for_hint() {
 
 fn step() {
   if @attempt.bag.is_settled { return }
+  before = @attempt.bag.items
   @attempt.step()
-  if outcome_of(@attempt.bag) == :feast { progress.add_win(@puzzle, @attempt.tugs) }
+  for noise in noises_between(before, @attempt.bag.items) { sound.play(noise) }
+  if outcome_of(@attempt.bag) == :feast {
+    progress.add_win(@puzzle, @attempt.tugs)
+    sound.play(:fanfare)
+  }
 }
 
 task tumble_until_settled {
