@@ -1,4 +1,4 @@
-import test_tabs { css, wait }
+import test_tabs { css, open_tab, wait }
 import ./playing { blue, choose_bag, gold, hold_at, notch, open_game, score, tug }
 
 with test_tabs
@@ -55,8 +55,12 @@ test "a hint that finds no way says to undo, and then finds one" {
   expect tab.texts(css(".tip")) == ["Slide the blue opening 12 notches, to the white mark."]
 }
 
-test "muting lasts through a reload" {
-  tab = open_game()
+test "a raid can be played with the sound on, and muting lasts through a reload" {
+  tab = open_tab("/")
+  tab.set_frame_rate(10)
+  choose_bag(tab, "Half and Half")
+  tug(tab, gold, 9)
+  expect tab.is_visible("A perfect heist!")
   tab.click("Mute")
   tab.reload()
   expect tab.is_visible("Unmute")

@@ -1,11 +1,14 @@
 // Steps and questions that the page tests share.
-import test_tabs { BrowserTab, becomes_true, css, open_tab, role }
+import test_tabs { BrowserTab, becomes_true, css, open_blank_tab, role }
 
 pub const gold = "The gold zipper"
 pub const blue = "The blue zipper"
 
+// The game is muted, since a test with sound has to run in Chromium, which is much slower.
 pub fn open_game() -> BrowserTab {
-  tab = open_tab("/")
+  tab = open_blank_tab()
+  tab.store(:local, "muted", "true")
+  tab.visit("/")
   tab.set_frame_rate(10)
   tab
 }
