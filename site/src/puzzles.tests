@@ -13,6 +13,9 @@ fn can_win_within(bag: Bag, tugs: Int) -> Bool {
 
 expect Set.of(puzzles.map(puzzle => puzzle.name)).size == puzzles.size
 
+// The raccoon counts on this, to know where to wait.
+expect puzzles.all(puzzle => puzzle.pattern.last() is some(:hem(_, _, _, _)))
+
 test "each bag starts full and still, and its route wins on the last tug" {
   puzzle = puzzles[each(0..puzzles.size)]
   var bag = puzzle.hang()

@@ -1,5 +1,7 @@
+import json
 import test_tabs { css, open_blank_tab }
-import ./playing { blue, gold, notch, open_game, score, tug }
+import ./playing { blue, gold, choose_bag, notch, open_game, score, tug }
+import ./records { Records }
 
 with test_tabs
 
@@ -47,4 +49,23 @@ test "records that can't be read leave a new game" {
   tab.store(:local, "records", "marshmallow")
   tab.visit("/")
   expect score(tab) == ["0", "2", "0/5"]
+}
+
+test "the last bag leads back to one that was skipped, or else ends the game" {
+  is_one_skipped = each(true, false)
+  var saved = Records {}
+  for i, puzzle in puzzles[..15] {
+    if not (is_one_skipped and i == 3) { saved.add_win(puzzle.name, puzzle.par() + 1) }
+  }
+
+  tab = open_game()
+  tab.store(:local, "records", json.encode(saved))
+  choose_bag(tab, "Raccoon-Proof")
+  for (zipper, to) in puzzles[15].route { tug(tab, css("#zipper-{zipper}"), to) }
+  expect score(tab) == ["5", "5", "9/9"]
+  expect tab.is_visible("You've raided every bag, for 33 of 48 stars.") != is_one_skipped
+  if is_one_skipped {
+    tab.click("Next bag")
+    expect tab.texts(css(".briefing h2")) == ["Bag 4 Ballast"]
+  }
 }
