@@ -7,7 +7,7 @@ test "the first bag is drawn with its contents, leaning toward the pot" {
   tab = open_game()
   expect marshmallows_inside(tab) == 5 and tab.count(css(".packed-pot")) == 1
   expect tab.count(css(".pull")) == 2 and tab.count(css(".slider")) == 4
-  expect tab.attribute(css(".bag"), "transform") == "rotate(-11.00)"
+  expect tab.attribute(css(".bag"), "transform") == "rotate(-10.99)"
 }
 
 // In the first bag, the blue ring hangs at (231, 512), and a marshmallow lies just above (2, 537).

@@ -10,7 +10,7 @@ import ./vector { Vector }
 pub const drop_depth = 630.0
 
 // The bag has settled once its swing has died away, and no item has strayed for this many steps.
-const calm_steps_to_settle = 24
+const calm_steps_to_settle = 60
 const calm_distance = 0.5
 const calm_swing = 4000
 

@@ -7,11 +7,11 @@ test "the score and the scales follow the play" {
   tab = open_game()
   expect score(tab) == ["0", "2", "0/5"]
 
-  // One marshmallow is on the right, and so are 16 g of the one that lies across the middle.
-  expect tab.texts(css(".scales p")) == ["Left 884 g", "Right 66 g"]
+  // One marshmallow is on the right, and so are 17 g of the one that lies across the middle.
+  expect tab.texts(css(".scales p")) == ["Left 883 g", "Right 67 g"]
   tug(tab, blue, 1)
   expect score(tab) == ["1", "2", "1/5"]
-  expect tab.texts(css(".scales .heavier")) == ["Left 834 g"]
+  expect tab.texts(css(".scales .heavier")) == ["Left 833 g"]
   expect tab.attribute(css(".beam"), "transform") == tab.attribute(css(".bag"), "transform")
 }
 

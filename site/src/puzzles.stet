@@ -144,7 +144,7 @@ pub const puzzles: List<Puzzle> = [
       (:marshmallow, 30, 140), (:marshmallow, -120, 290), (:cup, -50, 290),
       (:marshmallow, -95, 210), (:kettle, 135, 300),
     ],
-    route: [(0, 12), (1, 15), (2, 8), (1, 8)],
+    route: [(1, 8), (1, 17), (0, 13), (2, 10)],
   },
   Puzzle {
     name: "Rolling Hills",
@@ -160,7 +160,7 @@ pub const puzzles: List<Puzzle> = [
       (:marshmallow, -95, 170), (:kettle, 185, 145), (:marshmallow, 50, 135),
       (:marshmallow, 55, 190), (:melon, 45, 295),
     ],
-    route: [(1, 13), (0, 4), (1, 9), (3, 9)],
+    route: [(1, 16), (1, 11), (0, 4), (0, 10), (3, 7)],
   },
   Puzzle {
     name: "Side Door",
@@ -223,7 +223,7 @@ pub const puzzles: List<Puzzle> = [
       (:kettle, -80, 275), (:marshmallow, -195, 255), (:marshmallow, 110, 315), (:cup, 170, 265),
       (:marshmallow, 70, 275), (:apple, -65, 435),
     ],
-    route: [(1, 9), (0, 11), (3, 11), (3, 3), (1, 0)],
+    route: [(1, 9), (3, 1), (0, 11), (1, 4)],
   },
   Puzzle {
     name: "Raccoon-Proof",

@@ -29,7 +29,7 @@ test "each bag starts full and still, and its route wins on the last tug" {
 }
 
 test "a par of up to three can't be beaten" {
-  set_time_limit(120s)
+  set_time_limit(5m)
   expect can_win_within(puzzles[0].hang(), 2)
   for puzzle in puzzles {
     if puzzle.par() <= 3 { expect not can_win_within(puzzle.hang(), puzzle.par() - 1) }

@@ -24,6 +24,9 @@ const top_rolling_speed = 190.0
 const rolling_friction = 30.0
 const rolling_drag = 1.2
 
+// Anything slower sticks. Otherwise an item could creep too slowly for the bag to notice.
+const slowest_roll = 0.5
+
 // `normal` points toward `item`, from `other` or else from a wall. `gap` is negative for an
 // overlap.
 data Contact { item: Int, other: Int?, normal: Vector, gap: F64, impulse: F64 = 0.0 }
@@ -148,6 +151,7 @@ fn next_through(zipper: Zipper, items: [Item]) -> Int? {
 fn roll(edit motion: Motion, item: Item, normal: Vector) {
   speed = motion.velocity.length()
   slowed = speed - (rolling_friction + rolling_drag * speed) * step_seconds
-  motion.velocity = motion.velocity.limited_to(slowed.clamp(0.0, top_rolling_speed))
+  allowed = if speed < slowest_roll { 0.0 } else { min(slowed, top_rolling_speed) }
+  motion.velocity = motion.velocity.limited_to(allowed)
   motion.spin = normal.cross(motion.velocity) / item.radius()
 }

@@ -1,0 +1,39 @@
+// Plays the real bags at random, and checks the physics by what a player would see.
+import random
+import ./advice { every_tug }
+import ./bag { Bag }
+import ./puzzle { after_tug }
+import ./puzzles { puzzles }
+
+fn expect_no_overlaps(bag: Bag) {
+  inside = bag.items.filter(item => not item.has_fallen)
+  for i, item in inside {
+    expect bag.seams.walls().all(wall => wall.distance_to(item.position) >= item.radius())
+    for other in inside[..i] {
+      expect item.position.distance_to(other.position) > item.radius() + other.radius() - 2.0
+    }
+  }
+}
+
+// If a bag has really settled, setting it going again changes next to nothing.
+fn expect_at_rest(bag: Bag) {
+  expect bag.steps_since_tug < 15 * steps_a_second
+  var again = Bag(bag.seams, bag.items)
+  again.settle()
+  for i, item in bag.items {
+    expect item.position.distance_to(again.items[i].position) < 2.0
+  }
+}
+
+test "after any tugs, things are at rest, don't overlap, and have only left if they fit the hem" {
+  set_time_limit(120s)
+  var bag = puzzles[each(0..puzzles.size)].hang(), rng = random.new(u64(each(1..=3)))
+  hem = bag.seams.zippers[bag.seams.zippers.size - 1]
+  for _ in 0..15 {
+    tugs = every_tug(bag)
+    bag = after_tug(bag, tugs[rng.below(tugs.size)]) else panic("the tug was refused")
+    expect_no_overlaps(bag)
+    expect_at_rest(bag)
+    expect bag.items.all(item => not item.has_fallen or item.kind.width <= 25 * hem.span)
+  }
+}
