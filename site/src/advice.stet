@@ -1,7 +1,7 @@
 // Finds a hint. A full search would keep the player waiting, so this only tries a few likely plans,
 // and plays each one out before it recommends it.
 import ./bag { Bag, Tug }
-import ./puzzle { after_tug, outcome_of }
+import ./puzzle { outcome_of }
 
 pub type Advice = make(Tug) | go_back
 
@@ -28,8 +28,11 @@ pub fn every_tug(bag: Bag) -> List<Tug> {
 }
 
 // A tug is skipped if its opening is already there, as when the player has made it out of order.
-fn wins(bag: Bag, plan: [Tug]) -> Bool {
-  tug = plan.first() else return outcome_of(bag) == :feast
-  next = after_tug(bag, tug) else return wins(bag, plan[1..])
-  wins(next, plan[1..])
+fn wins(start: Bag, plan: [Tug]) -> Bool {
+  var bag = copy start
+  for tug in plan {
+    if bag.tug(tug) { bag.settle() }
+  }
+
+  outcome_of(bag) == :feast
 }

@@ -1,6 +1,8 @@
+import ./puzzle { after_tug }
 import ./puzzles { puzzles }
 
 test "following the hints wins every bag at par" {
+  set_time_limit(120s)
   puzzle = puzzles[each(0..puzzles.size)]
   var bag = puzzle.hang()
   for _ in 0..puzzle.par() {

@@ -22,6 +22,8 @@ h1 span { display: block; color: var(--gold); font-size: 0.6em; font-style: ital
       "title scene" "briefing scene" "controls scene" "scales scene" minmax(0, 1fr)
       / 19rem minmax(0, 1fr);
   }
+
+  .scene { margin: 0 }
 }
 
 @media (orientation: landscape) and (min-width: 1100px) {

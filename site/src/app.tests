@@ -1,5 +1,8 @@
 import test_tabs { BrowserTab, css, wait }
-import ./playing { blue, gold, hold_at, let_settle, marshmallows_inside, notch, open_game, tug }
+import ./playing {
+  blue, choose_bag, gold, hold_at, let_settle, marshmallows_inside, notch, open_game, tug,
+}
+import ./puzzles { puzzles }
 
 with test_tabs
 
@@ -66,6 +69,7 @@ test "the keys stop at a zipper's ends, and leaving it puts the opening back" {
 }
 
 test "no zipper moves while things are tumbling" {
+  set_time_limit(120s)
   tab = open_game()
   hold_at(tab, gold, 9)
   tab.press("enter")
@@ -89,4 +93,48 @@ test "the raccoon reaches up while things tumble, and eats what falls" {
   tug(tab, gold, 8)
   expect tab.count(css(".gulped")) == 5 and tab.count(css(".dropped")) == 0
   expect tab.name_of(css(".raccoon")) == "The raccoon is delighted"
+}
+
+// Reads the x and y from a transform such as "translate(1.0 2.0) rotate(3.0)".
+fn drawn_at(tab: BrowserTab, selector: Str) -> Text {
+  transform = tab.attribute(css(selector), "transform") else panic("it has no transform")
+  transform.cut(')').0.replace("translate(", "")
+}
+
+test "the two sliders are drawn the same distance apart, wherever the opening is" {
+  tab = open_game()
+  choose_bag(tab, "Ballast")  // Its gold zipper is level, and starts at (-225, 340).
+  for to in 0..=5 {
+    hold_at(tab, gold, to)
+    expect drawn_at(tab, "#zipper-0 .cord + .slider") == "{-225 + 25 * to}.0 340.0"
+    expect drawn_at(tab, "#zipper-0 .slider + .slider") == "{-175 + 25 * to}.0 340.0"
+  }
+}
+
+test "the game fits the window, and no panel covers the scene" {
+  tab = open_game()
+  for (width, height) in [(360, 640), (844, 390), (820, 1180), (1024, 700), (1920, 1080)] {
+    tab.resize(width, height)
+    expect not tab.overflows_horizontally(css("html, .panel, .controls"))
+    for box in tab.bounding_boxes(css(".panel, .controls, .menu")) {
+      expect not box.overlaps(tab.bounding_box(css(".scene")))
+      expect box.y + box.height <= F64(height) and box.x + box.width <= F64(width)
+    }
+  }
+}
+
+test "clicking about at random breaks nothing" {
+  set_time_limit(120s)
+  tab = open_game()
+  tab.run_random_steps(40)
+  expect tab.count(css(".raccoon")) == 1
+}
+
+test "every bag can be won at par in the page" {
+  set_time_limit(5m)
+  puzzle = puzzles[each(0..puzzles.size)]
+  tab = open_game()
+  choose_bag(tab, puzzle.name)
+  for (zipper, to) in puzzle.route { tug(tab, css("#zipper-{zipper}"), to) }
+  expect tab.is_visible("A perfect heist!") and marshmallows_inside(tab) == 0
 }

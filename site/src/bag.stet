@@ -29,7 +29,7 @@ pub type Bag {
   walls: List<Link>,
   // Where the items were when they last stirred, which was `calm_steps` ago.
   stirred: List<Item>,
-  calm_steps: Int = 0,
+  pub readonly calm_steps: Int = 0,
   pub readonly steps_since_tug: Int = 0,
 }
   claim if @is_settled { @tilt == weigh(@items).lean() }

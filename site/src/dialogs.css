@@ -18,4 +18,4 @@ li + li { margin-top: 0.3rem }
 
 .choice:hover { background: rgb(255 255 255 / 0.1) }
 .choice[aria-current="true"] { border-color: var(--gold) }
-.thumbnail { width: 4.5rem; height: 4.5rem; fill: none; stroke-width: 20; stroke-linecap: round }
+.thumbnail { width: 4rem; height: 4rem; fill: none; stroke-width: 20; stroke-linecap: round }

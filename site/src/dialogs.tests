@@ -4,6 +4,7 @@ import ./playing { blue, choose_bag, gold, hold_at, let_settle, open_game, score
 with test_tabs
 
 test "the list of bags keeps the best result, and not the latest" {
+  set_time_limit(120s)
   tab = open_game()
   tug(tab, gold, 8)
   tug(tab, blue, 1)

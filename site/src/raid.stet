@@ -10,6 +10,9 @@ import ./puzzles { puzzles }
 import ./sound
 import ./tumble { step_seconds }
 
+const fastest_pace = 4.0
+const steps_to_look_still = 12
+
 pub var number: Int = progress.first_unraided else 0
 pub var attempt = Attempt(puzzles[@number].hang())
 pub var hint: Advice? = none
@@ -70,6 +73,12 @@ fn step() {
   }
 }
 
+// A long tumble is dull to wait for, and so is a bag that already looks still, so both are hurried.
+fn pace() -> F64 {
+  if @bag.calm_steps >= steps_to_look_still { return fastest_pace }
+  (F64(@bag.steps_since_tug) * step_seconds / 2.0).clamp(1.0, fastest_pace)
+}
+
 task tumble_until_settled {
   run while not @bag.is_settled
 
@@ -78,7 +87,7 @@ task tumble_until_settled {
     now = await Window.next_frame()
 
     // A hidden tab gets no frames, so a long gap counts as a short one.
-    seconds_owed += min(now - last_frame, 100.0) / 1000.0
+    seconds_owed += pace() * min(now - last_frame, 100.0) / 1000.0
     last_frame = now
     while seconds_owed >= step_seconds {
       step()

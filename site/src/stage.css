@@ -8,7 +8,8 @@
   -webkit-tap-highlight-color: transparent;
 }
 
-.zipper { outline: none }
+/* The look would dim a zipper whenever it's aria-disabled, which is during every tumble. */
+.zipper { outline: none; opacity: 1; cursor: default }
 .ready .zipper { cursor: grab; --halo: 0.2 }
 .ready:not(.holding) .zipper:hover, .ready .zipper.held { --halo: 0.5 }
 .holding, .holding .zipper { cursor: grabbing }

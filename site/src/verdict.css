@@ -17,6 +17,7 @@ h2 { font: 700 1.9rem/1.1 var(--font-heading) }
 .rating { display: flex; justify-content: center; font-size: 3rem }
 footer { display: flex; gap: 0.5rem; justify-content: center; margin-top: 0.5rem }
 button { min-height: 2.75rem }
+button:not(.primary) { border-color: var(--panel-edge); background: rgb(255 255 255 / 0.06) }
 
 /* The card holds back for a moment, so that the player sees what happened first. */
 @keyframes arrive {

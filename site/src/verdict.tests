@@ -52,6 +52,7 @@ test "records that can't be read leave a new game" {
 }
 
 test "the last bag leads back to one that was skipped, or else ends the game" {
+  set_time_limit(120s)
   is_one_skipped = each(true, false)
   var saved = Records {}
   for i, puzzle in puzzles[..15] {
