@@ -5,14 +5,14 @@ import ./puzzle { outcome_of }
 
 pub type Advice = make(Tug) | go_back
 
-// The plans are every single tug, and then each ending of the known route, shortest first.
+// The plans are each ending of the known route, shortest first, and then every single tug.
 pub fn advise(bag: Bag, route: [Tug]) -> Advice {
-  for tug in every_tug(bag) {
-    if wins(bag, [tug]) { return :make(tug) }
-  }
-
   for first in reverse 0..route.size {
     if bag.can_tug(route[first]) and wins(bag, route[first..]) { return :make(route[first]) }
+  }
+
+  for tug in every_tug(bag) {
+    if wins(bag, [tug]) { return :make(tug) }
   }
 
   :go_back

@@ -13,3 +13,12 @@ test "following the hints wins every bag at par" {
 
   expect outcome_of(bag) == :feast
 }
+
+test "off the known route, a hint still finds a tug that wins" {
+  // With no route to go by, the first bag has no hint until it's one tug from a win.
+  start = puzzles[0].hang()
+  expect advise(start, []) == :go_back
+  bag = after_tug(start, Tug { zipper: 0, notch: 9 }) else panic("the tug was refused")
+  :make(tug) = advise(bag, []) else panic("there was no hint")
+  expect after_tug(bag, tug) is some(end) and outcome_of(end) == :feast
+}
