@@ -111,6 +111,19 @@ test "the two sliders are drawn the same distance apart, wherever the opening is
   }
 }
 
+test "an item is drawn where it lies" {
+  tab = open_game()
+  choose_bag(tab, "Ballast")
+
+  // The shelf is at y = 340, and a marshmallow's center is its radius and half a seam above that.
+  last_in_row = ".packed-marshmallow:has(+ .packed-melon)"
+  (x, y) = drawn_at(tab, last_in_row).cut(' ')
+  expect y == "319.0"
+
+  // Three more lie between it and the right side, which is at x = 242.5.
+  expect (x.to_float() else panic("not a number")).is_near(242.5 - 21.0 - 3.0 * 36.0, 0.5)
+}
+
 test "the game fits the window, and no panel covers the scene" {
   tab = open_game()
   for (width, height) in [(360, 640), (844, 390), (820, 1180), (1024, 700), (1920, 1080)] {
