@@ -34,9 +34,18 @@ pub type Bag {
 }
   claim if @is_settled { @tilt == weigh(@items).lean() }
   claim @is_settled == (@calm_steps >= calm_steps_to_settle or @steps_since_tug >= longest_settling)
-  claim @steps_since_tug >= 0
+  claim 0 <= @calm_steps <= @steps_since_tug and @stirred.size == @items.size
+
+  // These say what the constants above have to come to: half a second, and fifteen seconds.
+  claim if @is_settled {
+    2 * @calm_steps >= steps_a_second or @steps_since_tug == 15 * steps_a_second
+  }
+  claim if not @is_settled { @steps_since_tug < 15 * steps_a_second }
 
 pub fn Bag.new(take seams: Seams, take items: List<Item>) -> Bag {
+  claim identical(result.seams, seams) and identical(result.items, items)
+  claim result.steps_since_tug == 0
+
   Bag { walls: seams.walls(), tilt: weigh(items).lean(), stirred: items, seams, items }
 }
 
@@ -54,6 +63,7 @@ pub fn Bag.can_tug(self, tug: Tug) -> Bool {
 pub fn Bag.tug(edit self, tug: Tug) -> Bool {
   claim result == old @can_tug(tug)
   claim if result { old @is_settled and not @is_settled } else { identical(self, old self) }
+  claim if result { @steps_since_tug == 0 }
   claim identical(@items, old @items) and identical(@seams.stitches, old @seams.stitches)
   claim @seams.zippers.size == old @seams.zippers.size
   claim every i, before in old @seams.zippers {
@@ -83,7 +93,7 @@ pub fn Bag.step(edit self) {
   claim if @calm_steps > 0 and not old @is_settled {
     @calm_steps == old @calm_steps + 1
       and identical(@stirred, old @stirred)
-      and are_still(@items, @stirred)
+      and every i, item in @items { item.position.distance_to(@stirred[i].position) <= 0.5 }
   }
 
   if @is_settled { return }
@@ -126,7 +136,8 @@ fn next_swing(swing: Int, to_go: Int) -> Int { swing + (36 * to_go - 7 * swing) 
 
 fn are_still(items: [Item], before: [Item]) -> Bool {
   for i, item in items {
-    if item.position.distance_to(before[i].position) > calm_distance { return false }
+    is_still = item.position.distance_to(before[i].position) <= calm_distance
+    if not is_still { return false }
   }
 
   true

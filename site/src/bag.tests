@@ -66,3 +66,17 @@ test "a bag that can't come to rest is stopped after fifteen seconds" {
   bag.settle()
   expect bag.is_settled and bag.steps_since_tug == 1800
 }
+
+test "a bag isn't settled until each kind of item has lain still for half a second" {
+  // The item falls down the middle onto a level floor, so there's no swing to keep the bag going.
+  floor = links_between(joints_along([Vector(-50, 500), Vector(50, 500)]))
+  item = Item { kind: each(Kind.all), position: Vector(0, 0) }
+  var bag = Bag(Seams { stitches: floor, zippers: [] }, [item]), depths = List<F64>()
+  while not bag.is_settled {
+    bag.step()
+    depths.push(bag.items[0].position.y)
+  }
+
+  on_floor = 500.0 - 3.0 - F64(item.kind.width) / 2.0
+  expect depths.count(depth => depth.is_near(on_floor, 0.5)) == 1 + 60
+}
