@@ -46,7 +46,7 @@ pub fn propose_motions(
   })
 
   gives = gives_of(items, zippers)
-  var contacts = find_contacts(items, walls)
+  var contacts = find_contacts(items, walls, zippers)
   for _ in 0..solver_rounds {
     for edit contact in contacts { push_apart(edit contact, gives, edit motions) }
   }
@@ -61,10 +61,20 @@ pub fn propose_motions(
   motions
 }
 
-fn find_contacts(items: [Item], walls: [Link]) -> List<Contact> {
+fn find_contacts(items: [Item], walls: [Link], zippers: [Zipper]) -> List<Contact> {
   var contacts = List<Contact>()
   for i, item in items {
-    if not item.has_fallen { add_wall_contacts(edit contacts, i, item, walls) }
+    if item.has_fallen { continue }
+    first = contacts.size
+    add_wall_contacts(edit contacts, i, item, walls)
+
+    // While something shut is inside an item, the seams won't let it through any opening. So those
+    // have to push back too, or it could be squeezed against one and stick there.
+    if contacts[first..].any(contact => contact.gap < -seam_radius) {
+      for zipper in zippers {
+        add_wall_contacts(edit contacts, i, item, zipper.open_links())
+      }
+    }
   }
 
   for i, item in items {

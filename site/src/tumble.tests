@@ -1,7 +1,7 @@
 // Plays the real bags at random, and checks the physics by what a player would see.
 import random
 import ./advice { every_tug }
-import ./bag { Bag }
+import ./bag { Bag, Tug }
 import ./puzzle { after_tug }
 import ./puzzles { puzzles }
 
@@ -36,4 +36,49 @@ test "after any tugs, things are at rest, don't overlap, and have only left if t
     expect_at_rest(bag)
     expect bag.items.all(item => not item.has_fallen or item.kind.width <= 25 * hem.span)
   }
+}
+
+fn after_tugs(name: Str, tugs: [(Int, Int)]) -> Bag {
+  var bag = (puzzles.first_where(it => it.name == name) else panic("there's no such bag")).hang()
+  for (zipper, notch) in tugs {
+    bag = after_tug(bag, Tug { zipper, notch }) else panic("the tug was refused")
+  }
+
+  bag
+}
+
+test "a marshmallow that's pinched where two zippers cross is squeezed back out" {
+  bag = after_tugs("Patchwork", [(2, 3), (2, each(0, 7))])
+  expect_no_overlaps(bag)
+  expect_at_rest(bag)
+}
+
+// Whether a tug would shut a link inside an item that has a different seam close by.
+fn pinches_in_a_corner(bag: Bag, tug: Tug) -> Bool {
+  var tugged = copy bag
+  expect tugged.tug(tug)
+  own = bag.seams.zippers[tug.zipper].links
+  walls = tugged.seams.walls()
+  bag.items.any(item => {
+    near = walls.filter(wall => wall.distance_to(item.position) < item.radius() + 12.0)
+    near.any(wall => wall.distance_to(item.position) < item.radius())
+      and near.any(wall => not own.has(wall))
+  })
+}
+
+test "a zipper that shuts on an item in a corner leaves nothing sunk" {
+  set_time_limit(5m)
+  var pinches = 0
+  for puzzle in puzzles {
+    start = puzzle.hang()
+    for bag in [start] + every_tug(start).filter_map(tug => after_tug(start, tug)) {
+      for tug in every_tug(bag).filter(it => pinches_in_a_corner(bag, it)) {
+        expect_no_overlaps(after_tug(bag, tug) else panic("the tug was refused"))
+        pinches += 1
+      }
+    }
+  }
+
+  // Otherwise this could pass by finding nothing to try.
+  expect pinches >= 500
 }

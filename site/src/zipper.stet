@@ -20,6 +20,7 @@ pub fn Zipper.of(take links: List<Link>, span: Size, notch: Size) -> Zipper? {
 pub fn Zipper.last_notch(self) -> Int { @links.size - @span }
 pub fn Zipper.opening_length(self) -> Int { @span * link_length }
 pub fn Zipper.is_open(self, link: Int) -> Bool { @notch <= link < @notch + @span }
+pub fn Zipper.open_links(self) -> [Link] { @links[@notch..@notch + @span] }
 
 pub fn Zipper.can_slide_to(self, notch: Int) -> Bool {
   0 <= notch <= @last_notch() and notch != @notch
