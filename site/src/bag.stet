@@ -14,6 +14,12 @@ const calm_steps_to_settle = 60
 const calm_distance = 0.5
 const calm_swing = 4000
 
+// The last of the swing is cut short this early in the calm, since that can set something rolling.
+const calm_steps_to_hang_still = 12
+
+// An item that has drifted this far by the end of the calm, and is still going, is creeping.
+const creep_distance = 0.1
+
 // Once in many thousands of tugs, a wedged pile trembles without end. It's stopped after this long.
 const longest_settling = 15 * steps_a_second
 
@@ -104,7 +110,8 @@ pub fn Bag.step(edit self) {
   @tilt += @swing / steps_a_second
 
   has_swung = (lean - @tilt).abs() < calm_swing and @swing.abs() < 4 * calm_swing
-  if has_swung and are_still(@items, @stirred) {
+  is_creeping = @calm_steps + 1 == calm_steps_to_settle and is_any_creeping(@items, @stirred)
+  if has_swung and are_still(@items, @stirred) and not is_creeping {
     @calm_steps += 1
   } else {
     @calm_steps = 0
@@ -112,10 +119,10 @@ pub fn Bag.step(edit self) {
   }
 
   @steps_since_tug += 1
-  if @calm_steps >= calm_steps_to_settle or @steps_since_tug >= longest_settling {
+  @is_settled = @calm_steps >= calm_steps_to_settle or @steps_since_tug >= longest_settling
+  if @is_settled or @calm_steps >= calm_steps_to_hang_still {
     @tilt = lean
     @swing = 0
-    @is_settled = true
   }
 }
 
@@ -141,6 +148,15 @@ fn are_still(items: [Item], before: [Item]) -> Bool {
   }
 
   true
+}
+
+fn is_any_creeping(items: [Item], before: [Item]) -> Bool {
+  for i, item in items {
+    drift = item.position - before[i].position
+    if drift.length() > creep_distance and drift.dot(item.velocity) > 0.0 { return true }
+  }
+
+  false
 }
 
 // An item stays what it is, and either stays where it is or moves by the rule of gaps.

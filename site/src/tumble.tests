@@ -82,3 +82,18 @@ test "a zipper that shuts on an item in a corner leaves nothing sunk" {
   // Otherwise this could pass by finding nothing to try.
   expect pinches >= 500
 }
+
+// Each of these used to count as settled, and then something rolled on at the next tug.
+test "a bag doesn't settle while something is creeping, or is about to roll" {
+  cases: List<(Text, List<(Int, Int)>)> = [
+    ("Mind the Kettle", [(0, 1), (0, 14)]),
+    ("Inside Pocket", [(1, 2), (2, 3), (2, 2)]),
+    ("Starfish", [(3, 0), (3, 8)]),
+    ("Starfish", [(1, 6), (3, 5), (3, 4)]),
+    ("Raccoon-Proof", [(3, 7), (1, 17)]),
+    ("Raccoon-Proof", [(0, 9), (1, 17), (3, 6)]),
+  ]
+
+  (name, tugs) = cases[each(0..cases.size)]
+  expect_at_rest(after_tugs(name, tugs))
+}
