@@ -2,12 +2,18 @@
 import ./balance { weigh }
 import ./item { Item }
 import ./link { Link }
+import ./pattern { outline }
 import ./seams { Seams, keeps_to_gaps }
 import ./tumble { Motion, propose_motions, step_seconds, steps_a_second }
 import ./vector { Vector }
 
 // An item that gets this far below the knot has fallen to the raccoon.
 pub const drop_depth = 630.0
+
+// No part of the bag is this far from the knot.
+const cloth_reach = 550.0
+const is_cloth_within_reach: Bool = outline.all(joint => joint.length() < cloth_reach)
+claim is_cloth_within_reach and cloth_reach < drop_depth
 
 // The bag has settled once its swing has died away, and no item has strayed for this many steps.
 const calm_steps_to_settle = 60
@@ -42,13 +48,28 @@ pub type Bag {
   claim @is_settled == (@calm_steps >= calm_steps_to_settle or @steps_since_tug >= longest_settling)
   claim 0 <= @calm_steps <= @steps_since_tug and @stirred.size == @items.size
 
+  // Nothing counts as out while it's still in the bag.
+  claim every item in @items {
+    if item.has_fallen { is_beyond_cloth(item.position) }
+  }
+
   // These say what the constants above have to come to: half a second, and fifteen seconds.
   claim if @is_settled {
     2 * @calm_steps >= steps_a_second or @steps_since_tug == 15 * steps_a_second
   }
   claim if not @is_settled { @steps_since_tug < 15 * steps_a_second }
 
+  // Nothing is added, lost or swapped, and what's out stays out.
+  claim every method { keeps_contents(old @items, @items) }
+
+spec fn keeps_contents(before: [Item], after: [Item]) -> Bool {
+  after.size == before.size and every i, item in before {
+    after[i].kind == item.kind and (not item.has_fallen or after[i].has_fallen)
+  }
+}
+
 pub fn Bag.new(take seams: Seams, take items: List<Item>) -> Bag {
+  proved require every item in items { not item.has_fallen }
   claim identical(result.seams, seams) and identical(result.items, items)
   claim result.steps_since_tug == 0
 
@@ -94,6 +115,7 @@ pub fn Bag.step(edit self) {
   claim if not old @is_settled { @steps_since_tug == old @steps_since_tug + 1 }
   claim @items.size == old @items.size
   claim every i in 0..@items.size { is_fair_move(@seams, (old @items)[i], @items[i]) }
+  claim every i in 0..@items.size { falls_at_drop_depth((old @items)[i], @items[i], old @down()) }
 
   // A step only counts as calm if every item is still where it was when the count began.
   claim if @calm_steps > 0 and not old @is_settled {
@@ -132,6 +154,7 @@ pub fn Bag.settle(edit self) {
 
   for steps in 0..longest_settling {
     invariant @is_settled or @steps_since_tug >= steps
+    invariant keeps_contents(old @items, @items)
 
     if @is_settled { return }
     @step()
@@ -142,6 +165,9 @@ pub fn Bag.settle(edit self) {
 fn next_swing(swing: Int, to_go: Int) -> Int { swing + (36 * to_go - 7 * swing) / steps_a_second }
 
 fn are_still(items: [Item], before: [Item]) -> Bool {
+  require before.size == items.size
+  claim result == every i, item in items { item.position.distance_to(before[i].position) <= 0.5 }
+
   for i, item in items {
     is_still = item.position.distance_to(before[i].position) <= calm_distance
     if not is_still { return false }
@@ -159,23 +185,36 @@ fn is_any_creeping(items: [Item], before: [Item]) -> Bool {
   false
 }
 
-// An item stays what it is, and either stays where it is or moves by the rule of gaps.
+// An item stays what it is, and either stays where it is or moves by the rule of gaps. It only
+// falls by moving beyond the cloth, and once it has fallen it never changes.
 spec fn is_fair_move(seams: Seams, before: Item, after: Item) -> Bool {
+  if before.has_fallen { return identical(after, before) }
   path = Link { from: before.position, to: after.position }
+  stays = identical(after.position, before.position) and not after.has_fallen
   after.kind == before.kind
-    and (identical(after.position, before.position)
-      or keeps_to_gaps(seams, before.kind.width, path))
+    and (stays or keeps_to_gaps(seams, before.kind.width, path))
+    and (not after.has_fallen or is_beyond_cloth(after.position))
 }
+
+// An item that moves has fallen just when it has got down to the raccoon.
+spec fn falls_at_drop_depth(before: Item, after: Item, down: Vector) -> Bool {
+  identical(after.position, before.position)
+    or after.has_fallen
+      == (after.position.dot(down) >= drop_depth and is_beyond_cloth(after.position))
+}
+
+spec fn is_beyond_cloth(point: Vector) -> Bool { point.dot(point) > cloth_reach * cloth_reach }
 
 fn move_all(items: [Item], motions: [Motion], seams: Seams, down: Vector) -> List<Item> {
   claim result.size == items.size
   claim every i in 0..items.size { is_fair_move(seams, items[i], result[i]) }
+  claim every i in 0..items.size { falls_at_drop_depth(items[i], result[i], down) }
 
   List.filled_by(items.size, i => moved(items[i], motions[i], seams, down))
 }
 
 fn moved(item: Item, motion: Motion, seams: Seams, down: Vector) -> Item {
-  claim is_fair_move(seams, item, result)
+  claim is_fair_move(seams, item, result) and falls_at_drop_depth(item, result, down)
 
   if item.has_fallen { return item }
   path = Link { from: item.position, to: item.position + motion.velocity * step_seconds }
@@ -186,6 +225,8 @@ fn moved(item: Item, motion: Motion, seams: Seams, down: Vector) -> Item {
     velocity: motion.velocity,
     angle: item.angle + motion.spin * step_seconds,
     spin: motion.spin,
-    has_fallen: path.to.dot(down) >= drop_depth,
+    // The depth alone should be enough, but the second test holds whichever way `down` points.
+    has_fallen: path.to.dot(down) >= drop_depth
+      and path.to.dot(path.to) > cloth_reach * cloth_reach,
   }
 }

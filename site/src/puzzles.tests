@@ -1,6 +1,10 @@
+import random
 import ./advice { every_tug }
 import ./bag { Bag, Tug }
+import ./link { links_between }
+import ./pattern { outline }
 import ./puzzle { after_tug, outcome_of }
+import ./vector { Vector }
 
 fn can_win_within(bag: Bag, tugs: Int) -> Bool {
   if tugs == 0 or outcome_of(bag) != :undecided { return outcome_of(bag) == :feast }
@@ -45,4 +49,52 @@ test "marshmallows don't jam in an arch over a gap that they fit" {
   dropped = after_tug(puzzles[0].hang(), Tug { zipper: 0, notch: each(8, 9) }) else panic("refused")
   emptied = after_tug(dropped, Tug { zipper: 1, notch: each(1, 2) }) else panic("refused")
   expect outcome_of(emptied) == :feast
+}
+
+// This counts the outline's edges to the right of the point, so as not to rely on `Link.crosses`.
+fn is_in_outline(point: Vector) -> Bool {
+  var is_inside = false, a = outline[outline.size - 1]
+  for b in outline {
+    spans = (a.y > point.y) != (b.y > point.y)
+    if spans and point.x < a.x + (b.x - a.x) * (point.y - a.y) / (b.y - a.y) {
+      is_inside = not is_inside
+    }
+
+    a = b
+  }
+
+  is_inside
+}
+
+test "each bag's outline is stitched or zipped all the way round, with everything inside it" {
+  bag = puzzles[each(0..puzzles.size)].hang()
+  hem = bag.seams.zippers[bag.seams.zippers.size - 1]
+  expect links_between(outline).all(link => bag.seams.stitches.has(link) != hem.links.has(link))
+  expect bag.items.all(item => is_in_outline(item.position))
+}
+
+test "an item leaves only at the hem's opening, and isn't out until it has left" {
+  set_time_limit(120s)
+  puzzle = puzzles[each(0..puzzles.size)]
+  var bag = puzzle.hang(), rng = random.new(1), exits = 0
+  for turn in 0..20 {
+    tugs = every_tug(bag)
+    expect bag.tug(puzzle.solution().get(turn) else tugs[rng.below(tugs.size)])
+    opening = copy bag.seams.zippers[bag.seams.zippers.size - 1].open_links()
+    while not bag.is_settled {
+      were_inside = bag.items.map(item => is_in_outline(item.position))
+      bag.step()
+      for i, item in bag.items {
+        if is_in_outline(item.position) {
+          expect not item.has_fallen
+        } else if were_inside[i] {
+          // Nothing moves as far as this in one step.
+          expect opening.any(link => link.distance_to(item.position) < 7.0)
+          exits += 1
+        }
+      }
+    }
+  }
+
+  expect exits >= bag.items.count(item => item.has_fallen) > 0
 }
