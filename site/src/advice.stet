@@ -7,6 +7,8 @@ pub type Advice = make(Tug) | go_back
 
 // The plans are each ending of the known route, shortest first, and then every single tug.
 pub fn advise(bag: Bag, route: [Tug]) -> Advice {
+  claim if result is :make(tug) { bag.can_tug(tug) }
+
   for first in reverse 0..route.size {
     if bag.can_tug(route[first]) and wins(bag, route[first..]) { return :make(route[first]) }
   }

@@ -1,19 +1,36 @@
-// One go at a puzzle: the bag, how many tugs it has had, and where things have landed.
+// One go at a puzzle: the bag, how many tugs it has had, where things have landed, and any hint.
+import ./advice { Advice, advise }
 import ./bag { Bag, Tug }
 import ./camera { bag_to_scene }
 import ./item { Kind }
 import ./puzzle { outcome_of }
+import ./puzzles { puzzles }
 
 // `x` is in the scene.
 pub data Landing { key item: Int, kind: Kind, x: F64 }
 
 pub type Attempt {
+  pub readonly number: Int,
   pub readonly bag: Bag,
   pub readonly tugs: Int = 0,
   pub readonly landings: List<Landing> = [],
+  pub readonly hint: Advice? = none,
 }
+  claim 0 <= @number < puzzles.size
 
-pub fn Attempt.new(take bag: Bag) -> Attempt { Attempt { bag } }
+  // A hint was worked out for this very bag, as it is now.
+  claim if @hint is some(advice) { advice == advice_for(@number, @bag) }
+
+  // The player can always do what it says.
+  claim if @hint is not none { @bag.is_settled and outcome_of(@bag) == :undecided }
+  claim if @hint is some(:make(tug)) { @bag.can_tug(tug) }
+
+pub fn Attempt.new(number: Int) -> Attempt {
+  require 0 <= number < puzzles.size
+  claim result.number == number and identical(result.bag, puzzles[number].hang())
+
+  Attempt { number, bag: puzzles[number].hang() }
+}
 
 pub fn Attempt.is_ready(self) -> Bool { @bag.is_settled and outcome_of(@bag) == :undecided }
 
@@ -24,6 +41,7 @@ pub fn Attempt.tug(edit self, tug: Tug) -> Bool {
 
   if not @is_ready() or not @bag.tug(tug) { return false }
   @tugs += 1
+  @hint = none
   true
 }
 
@@ -35,6 +53,14 @@ pub fn Attempt.step(edit self) {
     }
   }
 }
+
+pub fn Attempt.ask_for_hint(edit self) {
+  if @is_ready() and @hint is none { @hint = advice_for(@number, @bag) }
+}
+
+pub fn Attempt.drop_hint(edit self) { @hint = none }
+
+fn advice_for(number: Int, bag: Bag) -> Advice { advise(bag, puzzles[number].solution()) }
 
 // The raccoon waits under the lowest zipper's opening, which every pattern lists last.
 pub fn Attempt.waiting_place(self) -> F64 {

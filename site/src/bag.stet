@@ -83,6 +83,13 @@ pub fn Bag.down(self) -> Vector {
 }
 
 pub fn Bag.can_tug(self, tug: Tug) -> Bool {
+  claim result
+    == (@is_settled and any i, zipper in @seams.zippers {
+      i == tug.zipper
+        and tug.notch != zipper.notch
+        and 0 <= tug.notch <= zipper.links.size - zipper.span
+    })
+
   @is_settled and @seams.zippers.get(tug.zipper) is some(zipper) and zipper.can_slide_to(tug.notch)
 }
 

@@ -38,6 +38,27 @@ test "a hint marks the place where the ring should go, and following it wins" {
   expect tab.is_visible("That took 1 tug, and par is 1.") and tab.is_disabled("Hint")
 }
 
+test "a hint goes when another bag is opened, and so does what could be undone" {
+  tab = open_game()
+  tug(tab, gold, 8)
+  tab.click("Hint")
+  expect tab.texts(css(".tip")) == ["Slide the blue opening 9 notches, to the white mark."]
+  choose_bag(tab, "Half and Half")  // It has no blue zipper.
+  expect tab.has_text(css(".tip"), "That opening would let anything out.")
+  expect tab.count(css(".hint")) == 0 and tab.is_disabled("Undo")
+}
+
+test "a hint goes with an undo or a restart, and an earlier one doesn't come back" {
+  tab = open_game()
+  choose_bag(tab, "Ballast")
+  tab.click("Hint")
+  tug(tab, blue, 13)
+  tab.click("Hint")
+  expect tab.count(css(".hint")) == 1
+  tab.click(each("Undo", "Restart"))
+  expect tab.count(css(".hint")) == 0 and tab.has_text(css(".tip"), "A melon lands softly")
+}
+
 test "a new player is shown the first tug" {
   tab = open_game()
   expect tab.count(css(".hint")) == 1

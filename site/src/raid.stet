@@ -1,6 +1,5 @@
 // The state of the raid that's being played.
 import extra/undo
-import ./advice { Advice, advise }
 import ./attempt { Attempt }
 import ./bag { Tug }
 import ./noises { noises_between }
@@ -13,11 +12,11 @@ import ./tumble { step_seconds }
 const fastest_pace = 4.0
 const steps_to_look_still = 12
 
-pub var number: Int = progress.first_unraided else 0
-pub var attempt = Attempt(puzzles[@number].hang())
-pub var hint: Advice? = none
+pub var attempt = Attempt(progress.first_unraided else 0)
 var history = undo.History<Attempt>.new()
 
+pub live number = @attempt.number
+pub live hint = @attempt.hint
 pub live puzzle = puzzles[@number]
 pub live can_undo = @history.can_undo()
 pub live bag = @attempt.bag
@@ -32,35 +31,28 @@ pub live marked_tug: Tug? = match @hint {
 }
 
 pub fn open(number: Int) {
-  @number = number
-  @attempt = Attempt(puzzles[number].hang())
+  @attempt = Attempt(number)
   @history.clear()
-  @hint = none
 }
 
 pub fn pull(tug: Tug) {
   before = @attempt
-  if not @attempt.tug(tug) { return }
-  @history.record(before)
-  @hint = none
+  if @attempt.tug(tug) { @history.record(before) }
 }
 
 pub fn take_back() {
   @history.undo(edit @attempt)
-  @hint = none
+  @attempt.drop_hint()
 }
 
 // A restart can be undone, as a tug can.
 pub fn restart() {
   if @attempt.tugs == 0 { return }
   @history.record(@attempt)
-  @attempt = Attempt(@puzzle.hang())
-  @hint = none
+  @attempt = Attempt(@number)
 }
 
-pub fn ask_for_hint() {
-  if @is_ready and @hint is none { @hint = advise(@bag, @puzzle.solution()) }
-}
+pub fn ask_for_hint() { @attempt.ask_for_hint() }
 
 fn step() {
   if @attempt.bag.is_settled { return }
