@@ -2,8 +2,13 @@ import widgets/shortcuts
 import ./commands { Controls, Menu }
 import ./dialogs { Dialogs }
 import ./panels { Briefing, PackingList, Scales }
+import ./progress
+import ./sound
 import ./stage { Stage }
 import ./verdict { Verdict }
+
+// Only a win or the mute button saves anything.
+claim never uses Storage.set except [progress.add_win, sound.toggle]
 
 var listener = shortcuts.Listener()
 

@@ -25,9 +25,14 @@ pub type Attempt {
   claim if @hint is not none { @bag.is_settled and outcome_of(@bag) == :undecided }
   claim if @hint is some(:make(tug)) { @bag.can_tug(tug) }
 
+  // An attempt stays with its bag, and only a tug moves an opening or changes the count.
+  claim every method { @number == old @number }
+  claim every method except [tug] { @tugs == old @tugs and identical(@bag.seams, old @bag.seams) }
+
 pub fn Attempt.new(number: Int) -> Attempt {
   require 0 <= number < puzzles.size
   claim result.number == number and identical(result.bag, puzzles[number].hang())
+  claim result.tugs == 0
 
   Attempt { number, bag: puzzles[number].hang() }
 }
@@ -38,11 +43,17 @@ pub fn Attempt.is_ready(self) -> Bool { @bag.is_settled and outcome_of(@bag) == 
 pub fn Attempt.tug(edit self, tug: Tug) -> Bool {
   claim result == (outcome_of(old @bag) == :undecided and (old @bag).can_tug(tug))
   claim if result { @tugs == old @tugs + 1 } else { identical(self, old self) }
+  claim if result { identical(some(@bag), tugged(old @bag, tug)) }
 
   if not @is_ready() or not @bag.tug(tug) { return false }
   @tugs += 1
   @hint = none
   true
+}
+
+// A claim can't call `Bag.tug` itself, since that edits the bag.
+fn tugged(take bag: Bag, tug: Tug) -> Bag? {
+  if bag.tug(tug) { bag } else { none }
 }
 
 pub fn Attempt.step(edit self) {

@@ -1,6 +1,7 @@
 // Keeps the player's records in the browser.
 import storage
-import ./puzzle { Puzzle }
+import ./attempt { Attempt }
+import ./puzzle { Puzzle, outcome_of }
 import ./puzzles { puzzles }
 import ./records { Records, stars_for }
 
@@ -15,4 +16,8 @@ pub fn stars(puzzle: Puzzle) -> Int {
   best(puzzle).map(tugs => stars_for(tugs, puzzle.par())) else 0
 }
 
-pub fn add_win(puzzle: Puzzle, tugs: Int) { @saved.change(it => it.add_win(puzzle.name, tugs)) }
+pub fn add_win(attempt: Attempt) {
+  proved require outcome_of(attempt.bag) == :feast
+
+  @saved.change(it => it.add_win(attempt))
+}

@@ -60,7 +60,7 @@ fn step() {
   @attempt.step()
   for noise in noises_between(before, @attempt.bag.items) { sound.play(noise) }
   if outcome_of(@attempt.bag) == :feast {
-    progress.add_win(@puzzle, @attempt.tugs)
+    progress.add_win(@attempt)
     sound.play(:fanfare)
   }
 }

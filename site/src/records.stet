@@ -1,22 +1,33 @@
 // The player's best results, and the stars that they earn.
 import json { Json }
+import ./attempt { Attempt }
+import ./puzzle { outcome_of }
+import ./puzzles { puzzles }
 
 // Each bag is known by its name, so that the bags can be put in another order.
 pub data Records { fewest_tugs: Map<Text, Int> = Map() }
 Records is Json
 
-pub fn Records.add_win(edit self, name: Str, tugs: Int) {
-  claim @fewest_tugs.get(name) == min(tugs, (old @fewest_tugs).get(name) else tugs)
+// This takes the attempt itself, so that no caller can pass the wrong bag or the wrong count.
+pub fn Records.add_win(edit self, attempt: Attempt) {
+  proved require outcome_of(attempt.bag) == :feast
+  spec won = puzzles[attempt.number].name
+  claim @fewest_tugs.get(won) == min(attempt.tugs, (old @fewest_tugs).get(won) else attempt.tugs)
+  claim every other, now in @fewest_tugs { other == won or (old @fewest_tugs).get(other) == now }
 
   // No record is ever lost or made worse.
   claim every other, best in old @fewest_tugs {
     @fewest_tugs.get(other) is some(now) and now <= best
   }
 
+  (name, tugs) = (puzzles[attempt.number].name, attempt.tugs)
   @fewest_tugs[name] = min(tugs, @fewest_tugs.get(name) else tugs)
 }
 
 pub fn stars_for(tugs: Int, par: Int) -> Int {
+  claim 1 <= result <= 3
+  claim (result == 3) == (tugs <= par) and (result == 1) == (tugs - par > 2)
+
   if tugs <= par { 3 } else if tugs <= par + 2 { 2 } else { 1 }
 }
 

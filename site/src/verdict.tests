@@ -1,6 +1,6 @@
 import json
 import test_tabs { css, open_blank_tab }
-import ./playing { blue, gold, choose_bag, notch, open_game, score, tug }
+import ./playing { blue, gold, choose_bag, hold_at, let_settle, notch, open_game, score, tug }
 import ./records { Records }
 
 with test_tabs
@@ -27,6 +27,37 @@ test "a slower win earns fewer stars, and a reload goes on to the next bag" {
   expect tab.count(css(".verdict .earned")) == 2
   tab.reload()
   expect tab.texts(css(".briefing h2")) == ["Bag 2 Mind the Kettle"]
+}
+
+test "a long raid is counted to the end, and saved as just that many tugs" {
+  set_time_limit(120s)
+  tab = open_game()
+  for i in 0..11 { tug(tab, blue, 9 - i % 2) }
+  tab.click("Undo")
+  tug(tab, gold, 8)
+  expect score(tab)[0] == "11" and tab.stored(:local, "records") is none
+  tug(tab, blue, 1)
+  expect tab.texts(css(".verdict p")) == ["That took 12 tugs, and par is 2."]
+  expect tab.stored(:local, "records") == `{"fewest_tugs":{"Midnight Snack":12}}`
+  tab.reload()
+  tab.click("Bags")
+  expect tab.texts(css(".choice small"))[..2] == ["Par 2 · best 12", "Par 3"]
+  expect tab.count(css(".choice .earned")) == 1
+}
+
+test "two tabs that play at the same time keep each other's records" {
+  (first, second) = (open_game(), open_game())
+  tug(first, gold, 8)
+  choose_bag(second, "Half and Half")
+  hold_at(first, blue, 1)
+  hold_at(second, gold, 9)
+  first.press("enter")
+  second.press("enter")
+  let_settle(first)
+  let_settle(second)
+  first.reload()
+  first.click("Bags")
+  expect first.texts(css(".choice small"))[..3] == ["Par 2 · best 2", "Par 3", "Par 1 · best 1"]
 }
 
 test "a dropped kettle wakes the camper, and stops play until it's taken back" {
@@ -56,7 +87,7 @@ test "the last bag leads back to one that was skipped, or else ends the game" {
   is_one_skipped = each(true, false)
   var saved = Records {}
   for i, puzzle in puzzles[..15] {
-    if not (is_one_skipped and i == 3) { saved.add_win(puzzle.name, puzzle.par() + 1) }
+    if not (is_one_skipped and i == 3) { saved.fewest_tugs[puzzle.name] = puzzle.par() + 1 }
   }
 
   tab = open_game()
