@@ -40,6 +40,26 @@ test "a par of up to three can't be beaten" {
   }
 }
 
+// That search is too slow for the gate, so this notices when its result has gone stale. If this
+// fails, run slow/plans.sh, and put the new number here only once that has passed.
+test "the bags play as they did when slow/plans.sh last checked their pars" {
+  set_time_limit(120s)
+  var fingerprint = 0
+  for puzzle in puzzles {
+    start = puzzle.hang()
+    for plan in [puzzle.solution()] + every_tug(start).map(tug => List.filled(1, tug)) {
+      var bag = copy start
+      for tug in plan { bag = after_tug(bag, tug) else panic("the tug was refused") }
+      for place in bag.items.flat_map(item => [item.position.x, item.position.y]) {
+        fingerprint =
+          (31 * fingerprint + (place * 1000.0).to_int_clamped() + plan.size).floor_mod(999_999_937)
+      }
+    }
+  }
+
+  expect fingerprint == 572_627_439
+}
+
 test "dropping a pot loses the raid" {
   bag = after_tug(puzzles[2].hang(), Tug { zipper: 0, notch: 11 }) else panic("it was refused")
   expect outcome_of(bag) == :caught
