@@ -22,3 +22,20 @@ test "off the known route, a hint still finds a tug that wins" {
   :make(tug) = advise(bag, []) else panic("there was no hint")
   expect after_tug(bag, tug) is some(end) and outcome_of(end) == :feast
 }
+
+test "after any first tug, hints either say to go back or lead all the way to a win" {
+  set_time_limit(120s)
+  puzzle = puzzles[each(0..6)]
+  start = puzzle.hang()
+  for first in every_tug(start) {
+    var bag = after_tug(start, first) else panic("the tug was refused")
+    var followed = 0
+    while outcome_of(bag) == :undecided and advise(bag, puzzle.solution()) is :make(tug) {
+      bag = after_tug(bag, tug) else panic("the tug was refused")
+      followed += 1
+      expect followed <= puzzle.par()
+    }
+
+    expect followed == 0 or outcome_of(bag) == :feast
+  }
+}

@@ -48,6 +48,9 @@ pub type Bag {
   claim @is_settled == (@calm_steps >= calm_steps_to_settle or @steps_since_tug >= longest_settling)
   claim 0 <= @calm_steps <= @steps_since_tug and @stirred.size == @items.size
 
+  // The physics never bumps into a wall that has since been opened, or misses one that has shut.
+  claim identical(@walls, @seams.walls())
+
   // Nothing counts as out while it's still in the bag.
   claim every item in @items {
     if item.has_fallen { is_beyond_cloth(item.position) }
@@ -61,6 +64,11 @@ pub type Bag {
 
   // Nothing is added, lost or swapped, and what's out stays out.
   claim every method { keeps_contents(old @items, @items) }
+
+  // Only a tug moves an opening, or disturbs a bag that has settled.
+  claim every method except [tug] {
+    identical(@seams, old @seams) and (not old @is_settled or identical(self, old self))
+  }
 
 spec fn keeps_contents(before: [Item], after: [Item]) -> Bool {
   after.size == before.size and every i, item in before {
@@ -161,7 +169,8 @@ pub fn Bag.settle(edit self) {
 
   for steps in 0..longest_settling {
     invariant @is_settled or @steps_since_tug >= steps
-    invariant keeps_contents(old @items, @items)
+    invariant keeps_contents(old @items, @items) and identical(@seams, old @seams)
+    invariant not old @is_settled or identical(self, old self)
 
     if @is_settled { return }
     @step()

@@ -14,8 +14,8 @@ pub data Balance { left: Int, right: Int }
 // each.
 fn grams_on_right(item: Item) -> Int {
   claim 0 <= result <= grams_inside(item)
-  claim if item.position.x >= item.radius() { result == grams_inside(item) }
-  claim if item.position.x <= -item.radius() { result == 0 }
+  claim if item.position.x >= F64(item.kind.width) / 2.0 { result == grams_inside(item) }
+  claim if item.position.x <= -(F64(item.kind.width) / 2.0) { result == 0 }
 
   grams = grams_inside(item)
   if item.position.x >= item.radius() { return grams }
@@ -25,6 +25,8 @@ fn grams_on_right(item: Item) -> Int {
 }
 
 fn grams_inside(item: Item) -> Int {
+  claim if item.has_fallen { result == 0 } else { result == item.kind.grams }
+
   if item.has_fallen { 0 } else { Int(item.kind.grams) }
 }
 

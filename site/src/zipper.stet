@@ -10,9 +10,15 @@ pub type Zipper {
 }
   // The whole opening is always on the zipper.
   claim 1 <= @span and @notch + @span <= @links.size
+  claim every method { identical(@links, old @links) and @span == old @span }
 
 // Returns none if the opening doesn't fit.
 pub fn Zipper.of(take links: List<Link>, span: Size, notch: Size) -> Zipper? {
+  claim (result is not none) == (1 <= span <= (old links).size - notch)
+  claim if result is some(it) {
+    identical(it.links, old links) and it.span == span and it.notch == notch
+  }
+
   if span < 1 or notch + span > links.size { return none }
   Zipper { links, span, notch }
 }
