@@ -7,6 +7,7 @@ Drag a zipper's ring, or tap its teeth, to move its opening. Nothing falls until
     stet run --watch    # serves the game, and prints its address
     stet test           # runs the tests, some of them in Chromium
     stet prove          # proves the claims
+    slow/plans.sh       # plays every plan of three tugs, in about five minutes
     stet release        # writes the site to site/dist
 
 It's written in Stet, whose pages are experimental, and needs Node 22.15 or later to build. It has only been tried in Chromium.
@@ -19,11 +20,21 @@ It's written in Stet, whose pages are experimental, and needs Node 22.15 or late
 
 **The bag leans toward whichever side holds more weight.** It's proved that a settled bag tilts toward its heavier side, and is level only if the sides are equal. An item that lies across the middle is shared between the sides. How it's shared, and which way the tilt is drawn, are only tested.
 
-**Everything settles before the next tug.** It's proved that a tug is refused until the bag has settled, and that it settles within 15 simulated seconds. Settled means that nothing has stirred for half a second, or else that those 15 seconds are up, which stops the rare pile that trembles without end. That a settled bag is really at rest, with nothing sunk into anything else, is only tested, by random play.
+**Everything settles before the next tug.** It's proved that a tug is refused until the bag has settled, and that it settles within 15 simulated seconds. It's also proved that in a settled bag, every item has stayed within half a unit of one spot for half a second, unless those 15 seconds are up. A marshmallow is 36 units wide.
 
-It's also proved that a raid is won just when the bag has settled with every marshmallow out and nothing noisy out, that a refused tug isn't counted, and that adding a win never loses or worsens a record. Saving the records is only tested.
+That nothing is then sunk into anything else is only tested: by random play, by every first or second tug that shuts a zipper on an item in a corner, and in slow/plans.sh by every plan of three tugs. That a settled bag is really at rest is only tested too, and isn't quite always so. In some 90,000 random tugs, six piles were stopped by the 15 seconds. Four of those, and one other, had an item that moved on when the bag was set going again.
 
-The rest is only tested too: the controls, the figures on the page, the hints, and that every bag can be won at par. The tests try every shorter way to win for pars of up to three. A par of four or five is the best that a partial search found, and might be beaten. A hint always begins a plan that wins, though not always the shortest, and far from the known route there may be no hint. The sounds are run by a test, but nobody has listened to them.
+**An item gets out only by an opening, and stays out.** It's proved that an item counts as out only once moves that keep the rule of gaps have taken it farther from the knot than any of the cloth, which is checked on every move. It's proved that it then never comes back, and that no item is added, lost or changed into another. That the cloth is closed all round the items, so that the only way there is by the hem's opening, is only tested.
+
+**A win is all of the marshmallows, and no noise.** It's proved that a raid is won just when the bag has settled with every marshmallow out and nothing noisy out.
+
+**A record is the fewest tugs that a win took.** It's proved that the count starts at zero and goes up by one for each tug that's accepted, and that nothing else in an attempt changes it or moves an opening. It's proved that only a won attempt can be added to the records, that its bag's record becomes the lower of its count and the old record, and that no other record changes. Stars are proved to go by par. That Undo brings back the right attempt, and that each win is saved in the browser and read back, are only tested.
+
+**A hint is for the bag as it hangs now.** It's proved that a hint was worked out for the bag in play, as it is now, and that any tug it names would be accepted. That it begins a plan that wins is only tested, and so is the first tug that's shown to a new player. The plan isn't always the shortest, and far from the known route there may be no hint.
+
+**Par can be met, and up to four it can't be beaten.** Both are only tested. The tests win every bag at par, and try every shorter plan for pars of up to three. slow/plans.sh does that for pars of four, and a test asks for it to be run again if any route or first tug starts to play differently. A bag with a par of five can't be won in three tugs, but might be in four.
+
+The controls and the figures on the page are only tested. The sounds are run by a test, but nobody has listened to them.
 
 ## The code
 
@@ -37,6 +48,6 @@ It's all in site/src.
 | The page's state | `raid`, `paw`, `progress`, `commands` and `sound` |
 | The views | `app`, `stage`, `ground`, `panels`, `verdict`, `dialogs`, and the drawings in `art/` |
 
-To add a bag, give its seams, its contents and a winning route in `puzzles.stet`. A change to the physics can spoil a route, and the tests will say which.
+To add a bag, give its seams, its contents and a winning route in `puzzles.stet`. A change to the physics can spoil a route, and the tests will say which. After either, run slow/plans.sh.
 
 The page uses Stet's look, icons, dialog, shortcuts and extra/undo. The verdict is a card and not a dialog, since a modal one would dim the raccoon and block the Undo key.
