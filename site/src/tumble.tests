@@ -97,3 +97,13 @@ test "a bag doesn't settle while something is creeping, or is about to roll" {
   (name, tugs) = cases[each(0..cases.size)]
   expect_at_rest(after_tugs(name, tugs))
 }
+
+test "a marshmallow that crawls toward an opening isn't left to fall at the next tug" {
+  cases: List<(Text, List<(Int, Int)>)> = [
+    ("Midnight Snack", [(0, 6), (1, 8), (1, 10), (1, 9), (1, 0), (0, 9), (0, 8)]),
+    ("Fishhook", [(0, 13), (0, 14), (2, 9), (1, 13)]),
+  ]
+
+  (name, tugs) = cases[each(0..cases.size)]
+  expect_at_rest(after_tugs(name, tugs))
+}
