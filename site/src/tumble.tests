@@ -1,9 +1,12 @@
-// Plays the real bags at random, and checks the physics by what a player would see.
+// Checks the physics by what a player would see, mostly by playing the real bags.
 import random
 import ./advice { every_tug }
 import ./bag { Bag, Tug }
+import ./item { Kind }
+import ./link { joints_along, links_between }
 import ./puzzle { after_tug }
 import ./puzzles { puzzles }
+import ./seams { Seams }
 
 fn expect_no_overlaps(bag: Bag) {
   inside = bag.items.filter(item => not item.has_fallen)
@@ -16,13 +19,37 @@ fn expect_no_overlaps(bag: Bag) {
 }
 
 // If a bag has really settled, setting it going again changes next to nothing.
-fn expect_at_rest(bag: Bag) {
-  expect bag.steps_since_tug < 15 * steps_a_second
+fn expect_to_stay_put(bag: Bag) {
   var again = Bag(bag.seams, bag.items)
   again.settle()
   for i, item in bag.items {
     expect item.position.distance_to(again.items[i].position) < 2.0
   }
+}
+
+fn expect_at_rest(bag: Bag) {
+  expect bag.steps_since_tug < 15 * steps_a_second
+  expect_to_stay_put(bag)
+}
+
+test "however gentle the slope, what has settled on it stays put" {
+  set_time_limit(120s)
+  kind = each(Kind.all)
+  slope = F64(each(0..=50)) / 1000.0
+  push = each(0.0, 2.0, 10.0, 100.0)
+
+  // The valley's sides and their loads are mirror images, so the bag hangs level.
+  var valley = List<Link>(), items = List<Item>()
+  for side in [-1.0, 1.0] {
+    rim = Vector(side * 300.0, 400.0 - 300.0 * slope)
+    valley.extend(links_between(joints_along([Vector(0, 400), rim])))
+    position = Vector(side * 250.0, 397.0 - 250.0 * slope - F64(kind.width) / 2.0)
+    items.push(Item { kind, position, velocity: Vector(-side * push, 0) })
+  }
+
+  var bag = Bag(Seams { stitches: valley, zippers: [] }, items)
+  bag.settle()
+  expect_to_stay_put(bag)
 }
 
 test "after any tugs, things are at rest, don't overlap, and have only left if they fit the hem" {
