@@ -26,7 +26,7 @@ const calm_steps_to_hang_still = 12
 // An item that has drifted this far by the end of the calm, and is still going, is creeping.
 const creep_distance = 0.1
 
-// Once in many thousands of tugs, a wedged pile trembles without end. It's stopped after this long.
+// A few times in a million tugs, a wedged pile trembles without end. It's stopped after this long.
 const longest_settling = 15 * steps_a_second
 
 pub data Tug { zipper: Int, notch: Int }
@@ -157,8 +157,12 @@ pub fn Bag.step(edit self) {
 
   @steps_since_tug += 1
   @is_settled = @calm_steps >= calm_steps_to_settle or @steps_since_tug >= longest_settling
+
+  // On a gentle slope, a moving item crawls on and on, though a still one would stick. So all are
+  // stopped, and the rest of the calm shows whether any starts again.
+  if @is_settled or @calm_steps == calm_steps_to_hang_still { @items = @items.map(stopped) }
   if @is_settled or @calm_steps >= calm_steps_to_hang_still {
-    @tilt = lean
+    @tilt = weigh(@items).lean()
     @swing = 0
   }
 }
@@ -175,6 +179,10 @@ pub fn Bag.settle(edit self) {
     if @is_settled { return }
     @step()
   }
+}
+
+fn stopped(item: Item) -> Item {
+  if item.has_fallen { item } else { Item { ..item, velocity: Vector {} } }
 }
 
 // A damped spring, which overshoots a little.

@@ -57,7 +57,7 @@ test "the bags play as they did when slow/plans.sh last checked their pars" {
     }
   }
 
-  expect fingerprint == 572_627_439
+  expect fingerprint == 105_918_105
 }
 
 test "dropping a pot loses the raid" {
