@@ -3,6 +3,7 @@ import ./playing {
   blue, choose_bag, gold, hold_at, let_settle, marshmallows_inside, notch, open_game, tug,
 }
 import ./puzzles { puzzles }
+import ./vector { Vector }
 
 with test_tabs
 
@@ -99,6 +100,20 @@ test "the raccoon reaches up while things tumble, and eats what falls" {
 fn drawn_at(tab: BrowserTab, selector: Str) -> Text {
   transform = tab.attribute(css(selector), "transform") else panic("it has no transform")
   transform.cut(')').0.replace("translate(", "")
+}
+
+fn ring_at(tab: BrowserTab, zipper: Int) -> Vector {
+  place = drawn_at(tab, "#zipper-{zipper} .pull").split(' ').list()
+  [x, y] = place.filter_map(it => it.to_float()) else panic("it isn't two numbers")
+  Vector(x, y)
+}
+
+test "the right arrow moves an opening right, on a zipper that was sewn from right to left" {
+  tab = open_game()
+  choose_bag(tab, "Switchback")
+  before = ring_at(tab, 1)
+  tab.press_in(blue, "right")
+  expect ring_at(tab, 1).x > before.x
 }
 
 test "the two sliders are drawn the same distance apart, wherever the opening is" {
