@@ -116,6 +116,27 @@ test "the right arrow moves an opening right, on a zipper that was sewn from rig
   expect ring_at(tab, 1).x > before.x
 }
 
+fn ring_after_holding(tab: BrowserTab, zipper: Int, key: Str) -> Vector {
+  for _ in 0..25 { tab.press_in(css("#zipper-{zipper}"), key) }
+  ring_at(tab, zipper)
+}
+
+test "on every zipper, the arrows move the opening the way that they point" {
+  set_time_limit(120s)
+  tab = open_game()
+  choose_bag(tab, puzzles[each(0..puzzles.size)].name)
+  for zipper in 0..tab.count(css(".zipper")) {
+    left = ring_after_holding(tab, zipper, "left")
+    across = ring_after_holding(tab, zipper, "right") - left
+    expect across.x >= 0.0 and across.length() > 100.0
+
+    // Up and down have no plain meaning on a zipper that's nearly level.
+    if 4.0 * across.y.abs() < across.x { continue }
+    top = ring_after_holding(tab, zipper, "up")
+    expect ring_after_holding(tab, zipper, "down").y > top.y
+  }
+}
+
 test "the two sliders are drawn the same distance apart, wherever the opening is" {
   tab = open_game()
   choose_bag(tab, "Ballast")  // Its gold zipper is level, and starts at (-225, 340).
