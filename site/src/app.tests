@@ -116,8 +116,8 @@ test "the right arrow moves an opening right, on a zipper that was sewn from rig
   expect ring_at(tab, 1).x > before.x
 }
 
-fn ring_after_holding(tab: BrowserTab, zipper: Int, key: Str) -> Vector {
-  for _ in 0..25 { tab.press_in(css("#zipper-{zipper}"), key) }
+fn ring_after(tab: BrowserTab, zipper: Int, key: Str) -> Vector {
+  tab.press_in(css("#zipper-{zipper}"), key)
   ring_at(tab, zipper)
 }
 
@@ -126,14 +126,18 @@ test "on every zipper, the arrows move the opening the way that they point" {
   tab = open_game()
   choose_bag(tab, puzzles[each(0..puzzles.size)].name)
   for zipper in 0..tab.count(css(".zipper")) {
-    left = ring_after_holding(tab, zipper, "left")
-    across = ring_after_holding(tab, zipper, "right") - left
-    expect across.x >= 0.0 and across.length() > 100.0
+    last = ring_after(tab, zipper, "end")
+    first = ring_after(tab, zipper, "home")
+    run = last - first
+    for (forth, back, length) in [("right", "left", run.x), ("down", "up", run.y)] {
+      // Just one of each pair leads away from the first notch, and the other comes back.
+      leads_on = ring_after(tab, zipper, forth) != first
+      expect (ring_after(tab, zipper, back) == first) == leads_on
+      tab.press("home")
 
-    // Up and down have no plain meaning on a zipper that's nearly level.
-    if 4.0 * across.y.abs() < across.x { continue }
-    top = ring_after_holding(tab, zipper, "up")
-    expect ring_after_holding(tab, zipper, "down").y > top.y
+      // Either way will do for a pair that points almost square across the zipper.
+      if length.abs() > run.length() / 10.0 { expect leads_on == (length > 0.0) }
+    }
   }
 }
 

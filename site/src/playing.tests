@@ -19,7 +19,15 @@ pub fn notch(tab: BrowserTab, zipper: Str) -> Int? {
 
 pub fn hold_at(tab: BrowserTab, zipper: Str, to: Int) {
   tab.press_in(zipper, "home")
-  for _ in 0..to { tab.press("right") }
+  if to == 0 { return }
+
+  // Which arrow leads away from the first notch depends on how the zipper lies.
+  tab.press("right")
+  if notch(tab, zipper) == 0 {
+    for _ in 0..to { tab.press("left") }
+  } else {
+    for _ in 1..to { tab.press("right") }
+  }
 }
 
 pub fn let_settle(tab: BrowserTab) {

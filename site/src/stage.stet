@@ -63,8 +63,10 @@ view HangingBag() {
 view ZipperControl(number: Int, zipper: Zipper) {
   fn press_key(event: KeyEvent) {
     match event.key {
-      "ArrowLeft" | "ArrowUp" => paw.nudge(number, -1)
-      "ArrowRight" | "ArrowDown" => paw.nudge(number, 1)
+      "ArrowLeft" => paw.nudge(number, -zipper.step_toward(Vector(1, 0)))
+      "ArrowRight" => paw.nudge(number, zipper.step_toward(Vector(1, 0)))
+      "ArrowUp" => paw.nudge(number, -zipper.step_toward(Vector(0, 1)))
+      "ArrowDown" => paw.nudge(number, zipper.step_toward(Vector(0, 1)))
       "Home" => paw.nudge(number, -zipper.last_notch())
       "End" => paw.nudge(number, zipper.last_notch())
       "Enter" | " " => paw.let_go()

@@ -40,6 +40,12 @@ pub fn Zipper.slide_to(edit self, notch: Int) {
   @notch = notch
 }
 
+// The change of notch, 1 or -1, that leads to whichever end lies farther in `direction`.
+pub fn Zipper.step_toward(self, direction: Vector) -> Int {
+  end_to_end = @links[@links.size - 1].to - @links[0].from
+  if end_to_end.dot(direction) < 0.0 { -1 } else { 1 }
+}
+
 // The point that's `distance` links along, which needn't be a whole number.
 pub fn Zipper.point_at(self, distance: F64) -> Vector {
   index = distance.floor().to_int_clamped(0, @links.size - 1)
