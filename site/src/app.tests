@@ -41,6 +41,17 @@ test "a click on the teeth brings the opening there, and a click elsewhere does 
   }
 }
 
+test "a click on the teeth moves that zipper, though another's ring hangs close by" {
+  tab = open_game()
+  choose_bag(tab, "Switchback")
+
+  // This is on the gold zipper's sixteenth link, and 35 units from the blue ring.
+  tab.point_at(css(".stage"), 205, 245)
+  tab.pointer_down()
+  tab.pointer_up()
+  expect notch(tab, gold) == 14 and notch(tab, blue) == 1
+}
+
 test "Escape puts a dragged opening back" {
   tab = open_game()
   drag_blue_ring(tab)
