@@ -10,6 +10,8 @@ import ./zipper { Zipper }
 const ring_reach = 42.0
 const tape_reach = 22.0
 
+type Part = ring(zipper: Int) | teeth(zipper: Int)
+
 // `offset` is how far along the opening it was grabbed, so that it doesn't jump under the pointer.
 type Holder = keys | pointer(id: Int, offset: F64)
 
@@ -48,14 +50,23 @@ fn nearest(distances: [F64], reach: F64) -> Int? {
   distances.find_where(distance => distance <= reach and distances.all(other => distance <= other))
 }
 
+fn part_at(zippers: [Zipper], point: Vector) -> Part? {
+  if nearest(zippers.map(it => ring_distance(it, point)), ring_reach) is some(zipper) {
+    return :ring(zipper)
+  }
+
+  :teeth(try nearest(zippers.map(it => tape_distance(it, point)), tape_reach))
+}
+
 // Takes hold of the ring at `point`. A press on a zipper's teeth brings its opening there.
 pub fn press(id: Int, point: Vector) {
   if not raid.is_ready or @grip?.holder is some(:pointer(_, _)) { return }
 
-  if nearest(@zippers.map(it => ring_distance(it, point)), ring_reach) is some(zipper) {
-    grab(zipper, id, @zippers[zipper].distance_along(point) - F64(@zippers[zipper].notch))
-  } else if nearest(@zippers.map(it => tape_distance(it, point)), tape_reach) is some(zipper) {
-    grab(zipper, id, F64(@zippers[zipper].span) / 2.0)
+  match part_at(@zippers, point) {
+    some(:ring(zipper)) =>
+      grab(zipper, id, @zippers[zipper].distance_along(point) - F64(@zippers[zipper].notch))
+    some(:teeth(zipper)) => grab(zipper, id, F64(@zippers[zipper].span) / 2.0)
+    none => return
   }
 
   drag(id, point)
