@@ -1,6 +1,6 @@
 // The zipper that the player is holding, by the pointer or by the keys. Nothing in the bag moves
 // until it's let go, so a tug counts once however much the player dithers.
-import ./art/zipper_art { ring_position }
+import ./art/zipper_art { halo_radius, ring_position }
 import ./bag { Tug }
 import ./raid
 import ./sound
@@ -50,12 +50,17 @@ fn nearest(distances: [F64], reach: F64) -> Int? {
   distances.find_where(distance => distance <= reach and distances.all(other => distance <= other))
 }
 
+// A ring is easy to catch, but not from another zipper that's nearer than the ring's halo is.
 fn part_at(zippers: [Zipper], point: Vector) -> Part? {
-  if nearest(zippers.map(it => ring_distance(it, point)), ring_reach) is some(zipper) {
-    return :ring(zipper)
+  to_rings = zippers.map(it => ring_distance(it, point))
+  to_tapes = zippers.map(it => tape_distance(it, point))
+  tape = nearest(to_tapes, tape_reach)
+  ring = nearest(to_rings, ring_reach) else return :teeth(try tape)
+  if tape is some(other) and other != ring and to_tapes[other] < to_rings[ring] - halo_radius {
+    return :teeth(other)
   }
 
-  :teeth(try nearest(zippers.map(it => tape_distance(it, point)), tape_reach))
+  :ring(ring)
 }
 
 // Takes hold of the ring at `point`. A press on a zipper's teeth brings its opening there.

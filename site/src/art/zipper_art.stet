@@ -14,6 +14,7 @@ pub table Tape | label: Str | color: Literal {
 
 pub fn tape_of(zipper: Int) -> Tape { Tape.all[zipper] }
 
+pub const halo_radius = 21.0
 const cord_drop = 24.0
 
 // In this file, `place` is a notch that needn't be whole, since a zipper can be held between two.
@@ -44,7 +45,7 @@ pub view ZipperArt(zipper: Zipper, place: F64, tape: Tape) {
     <Slider tip={zipper.point_at(place)} toward={zipper.point_at(place + 0.5)}/>
     <Slider tip={zipper.point_at(@end)} toward={zipper.point_at(@end - 0.5)}/>
     <g class="pull" transform={placed(@ring)}>
-      <circle class="halo" r="21"/>
+      <circle class="halo" r={halo_radius}/>
       <circle class="ring-edge" r="11"/>
       <circle class="ring" r="11"/>
     </g>
