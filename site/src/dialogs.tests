@@ -47,3 +47,12 @@ test "the help opens and closes by the keys" {
   tab.press("escape")
   expect tab.count(role(:dialog)) == 0
 }
+
+test "choosing the bag that's in play starts it over, and that can be undone" {
+  tab = open_game()
+  tug(tab, blue, 1)
+  choose_bag(tab, "Midnight Snack")
+  expect score(tab) == ["0", "2", "0/5"] and not tab.is_disabled("Undo")
+  tab.click("Undo")
+  expect score(tab) == ["1", "2", "1/5"]
+}
