@@ -88,3 +88,18 @@ test "a raid can be played with the sound on, and muting lasts through a reload"
   tab.press("m")
   expect tab.is_visible("Mute")
 }
+
+// Undo is left out, since losing a tug is what it's for.
+test "no command loses a raid for good, while its bag is still the one in play" {
+  set_time_limit(120s)
+  key = each(all.filter(it => it.id != :undo).map(it => it.keys))
+  tab = open_game()
+  tug(tab, blue, 1)
+  tab.press(key)
+  if tab.count(css(".choice")) > 0 { tab.click(css(".choice[aria-current=true]")) }
+  tab.press("escape")
+  if score(tab)[0] == "0" { tab.press("z") }
+  expect score(tab) == ["1", "2", "1/5"]
+  tab.press("z")
+  expect score(tab) == ["0", "2", "0/5"]
+}
