@@ -31,8 +31,12 @@ pub live marked_tug: Tug? = match @hint {
 }
 
 pub fn open(number: Int) {
-  @attempt = Attempt(number)
-  @history.clear()
+  if number == @number {
+    restart()
+  } else {
+    @attempt = Attempt(number)
+    @history.clear()
+  }
 }
 
 pub fn pull(tug: Tug) {
