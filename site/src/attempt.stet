@@ -29,6 +29,9 @@ pub type Attempt {
   claim every method { @number == old @number }
   claim every method except [tug] { @tugs == old @tugs and identical(@bag.seams, old @bag.seams) }
 
+  // The bag only changes by its own tugs and steps, so what's proved of those holds in play.
+  claim every method except [tug, step] { identical(@bag, old @bag) }
+
 pub fn Attempt.new(number: Int) -> Attempt {
   require 0 <= number < puzzles.size
   claim result.number == number and identical(result.bag, puzzles[number].hang())
@@ -57,12 +60,19 @@ fn tugged(take bag: Bag, tug: Tug) -> Bag? {
 }
 
 pub fn Attempt.step(edit self) {
+  claim identical(@bag, stepped(old @bag))
+
   @bag.step()
   for i, item in @bag.items {
     if item.has_fallen and not @landings.any(landing => landing.item == i) {
       @landings.push(Landing { item: i, kind: item.kind, x: bag_to_scene(@bag, item.position).x })
     }
   }
+}
+
+fn stepped(take bag: Bag) -> Bag {
+  bag.step()
+  bag
 }
 
 pub fn Attempt.ask_for_hint(edit self) {

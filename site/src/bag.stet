@@ -65,6 +65,12 @@ pub type Bag {
   // Nothing is added, lost or swapped, and what's out stays out.
   claim every method { keeps_contents(old @items, @items) }
 
+  // No move gets round the rule of gaps. `settle` is let off since it takes many steps, each of
+  // which keeps the rule, and their sum isn't a straight line.
+  claim every method except [settle] {
+    every i in 0..@items.size { is_fair_move(@seams, (old @items)[i], @items[i]) }
+  }
+
   // Only a tug moves an opening, or disturbs a bag that has settled.
   claim every method except [tug] {
     identical(@seams, old @seams) and (not old @is_settled or identical(self, old self))
@@ -129,7 +135,6 @@ pub fn Bag.step(edit self) {
   claim if old @is_settled { identical(self, old self) }
   claim if not old @is_settled { @steps_since_tug == old @steps_since_tug + 1 }
   claim @items.size == old @items.size
-  claim every i in 0..@items.size { is_fair_move(@seams, (old @items)[i], @items[i]) }
   claim every i in 0..@items.size { falls_at_drop_depth((old @items)[i], @items[i], old @down()) }
 
   // A step only counts as calm if every item is still where it was when the count began.
