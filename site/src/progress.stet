@@ -5,7 +5,7 @@ import ./puzzle { Puzzle, outcome_of }
 import ./puzzles { puzzles }
 import ./records { Records, stars_for }
 
-live saved = storage.slot("records", Records {})
+live saved = storage.slot("records", Records())
 
 pub live total_stars = puzzles.sum(puzzle => stars(puzzle))
 pub live first_unraided = puzzles.find_where(puzzle => best(puzzle) is none)

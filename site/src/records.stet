@@ -5,8 +5,10 @@ import ./puzzle { outcome_of }
 import ./puzzles { puzzles }
 
 // Each bag is known by its name, so that the bags can be put in another order.
-pub data Records { fewest_tugs: Map<Text, Int> = Map() }
-Records is Json
+pub type Records { pub readonly fewest_tugs: Map<Text, Int> = Map() }
+pub Records is Json
+
+pub fn Records.new() -> Records { Records {} }
 
 // This takes the attempt itself, so that no caller can pass the wrong bag or the wrong count.
 pub fn Records.add_win(edit self, attempt: Attempt) {

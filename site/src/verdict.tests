@@ -1,7 +1,6 @@
 import json
 import test_tabs { css, open_blank_tab }
 import ./playing { blue, gold, choose_bag, hold_at, let_settle, notch, open_game, score, tug }
-import ./records { Records }
 
 with test_tabs
 
@@ -85,13 +84,13 @@ test "records that can't be read leave a new game" {
 test "the last bag leads back to one that was skipped, or else ends the game" {
   set_time_limit(120s)
   is_one_skipped = each(true, false)
-  var saved = Records {}
+  var saved = Map<Text, Int>()
   for i, puzzle in puzzles[..15] {
-    if not (is_one_skipped and i == 3) { saved.fewest_tugs[puzzle.name] = puzzle.par() + 1 }
+    if not (is_one_skipped and i == 3) { saved[puzzle.name] = puzzle.par() + 1 }
   }
 
   tab = open_game()
-  tab.store(:local, "records", json.encode(saved))
+  tab.store(:local, "records", `{"fewest_tugs":` + json.encode(saved) + "}")
   choose_bag(tab, "Raccoon-Proof")
   for (zipper, to) in puzzles[15].route { tug(tab, css("#zipper-{zipper}"), to) }
   expect score(tab) == ["5", "5", "9/9"]
