@@ -40,7 +40,18 @@ test "a par of up to three can't be beaten" {
   }
 }
 
-// That search is too slow for the gate, so this notices when its result has gone stale. If this
+test "Rolling Hills can be won in four tugs, so its par is no more than that" {
+  puzzle = puzzles.first_where(it => it.name == "Rolling Hills") else panic("there's no such bag")
+  var bag = puzzle.hang()
+  for (zipper, notch) in [(1, 14), (1, 11), (0, 5), (0, 10)] {
+    bag = after_tug(bag, Tug { zipper, notch }) else panic("the tug was refused")
+  }
+
+  expect outcome_of(bag) == :feast
+  expect puzzle.par() <= 4
+}
+
+// Longer searches are too slow for the gate, so this notices when their results go stale. If this
 // fails, run slow/plans.sh, and put the new number here only once that has passed.
 test "the bags play as they did when slow/plans.sh last checked their pars" {
   set_time_limit(120s)
