@@ -65,6 +65,52 @@ test "after any tugs, things are at rest, don't overlap, and have only left if t
   }
 }
 
+// The length of each straight line between two shut links that `path` goes across, up to `longest`.
+fn gaps_passed(walls: [Link], path: Link, longest: F64) -> List<F64> {
+  near = walls.filter(wall => wall.distance_to(path.from) < longest)
+  var lengths = List<F64>()
+  for end in near.flat_map(wall => [wall.from, wall.to]) {
+    for wall in near {
+      gap = Link { from: end, to: wall.nearest_to(end) }
+      length = gap.from.distance_to(gap.to)
+      if length < longest and gap.crosses(path) { lengths.push(length) }
+    }
+  }
+
+  lengths
+}
+
+// The rule of gaps is only checked on an open link, and a way can be narrowest somewhere else.
+test "nothing gets between any two shut places that are closer than it is wide" {
+  set_time_limit(120s)
+  puzzle = puzzles[each(0..puzzles.size)]
+  var bag = puzzle.hang(), rng = random.new(2), passes = 0
+  for turn in 0..12 {
+    tugs = every_tug(bag)
+    expect bag.tug(
+      if turn < puzzle.par() { puzzle.solution()[turn] } else { tugs[rng.below(tugs.size)] }
+    )
+    walls = bag.seams.walls()
+
+    // An item that a zipper has just shut on has to be squeezed out one way or the other.
+    are_pinched =
+      bag.items.map(it => walls.any(wall => wall.distance_to(it.position) < it.radius()))
+    while not bag.is_settled {
+      before = bag.items.map(item => item.position)
+      bag.step()
+      for i, item in bag.items {
+        if are_pinched[i] or item.position == before[i] { continue }
+        for gap in gaps_passed(walls, Link { from: before[i], to: item.position }, 101.0) {
+          expect gap >= F64(item.kind.width)
+          passes += 1
+        }
+      }
+    }
+  }
+
+  expect passes > 0
+}
+
 fn after_tugs(name: Str, tugs: [(Int, Int)]) -> Bag {
   var bag = (puzzles.first_where(it => it.name == name) else panic("there's no such bag")).hang()
   for (zipper, notch) in tugs {
