@@ -87,14 +87,16 @@ test "nothing gets between any two shut places that are closer than it is wide" 
   var bag = puzzle.hang(), rng = random.new(2), passes = 0
   for turn in 0..12 {
     tugs = every_tug(bag)
+    were_shut = bag.seams.walls()
     expect bag.tug(
       if turn < puzzle.par() { puzzle.solution()[turn] } else { tugs[rng.below(tugs.size)] }
     )
     walls = bag.seams.walls()
 
     // An item that a zipper has just shut on has to be squeezed out one way or the other.
+    just_shut = walls.filter(wall => not were_shut.has(wall))
     are_pinched =
-      bag.items.map(it => walls.any(wall => wall.distance_to(it.position) < it.radius()))
+      bag.items.map(it => just_shut.any(wall => wall.distance_to(it.position) < it.radius()))
     while not bag.is_settled {
       before = bag.items.map(item => item.position)
       bag.step()
