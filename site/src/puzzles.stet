@@ -160,7 +160,7 @@ pub const puzzles: List<Puzzle> = [
       (:marshmallow, -95, 170), (:kettle, 185, 145), (:marshmallow, 50, 135),
       (:marshmallow, 55, 190), (:melon, 45, 295),
     ],
-    route: [(1, 16), (1, 11), (0, 4), (0, 10), (3, 7)],
+    route: [(1, 14), (1, 11), (0, 5), (0, 10)],
   },
   Puzzle {
     name: "Side Door",

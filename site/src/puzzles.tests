@@ -52,8 +52,8 @@ test "Rolling Hills can be won in four tugs, so its par is no more than that" {
 }
 
 // Longer searches are too slow for the gate, so this notices when their results go stale. If this
-// fails, run slow/plans.sh, and put the new number here only once that has passed.
-test "the bags play as they did when slow/plans.sh last checked their pars" {
+// fails, run the scripts in slow/, and put the new number here only once they have passed.
+test "the bags play as they did when the slow searches last checked their pars" {
   set_time_limit(120s)
   var fingerprint = 0
   for puzzle in puzzles {
@@ -68,7 +68,7 @@ test "the bags play as they did when slow/plans.sh last checked their pars" {
     }
   }
 
-  expect fingerprint == 105_918_105
+  expect fingerprint == 485_112_642
 }
 
 test "dropping a pot loses the raid" {
