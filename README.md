@@ -7,32 +7,41 @@ Drag a zipper's ring, or tap its teeth, to move its opening. Nothing falls until
     stet run --watch    # serves the game, and prints its address
     stet test           # runs the tests, some of them in Chromium
     stet prove          # proves the claims
-    slow/plans.sh       # plays every plan of three tugs, in about five minutes
+    slow/plans.sh       # plays every plan of three tugs, in about eight minutes
+    slow/long_pars.sh   # looks for wins that beat a par of five, in over half an hour
     stet release        # writes the site to site/dist
 
 It's written in Stet, whose pages are experimental, and needs Node 22.15 or later to build. It has only been tried in Chromium.
+
+## Open questions
+
+- **Should a zipper refuse to shut where there's no room?** Today it always shuts, and what's in the way gives. Very rarely a jammed row has nowhere to go, and two marshmallows stay squashed 7 units into each other. One case is Starfish after (0, 8) (3, 6) (2, 5) (1, 16) (1, 0), where each pair is a zipper and a notch.
+- **Should an unfinished raid be kept?** Today a reload, or choosing another bag, drops it without asking. Only wins are saved. Choosing the bag that's in play restarts it, which can be undone.
+- **Should a pile that keeps trembling hold up play?** Today it's stopped, so that the next tug can come, though it might have slipped a little farther. The figures are under "Everything settles".
 
 ## The rules, and what's proved
 
 **An opening always has the same length.** It's proved that a tug moves one opening along its zipper, over the same number of links as before, and changes no other seam. That all of a zipper's links are equally long is only tested.
 
-**An item passes only through a gap at least as wide as itself.** The physics proposes each move, and the rule is checked on every one. It's proved that no move gets round that check: an item's center never crosses a shut link, and crosses an open one only if the opening is as long as the item is wide and nothing shut is then inside the item. The geometry that finds crossings and distances is only tested, and so is that things which fit do fall through.
+**An item passes only through a gap at least as wide as itself.** The physics proposes each move, and the rule is checked on every one. It's proved that no move in play gets round that check: an item's center never crosses a shut link, and crosses an open one only if the opening is as long as the item is wide and nothing shut is then inside the item. The geometry that finds crossings and distances is only tested, and so is that things which fit do fall through. So is that nothing slips through a narrow place just before or after an opening, though an item that a zipper shuts on may be squeezed out of one. Hanging a bag and finding a hint run the same steps in a loop, and it isn't proved that the loop does nothing else to where things lie.
 
 **The bag leans toward whichever side holds more weight.** It's proved that a settled bag tilts toward its heavier side, and is level only if the sides are equal. An item that lies across the middle is shared between the sides. How it's shared, and which way the tilt is drawn, are only tested.
 
 **Everything settles before the next tug.** It's proved that a tug is refused until the bag has settled, and that it settles within 15 simulated seconds. It's also proved that in a settled bag, every item has stayed within half a unit of one spot for half a second, unless those 15 seconds are up. A marshmallow is 36 units wide.
 
-That nothing is then sunk into anything else is only tested: by random play, by every first or second tug that shuts a zipper on an item in a corner, and in slow/plans.sh by every plan of three tugs. That a settled bag is really at rest is only tested too, and isn't quite always so. In some 90,000 random tugs, six piles were stopped by the 15 seconds. Four of those, and one other, had an item that moved on when the bag was set going again.
+That nothing is then sunk into anything else is only tested: by random play, by every first or second tug that shuts a zipper on an item in a corner, and in slow/plans.sh by every plan of three tugs. Longer play has the one known exception, which is in the open questions.
+
+That a settled bag is really at rest is only tested too, and isn't quite always so. In a million random tugs, six ran to the 15 seconds, and all of those stayed put afterward. Two others left a pile that slipped, by up to 15 units, when the bag was set going again. One is Raccoon-Proof after (0, 5) (1, 6) (1, 7).
 
 **An item gets out only by an opening, and stays out.** It's proved that an item counts as out only once moves that keep the rule of gaps have taken it farther from the knot than any of the cloth, which is checked on every move. It's proved that it then never comes back, and that no item is added, lost or changed into another. That the cloth is closed all round the items, so that the only way there is by the hem's opening, is only tested.
 
 **A win is all of the marshmallows, and no noise.** It's proved that a raid is won just when the bag has settled with every marshmallow out and nothing noisy out.
 
-**A record is the fewest tugs that a win took.** It's proved that the count starts at zero and goes up by one for each tug that's accepted, and that nothing else in an attempt changes it or moves an opening. It's proved that only a won attempt can be added to the records, that its bag's record becomes the lower of its count and the old record, and that no other record changes. Stars are proved to go by par. That Undo brings back the right attempt, and that each win is saved in the browser and read back, are only tested.
+**A record is the fewest tugs that a win took.** It's proved that the count starts at zero and goes up by one for each tug that's accepted, and that nothing else in an attempt changes it or moves an opening. A record can only be made by adding an attempt, or by reading saved text. It's proved that the attempt has to be won, that its bag's record becomes the lower of its count and the old record, and that no other record changes. Stars are proved to go by par. That Undo brings back the right attempt, and that each win is saved in the browser and read back, are only tested. Records that are read back are trusted.
 
 **A hint is for the bag as it hangs now.** It's proved that a hint was worked out for the bag in play, as it is now, and that any tug it names would be accepted. That it begins a plan that wins is only tested, and so is the first tug that's shown to a new player. The plan isn't always the shortest, and far from the known route there may be no hint.
 
-**Par can be met, and up to four it can't be beaten.** Both are only tested. The tests win every bag at par, and try every shorter plan for pars of up to three. slow/plans.sh does that for pars of four, and a test asks for it to be run again if any route or first tug starts to play differently. A bag with a par of five can't be won in three tugs, but might be in four.
+**Par can be met, and up to four it can't be beaten.** Both are only tested. The tests win every bag at par, and try every shorter plan for pars of up to three. slow/plans.sh does that for pars of four, and a test asks for it to be run again if any route or first tug starts to play differently. The four bags with a par of five can't be won in three tugs, and slow/long_pars.sh finds no win in four. But it treats bags that look the same as one, so it could miss a win.
 
 The controls and the figures on the page are only tested. The sounds are run by a test, but nobody has listened to them.
 
@@ -48,6 +57,6 @@ It's all in site/src.
 | The page's state | `raid`, `paw`, `progress`, `commands` and `sound` |
 | The views | `app`, `stage`, `ground`, `panels`, `verdict`, `dialogs`, and the drawings in `art/` |
 
-To add a bag, give its seams, its contents and a winning route in `puzzles.stet`. A change to the physics can spoil a route, and the tests will say which. After either, run slow/plans.sh.
+To add a bag, give its seams, its contents and a winning route in `puzzles.stet`. A change to the physics can spoil a route, and the tests will say which. After either, run both scripts in slow/.
 
 The page uses Stet's look, icons, dialog, shortcuts and extra/undo. The verdict is a card and not a dialog, since a modal one would dim the raccoon and block the Undo key.

@@ -158,7 +158,7 @@ test "a zipper that shuts on an item in a corner leaves nothing sunk" {
   expect pinches >= 500
 }
 
-// Each of these used to count as settled, and then something rolled on at the next tug.
+// In each of these, something lies almost still for a while, and then rolls on.
 test "a bag doesn't settle while something is creeping, or is about to roll" {
   cases: List<(Text, List<(Int, Int)>)> = [
     ("Mind the Kettle", [(0, 1), (0, 14)]),
