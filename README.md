@@ -13,11 +13,26 @@ Drag a zipper's ring, or tap its teeth, to move its opening. Nothing falls until
 
 It's written in Stet, whose pages are experimental, and needs Node 22.15 or later to build. It has only been tried in Chromium.
 
-## Open questions
+## The workshop
 
-- **Should a zipper refuse to shut where there's no room?** Today it always shuts, and what's in the way gives. Very rarely a jammed row has nowhere to go, and two marshmallows stay squashed 7 units into each other. One case is Starfish after (0, 8) (3, 6) (2, 5) (1, 16) (1, 0), where each pair is a zipper and a notch.
-- **Should an unfinished raid be kept?** Today a reload, or choosing another bag, drops it without asking. Only wins are saved. Choosing the bag that's in play restarts it, which can be undone.
-- **Should a pile that keeps trembling hold up play?** Today it's stopped, so that the next tug can come, though it might have slipped a little farther. The figures are under "Everything settles".
+**Sewing.** A bag starts empty, or as a copy of any bag, which plays exactly as its original does. It has up to three zippers and four stitched seams, each through two to five points inside the cloth, and they may cross. It has up to sixteen items, each wholly inside the cloth, and clear of the others and of every seam, open or shut. It always has one hem, whose ends move along the bottom. Every zipper, the hem too, has an opening of two to four links and a starting notch, and is longer than its opening. A name has 1 to 24 characters, and a tip up to 120. An edit that breaks a rule is refused, with the reason, and edits can be undone.
+
+**Trying.** "Try it" is refused if there's no marshmallow, or if anything falls out as the bag is hung. A draft has no par, hints, stars, record or link. A win in at most twelve tugs becomes its par and the route for its hints, and the maker's shorter win lowers the par. Any change to seams, openings or items makes it a draft again, and Undo brings back the par and the record. Changing the name or tip loses nothing.
+
+**Sharing.** A bag with a par has a link, which holds the whole bag and its winning plan. Opening the link starts the bag and keeps it, just once. A received bag keeps the sender's par, and is changed only by copying it. A link that's cut short, breaks a rule or whose plan doesn't win is refused with a message, and changes nothing.
+
+**Keeping.** Made and received bags are listed after the sixteen, each with its own record and stars. The total of 48 stars and "Next bag" cover only the sixteen. Deleting a bag asks first.
+
+These must always hold:
+- A bag is shared, or accepted from a link, only if a known plan wins that very bag in exactly its par.
+- Every rule of play holds in made and received bags too.
+- Nothing made, received or deleted changes another bag, or another bag's record.
+
+## Settled questions, and their limits
+
+- **A zipper always shuts,** and what's in the way gives. Very rarely a jammed row has nowhere to go, and two marshmallows stay squashed 7 units into each other. One case is Starfish after (0, 8) (3, 6) (2, 5) (1, 16) (1, 0), where each pair is a zipper and a notch.
+- **An unfinished raid is dropped,** without asking, by a reload or by choosing another bag. Choosing the bag that's in play restarts it, which can be undone.
+- **A pile that keeps trembling is stopped,** so that the next tug can come, though it might have slipped a little farther. The figures are under "Everything settles".
 
 ## The rules, and what's proved
 
@@ -29,7 +44,7 @@ It's written in Stet, whose pages are experimental, and needs Node 22.15 or late
 
 **Everything settles before the next tug.** It's proved that a tug is refused until the bag has settled, and that it settles within 15 simulated seconds. It's also proved that in a settled bag, every item has stayed within half a unit of one spot for half a second, unless those 15 seconds are up. A marshmallow is 36 units wide.
 
-That nothing is then sunk into anything else is only tested: by random play, by every first or second tug that shuts a zipper on an item in a corner, and in slow/plans.sh by every plan of three tugs. Longer play has the one known exception, which is in the open questions.
+That nothing is then sunk into anything else is only tested: by random play, by every first or second tug that shuts a zipper on an item in a corner, and in slow/plans.sh by every plan of three tugs. Longer play has the one known exception, which is under "A zipper always shuts".
 
 That a settled bag is really at rest is only tested too, and isn't quite always so. In a million random tugs, six ran to the 15 seconds, and all of those stayed put afterward. Two others left a pile that slipped, by up to 15 units, when the bag was set going again. One is Raccoon-Proof after (0, 5) (1, 6) (1, 7).
 
