@@ -114,7 +114,7 @@ fn drawn_at(tab: BrowserTab, selector: Str) -> Text {
 }
 
 fn ring_at(tab: BrowserTab, zipper: Int) -> Vector {
-  place = drawn_at(tab, "#zipper-{zipper} .pull").split(' ').list()
+  place = drawn_at(tab, "#ring-{zipper} .pull").split(' ').list()
   [x, y] = place.filter_map(it => it.to_float()) else panic("it isn't two numbers")
   Vector(x, y)
 }
@@ -173,6 +173,13 @@ test "an item is drawn where it lies" {
 
   // Three more lie between it and the right side, which is at x = 242.5.
   expect (x.to_float() else panic("not a number")).is_near(242.5 - 21.0 - 3.0 * 36.0, 0.5)
+}
+
+test "rings are drawn above every item and seam" {
+  tab = open_game()
+  choose_bag(tab, "The Braid")  // Its pink ring starts where the apple is.
+  expect tab.count(css(".packed-apple ~ .handle .pull")) == 4 == tab.count(css(".pull"))
+  expect tab.count(css(".handle ~ :not(.handle)")) == 0
 }
 
 test "the game fits the window, and no panel covers the scene" {

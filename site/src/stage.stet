@@ -4,7 +4,7 @@ import ./art/campsite { Campsite }
 import ./art/hint_art { HintArt }
 import ./art/item_art { ItemArt }
 import ./art/paths { placed }
-import ./art/zipper_art { ZipperArt, stretch, tape_of }
+import ./art/zipper_art { RingArt, ZipperArt, stretch, tape_of }
 import ./camera
 import ./ground { Ground }
 import ./puzzle { outcome_of }
@@ -48,13 +48,18 @@ view HangingBag() {
     for i, zipper in raid.bag.seams.zippers key i {
       <ZipperControl number={i} zipper={zipper}/>
     }
-    if raid.marked_tug is some(tug) {
-      <HintArt zipper={raid.bag.seams.zippers[tug.zipper]} notch={tug.notch}/>
-    }
     for i, item in raid.bag.items key i {
       if item.has_fallen { continue }
       <g class="packed-{item.kind.name}" transform={placed(item.position, item.angle.to_degrees())}>
         <ItemArt kind={item.kind}/>
+      </g>
+    }
+    if raid.marked_tug is some(tug) {
+      <HintArt zipper={raid.bag.seams.zippers[tug.zipper]} notch={tug.notch}/>
+    }
+    for i, zipper in raid.bag.seams.zippers key i {
+      <g id="ring-{i}" class="handle" class.held={paw.held == i}>
+        <RingArt zipper={zipper} place={paw.place_of(i)} tape={tape_of(i)}/>
       </g>
     }
   </g>

@@ -44,11 +44,15 @@ pub view ZipperArt(zipper: Zipper, place: F64, tape: Tape) {
     <path class="cord" d={through([zipper.point_at(place), @ring, zipper.point_at(@end)])}/>
     <Slider tip={zipper.point_at(place)} toward={zipper.point_at(place + 0.5)}/>
     <Slider tip={zipper.point_at(@end)} toward={zipper.point_at(@end - 0.5)}/>
-    <g class="pull" transform={placed(@ring)}>
-      <circle class="halo" r={halo_radius}/>
-      <circle class="ring-edge" r="11"/>
-      <circle class="ring" r="11"/>
-    </g>
+  </g>
+}
+
+// A ring is drawn apart from its zipper, so that it can go above everything else in the bag.
+pub view RingArt(zipper: Zipper, place: F64, tape: Tape) {
+  <g class="pull" style.color={tape.color} transform={placed(ring_position(zipper, place))}>
+    <circle class="halo" r={halo_radius}/>
+    <circle class="ring-edge" r="11"/>
+    <circle class="ring" r="11"/>
   </g>
 }
 
