@@ -22,7 +22,8 @@ view Page() {
       <Menu/>
     </header>
     <Briefing/>
-    <div class="scene"><Stage/><Verdict/></div>
+    <Verdict/>
+    <div class="scene"><Stage/></div>
     <Scales/>
     <PackingList/>
     <Controls/>
