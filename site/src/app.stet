@@ -1,7 +1,7 @@
 import widgets/shortcuts
 import ./commands { Controls, Menu }
 import ./dialogs { Dialogs }
-import ./panels { Briefing, PackingList, Scales }
+import ./panels { Briefing, PackingPanel, Scales }
 import ./progress
 import ./sound
 import ./stage { Stage }
@@ -25,7 +25,7 @@ view Page() {
     <Verdict/>
     <div class="scene"><Stage/></div>
     <Scales/>
-    <PackingList/>
+    <PackingPanel/>
     <Controls/>
     <Dialogs/>
   </main>

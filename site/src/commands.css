@@ -1,5 +1,10 @@
 .controls { grid-area: controls; z-index: 1; display: flex; gap: 0.4rem }
 .controls button { flex: 1; min-height: 2.75rem; padding-inline: 0.4rem }
+.controls .packed { flex: 0 0 2.75rem }
+
+@media (orientation: landscape) and (min-width: 1100px) {
+  .controls .packed { display: none }
+}
 
 .menu { display: flex; gap: 0.4rem }
 

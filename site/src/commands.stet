@@ -5,7 +5,7 @@ import ./paw
 import ./raid
 import ./sound
 
-pub type Topic = bags | help
+pub type Topic = bags | packing | help
 pub type Command = put_back | undo | restart | hint | mute | open(number: Int) | show(Topic)
 
 pub const all: List<shortcuts.Command<Command>> = [
@@ -13,6 +13,7 @@ pub const all: List<shortcuts.Command<Command>> = [
   shortcuts.Command { id: Command.undo, label: "Undo", keys: "z" },
   shortcuts.Command { id: Command.restart, label: "Restart", keys: "r" },
   shortcuts.Command { id: Command.hint, label: "Hint", keys: "h" },
+  shortcuts.Command { id: Command.show(:packing), label: "Packing list", keys: "p" },
   shortcuts.Command { id: Command.mute, label: "Sound on or off", keys: "m" },
   shortcuts.Command { id: Command.show(:bags), label: "Choose a bag", keys: "b" },
   shortcuts.Command { id: Command.show(:help), label: "How to play", keys: "?" },
@@ -46,6 +47,9 @@ pub view Controls() {
     </button>
     <button disabled={not raid.is_ready} on.click={run(:hint)}>
       <Icon name={icons.lightbulb}/>"Hint"
+    </button>
+    <button class="packed" aria-label="Packing list" on.click={run(:show(:packing))}>
+      <Icon name={icons.clipboard_list}/>
     </button>
   </div>
 }

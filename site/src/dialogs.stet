@@ -1,4 +1,4 @@
-// The list of bags, and the help.
+// The list of bags, the packing list, and the help.
 import icons { Icon }
 import widgets/dialog
 import widgets/shortcuts
@@ -6,6 +6,7 @@ import ./art/paths { along, through }
 import ./art/stars { Stars }
 import ./art/zipper_art { tape_of }
 import ./commands
+import ./panels { PackingList }
 import ./pattern { outline, sew }
 import ./progress
 import ./puzzle { Puzzle }
@@ -17,6 +18,7 @@ pub view Dialogs() {
 
   match topic {
     :bags => <Frame title="Choose a bag"><BagList/></Frame>
+    :packing => <Frame title="Packing list"><PackingList/></Frame>
     :help => <Frame title="How to play"><Help/></Frame>
   }
 }

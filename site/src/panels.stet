@@ -54,24 +54,27 @@ pub view Scales() {
   </section>
 }
 
+// A narrow window has no room for this panel, and shows the list in a dialog.
+pub view PackingPanel() {
+  <section class="panel packing" aria-label="What was packed"><PackingList/></section>
+}
+
 pub view PackingList() {
   live kinds = Kind.all.filter(kind => raid.puzzle.contents.any(packed => packed.0 == kind))
 
-  <section class="panel packing" aria-label="What was packed">
-    <ul>
-      for kind in @kinds {
-        <li>
-          <svg viewBox="-43 -43 86 86" aria-hidden="true"><ItemArt kind={kind}/></svg>
-          <p>
-            "{kind.label} "
-            <small class.noisy={kind.is_noisy}>
-              "{Int(kind.grams).with_commas()} g · {remark(kind)}"
-            </small>
-          </p>
-        </li>
-      }
-    </ul>
-  </section>
+  <ul>
+    for kind in @kinds {
+      <li>
+        <svg viewBox="-43 -43 86 86" aria-hidden="true"><ItemArt kind={kind}/></svg>
+        <p>
+          "{kind.label} "
+          <small class.noisy={kind.is_noisy}>
+            "{Int(kind.grams).with_commas()} g · {remark(kind)}"
+          </small>
+        </p>
+      </li>
+    }
+  </ul>
 }
 
 fn remark(kind: Kind) -> Str {

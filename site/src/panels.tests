@@ -29,3 +29,13 @@ test "the packing list says what's too wide for the opening that's held" {
   expect tab.texts(css(".packing li"))
     == ["Marshmallow 50 g · get them all", "Pot 700 g · too wide for this"]
 }
+
+test "a window with no room for the packing list has a button that shows it" {
+  tab = open_game()
+  expect tab.is_visible(css(".packing")) and not tab.is_visible("Packing list")
+  (width, height) = each((390, 800), (844, 390))
+  tab.resize(width, height)
+  tab.click("Packing list")
+  expect tab.texts(css("dialog li"))
+    == ["Marshmallow 50 g · get them all", "Pot 700 g · noisy, keep it in"]
+}
