@@ -18,6 +18,9 @@ const right_side = joints_along([
 // The outline's joints go from the neck down the left side, and back up the right.
 pub const outline = right_side[1..].reversed().map(joint => Vector(-joint.x, joint.y)) + right_side
 
+// The outline, tied shut at the neck.
+pub const cloth_edge = links_between(outline + [Vector(10, 30), Vector(-10, 30), outline[0]])
+
 const longest_tack = 42.0
 
 pub fn sew(pattern: [Piece]) -> Seams {
@@ -40,20 +43,25 @@ pub fn sew(pattern: [Piece]) -> Seams {
   seams
 }
 
-fn links_of(piece: Piece) -> List<Link> {
+pub fn point(corner: (Int, Int)) -> Vector { Vector(F64(corner.0), F64(corner.1)) }
+
+// A line from inside the cloth to somewhere outside crosses the edge an odd number of times.
+pub fn is_in_cloth(point: Vector) -> Bool {
+  way_out = Link { from: point, to: Vector(1000.0, point.y) }
+  cloth_edge.count(link => link.crosses(way_out)) % 2 == 1
+}
+
+pub fn links_of(piece: Piece) -> List<Link> {
   match piece {
-    :stitched(corners) | :zipped(_, _, corners) => {
-      links_between(joints_along(corners.map(((x, y)) => Vector(F64(x), F64(y)))))
-    }
+    :stitched(corners) | :zipped(_, _, corners) => links_between(joints_along(corners.map(point)))
     :hem(_, _, from, to) => links_between(outline[outline.size / 2 + from..=outline.size / 2 + to])
   }
 }
 
-// The outline apart from its hems, and tied shut at the neck.
+// The cloth's edge, apart from its hems.
 fn stitched_outline(pattern: [Piece]) -> List<Link> {
   hems = pattern.filter(piece => piece is :hem(_, _, _, _)).flat_map(links_of)
-  neck = [Vector(10, 30), Vector(-10, 30), outline[0]]
-  links_between(outline + neck).filter(link => not hems.has(link))
+  cloth_edge.filter(link => not hems.has(link))
 }
 
 // Stitches each end of a chain to the nearest other seam, if there's one close by.

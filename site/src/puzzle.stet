@@ -16,9 +16,12 @@ pub data Puzzle {
 pub fn Puzzle.par(self) -> Int { @route.size }
 pub fn Puzzle.solution(self) -> List<Tug> { @route.map(((zipper, notch)) => Tug { zipper, notch }) }
 
+pub fn Puzzle.items(self) -> List<Item> {
+  @contents.map(((kind, x, y)) => Item { kind, position: Vector(F64(x), F64(y)) })
+}
+
 pub fn Puzzle.hang(self) -> Bag {
-  items = @contents.map(((kind, x, y)) => Item { kind, position: Vector(F64(x), F64(y)) })
-  var bag = Bag(sew(@pattern), items)
+  var bag = Bag(sew(@pattern), @items())
   bag.settle()
   bag
 }

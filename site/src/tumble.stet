@@ -9,7 +9,7 @@ pub const steps_a_second = 120
 pub const step_seconds = 1.0 / F64(steps_a_second)
 
 const gravity = 2000.0
-const seam_radius = 3.0
+pub const seam_radius = 3.0
 
 // Things this near each other could meet within a step.
 const contact_range = 8.0
