@@ -39,6 +39,8 @@ pub type Bag {
   pub readonly is_settled: Bool = false,
   swing: Int = 0,
   walls: List<Link>,
+  // The numbers of the items that a zipper has shut on, until they're clear of every wall again.
+  pinched: List<Int> = [],
   // Where the items were when they last stirred, which was `calm_steps` ago.
   stirred: List<Item>,
   pub readonly calm_steps: Int = 0,
@@ -123,7 +125,13 @@ pub fn Bag.tug(edit self, tug: Tug) -> Bool {
 
   if not @can_tug(tug) { return false }
   @seams.zippers[tug.zipper].slide_to(tug.notch)
-  @walls = @seams.walls()
+  walls = @seams.walls()
+  just_shut = walls.filter(wall => not @walls.has(wall))
+  for i, item in @items {
+    if item.is_cut_by(just_shut) { @pinched.push(i) }
+  }
+
+  @walls = walls
   @is_settled = false
   @calm_steps = 0
   @steps_since_tug = 0
@@ -145,7 +153,8 @@ pub fn Bag.step(edit self) {
   }
 
   if @is_settled { return }
-  motions = propose_motions(@items, @walls, @seams.zippers, @down())
+  @pinched = @pinched.filter(i => @items[i].is_cut_by(@walls))
+  motions = propose_motions(@items, @walls, @seams.zippers, @down(), @pinched)
   @items = move_all(@items, motions, @seams, @down())
   lean = weigh(@items).lean()
   @swing = next_swing(@swing, lean - @tilt)

@@ -1,3 +1,4 @@
+import ./link { Link }
 import ./vector { Vector }
 
 // Everything in the bag is round. The three widths go through gaps of two, three and four links.
@@ -23,3 +24,7 @@ pub data Item {
 }
 
 pub fn Item.radius(self) -> F64 { F64(@kind.width) / 2.0 }
+
+pub fn Item.is_cut_by(self, links: [Link]) -> Bool {
+  links.any(link => link.distance_to(@position) < @radius())
+}

@@ -1,6 +1,7 @@
 import random
 import ./advice { every_tug }
 import ./bag { Bag, Tug }
+import ./jumbles { jumble }
 import ./link { links_between }
 import ./pattern { outline }
 import ./puzzle { after_tug, outcome_of }
@@ -97,17 +98,23 @@ fn is_in_outline(point: Vector) -> Bool {
   is_inside
 }
 
+// The sixteen, and then as many made bags.
+fn any_puzzle(number: Int) -> Puzzle { puzzles.get(number) else jumble(number) }
+
 test "each bag's outline is stitched or zipped all the way round, with everything inside it" {
-  bag = puzzles[each(0..puzzles.size)].hang()
+  puzzle = any_puzzle(each(0..2 * puzzles.size))
+  bag = puzzle.hang()
   hem = bag.seams.zippers[bag.seams.zippers.size - 1]
   expect links_between(outline).all(link => bag.seams.stitches.has(link) != hem.links.has(link))
-  expect bag.items.all(item => is_in_outline(item.position))
+  expect puzzle.items().all(item => is_in_outline(item.position))
+  expect bag.items.all(item => item.has_fallen or is_in_outline(item.position))
 }
 
 test "an item leaves only at the hem's opening, and isn't out until it has left" {
   set_time_limit(120s)
-  puzzle = puzzles[each(0..puzzles.size)]
-  var bag = puzzle.hang(), rng = random.new(1), exits = 0
+  puzzle = any_puzzle(each(0..2 * puzzles.size))
+  var bag = puzzle.hang(), rng = random.new(1)
+  var exits = bag.items.count(item => item.has_fallen)
   for turn in 0..20 {
     tugs = every_tug(bag)
     expect bag.tug(puzzle.solution().get(turn) else tugs[rng.below(tugs.size)])
@@ -127,5 +134,6 @@ test "an item leaves only at the hem's opening, and isn't out until it has left"
     }
   }
 
-  expect exits >= bag.items.count(item => item.has_fallen) > 0
+  expect exits >= bag.items.count(item => item.has_fallen)
+  expect bag.items.any(item => item.has_fallen) or puzzle.route.is_empty()
 }

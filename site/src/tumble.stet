@@ -33,12 +33,14 @@ data Contact { item: Int, other: Int?, normal: Vector, gap: F64, impulse: F64 = 
 
 pub data Motion { velocity: Vector, spin: F64 }
 
-// Returns how each item should move for the next step. `down` is a unit vector.
+// Returns how each item should move for the next step. `down` is a unit vector. `pinched` has the
+// numbers of the items that a zipper has shut on, which have to be squeezed out somehow.
 pub fn propose_motions(
   items: [Item],
   walls: [Link],
   zippers: [Zipper],
   down: Vector,
+  pinched: [Int],
 ) -> List<Motion> {
   pull = down * (gravity * step_seconds)
   var motions = items.map(item => {
@@ -58,7 +60,33 @@ pub fn propose_motions(
     }
   }
 
+  // A pile can shove harder than two seams push back, which would force an item between them.
+  for contact in contacts {
+    i = contact.item
+    if contact.other is not none or pinched.has(i) { continue }
+    stride = motions[i].velocity * step_seconds
+    could_sink = contact.gap + seam_radius < stride.length()
+    if could_sink and is_too_tight(items[i], stride, walls) { motions[i].velocity = Vector {} }
+  }
+
   motions
+}
+
+// Whether a stride would take an item between two shut places that are closer than it is wide.
+fn is_too_tight(item: Item, stride: Vector, walls: [Link]) -> Bool {
+  width = F64(item.kind.width)
+  path = Link { from: item.position, to: item.position + stride }
+  near = walls.filter(wall => wall.distance_to(path.from) < width + stride.length())
+  for wall in near {
+    for end in [wall.from, wall.to] {
+      for other in near {
+        gap = Link { from: end, to: other.nearest_to(end) }
+        if gap.crosses(path) and end.distance_to(gap.to) < width { return true }
+      }
+    }
+  }
+
+  false
 }
 
 fn find_contacts(items: [Item], walls: [Link], zippers: [Zipper]) -> List<Contact> {

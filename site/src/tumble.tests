@@ -3,8 +3,10 @@ import random
 import ./advice { every_tug }
 import ./bag { Bag, Tug }
 import ./item { Kind }
+import ./jumbles { jumble }
 import ./link { joints_along, links_between }
-import ./puzzle { after_tug }
+import ./pattern { sew }
+import ./puzzle { Puzzle, after_tug }
 import ./puzzles { puzzles }
 import ./seams { Seams }
 
@@ -111,6 +113,63 @@ test "nothing gets between any two shut places that are closer than it is wide" 
   }
 
   expect passes > 0
+}
+
+// Steps until the bag settles. An item that starts with a wall in it is let off until it's clear.
+fn expect_no_tight_passes(edit bag: Bag) {
+  walls = bag.seams.walls()
+  var are_pinched = List.filled(bag.items.size, true)
+  while not bag.is_settled {
+    before = copy bag.items
+    bag.step()
+    for i, item in before {
+      path = Link { from: item.position, to: bag.items[i].position }
+      if are_pinched[i] and walls.all(wall => wall.distance_to(path.from) >= item.radius()) {
+        are_pinched[i] = false
+      }
+
+      if are_pinched[i] or path.from == path.to { continue }
+      expect gaps_passed(walls, path, F64(item.kind.width)).is_empty()
+    }
+  }
+}
+
+test "the weight of a pile doesn't force a cup through a gap of 20, as a made bag is hung" {
+  puzzle = Puzzle {
+    name: "Logjam",
+    tip: "",
+    pattern: [
+      :zipped(3, 5, [(-12, 101), (194, 359)]),
+      :stitched([(-6, 143), (173, 494)]),
+      :zipped(4, 3, [(129, 298), (-159, 209), (-65, 294), (2, 208), (-228, 190)]),
+      :stitched([(64, 413), (128, 116), (157, 454), (185, 284)]),
+      :stitched([(-30, 482), (-136, 186)]),
+      :stitched([(-163, 92), (-18, 465), (51, 330)]),
+      :zipped(2, 1, [(-27, 147), (44, 225)]),
+      :hem(4, 7, -11, 11),
+    ],
+    contents: [
+      (:kettle, -136, 442), (:kettle, 163, 184), (:cup, 64, 484), (:apple, -3, 451),
+      (:melon, -188, 371), (:cup, -10, 76), (:cup, 62, 153), (:cup, -97, 390), (:cup, 90, 115),
+      (:kettle, -64, 119), (:cup, -73, 474), (:cup, 200, 234), (:marshmallow, 93, 405),
+      (:cup, -36, 323), (:apple, -7, 371), (:kettle, -168, 239),
+    ],
+    route: [],
+  }
+
+  var bag = Bag(sew(puzzle.pattern), puzzle.items())
+  expect_no_tight_passes(edit bag)
+}
+
+test "in a made bag too, nothing gets through a gap that's narrower than it is" {
+  set_time_limit(120s)
+  puzzle = jumble(each(0..24))
+  var bag = Bag(sew(puzzle.pattern), puzzle.items()), rng = random.new(3)
+  for _ in 0..5 {
+    expect_no_tight_passes(edit bag)
+    tugs = every_tug(bag)
+    expect bag.tug(tugs[rng.below(tugs.size)])
+  }
 }
 
 fn after_tugs(name: Str, tugs: [(Int, Int)]) -> Bag {
