@@ -1,4 +1,5 @@
 // Sews a bag's seams from a pattern. Every bag has the same outline, and its own seams inside.
+import json { Json }
 import ./link { Link, joints_along, links_between }
 import ./seams { Seams }
 import ./vector { Vector }
@@ -9,6 +10,7 @@ pub type Piece =
   | stitched(corners: List<(Int, Int)>)
   | zipped(span: Size, notch: Size, corners: List<(Int, Int)>)
   | hem(span: Size, notch: Size, from: Int, to: Int)
+pub Piece is Json
 
 const right_side = joints_along([
   Vector(0, 540), Vector(110, 530), Vector(232, 490), Vector(246, 300), Vector(232, 105),

@@ -1,4 +1,5 @@
 // A puzzle is a packed bag, and how a raid on it turns out.
+import json { Json }
 import ./bag { Bag, Tug }
 import ./item { Item, Kind }
 import ./pattern { Piece, sew }
@@ -10,8 +11,12 @@ pub data Puzzle {
   pattern: List<Piece>,
   contents: List<(Kind, Int, Int)>,
   // The shortest known way to win. Each tug is a zipper's number, and the notch to slide it to.
+  // A draft has none.
   route: List<(Int, Int)>,
 }
+
+// People keep links, so this form has to stay readable.
+pub Puzzle is Json { is_saved = true }
 
 pub fn Puzzle.par(self) -> Int { @route.size }
 pub fn Puzzle.solution(self) -> List<Tug> { @route.map(((zipper, notch)) => Tug { zipper, notch }) }

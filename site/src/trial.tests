@@ -1,0 +1,41 @@
+import ./puzzles { puzzles }
+
+fn half_and_half(notch: Size) -> Puzzle {
+  var puzzle = copy puzzles[2]
+  puzzle.pattern[3] = :hem(4, notch, -11, 11)
+  puzzle
+}
+
+fn refusal(puzzle: Puzzle) -> Text? { snag_in(puzzle.hang()).map(snag => snag.reason()) }
+
+test "a bag can't be tried if it spills as it's hung, or has no marshmallow" {
+  expect refusal(half_and_half(5))
+    == "As the bag is hung, 1 marshmallow and 1 kettle would fall out."
+  expect refusal(half_and_half(9)) == "As the bag is hung, 4 marshmallows would fall out."
+  var puzzle = half_and_half(16)
+  expect refusal(puzzle) is none
+  puzzle.contents.retain(packed => packed.0 != :marshmallow)
+  expect refusal(puzzle) == "The bag needs a marshmallow."
+}
+
+test "something quiet that spills is a snag too" {
+  puzzle = Puzzle { ..half_and_half(5), contents: [(:apple, -90, 490), (:marshmallow, 110, 240)] }
+  expect refusal(puzzle) == "As the bag is hung, 1 apple would fall out."
+}
+
+fn is_true(route: [(Int, Int)]) -> Bool { has_true_par(Puzzle { ..puzzles[0], route }) }
+
+test "a par is true only if every tug of its route is played, and the last one wins" {
+  expect is_true([(0, 8), (1, 1)]) and is_true([(0, 16), (0, 8), (1, 1)])
+  expect not is_true([]) and not is_true([(0, 8)])
+  expect not is_true([(0, 8), (1, 1), (1, 2)])  // It's already won.
+  for refused in [(0, 17), (0, 99), (0, -1), (2, 0), (-1, 0)] {
+    expect not is_true([refused, (0, 8), (1, 1)])
+  }
+}
+
+test "a par can be twelve, but not thirteen" {
+  dithering = List.filled_by(11, i => (1, 9 - i % 2))
+  expect is_true(dithering[..10] + [(0, 8), (1, 1)])
+  expect not is_true(dithering + [(0, 8), (1, 1)])
+}
