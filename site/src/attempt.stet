@@ -1,43 +1,52 @@
-// One go at a puzzle: the bag, how many tugs it has had, where things have landed, and any hint.
+// One go at a puzzle: the bag, the tugs that it has had, where things have landed, and any hint.
 import ./advice { Advice, advise }
 import ./bag { Bag, Tug }
 import ./camera { bag_to_scene }
 import ./item { Kind }
-import ./puzzle { outcome_of }
+import ./puzzle { Puzzle, outcome_of }
 import ./puzzles { puzzles }
 
 // `x` is in the scene.
 pub data Landing { key item: Int, kind: Kind, x: F64 }
 
+// A bag is one of the sixteen, or else is on the player's shelf. Names needn't differ.
+pub type Source = stock(number: Int) | shelf(id: Int)
+
 pub type Attempt {
-  pub readonly number: Int,
+  pub readonly source: Source,
+  pub readonly puzzle: Puzzle,
   pub readonly bag: Bag,
   pub readonly tugs: Int = 0,
+  // The tugs so far, in the form of a route.
+  pub readonly plan: List<(Int, Int)> = [],
   pub readonly landings: List<Landing> = [],
   pub readonly hint: Advice? = none,
 }
-  claim 0 <= @number < puzzles.size
+  claim if @source is :stock(number) { 0 <= number < puzzles.size and @puzzle == puzzles[number] }
+  claim @plan.size == @tugs
 
-  // A hint was worked out for this very bag, as it is now.
-  claim if @hint is some(advice) { advice == advice_for(@number, @bag) }
+  // A hint was worked out for this very bag, as it is now. A draft has none.
+  claim if @hint is some(advice) { advice == advice_for(@puzzle, @bag) and not @puzzle.is_draft() }
 
   // The player can always do what it says.
   claim if @hint is not none { @bag.is_settled and outcome_of(@bag) == :undecided }
   claim if @hint is some(:make(tug)) { @bag.can_tug(tug) }
 
   // An attempt stays with its bag, and only a tug moves an opening or changes the count.
-  claim every method { @number == old @number }
-  claim every method except [tug] { @tugs == old @tugs and identical(@bag.seams, old @bag.seams) }
+  claim every method { @source == old @source and @puzzle.is_made_like(old @puzzle) }
+  claim every method except [tug] {
+    @tugs == old @tugs and @plan == old @plan and identical(@bag.seams, old @bag.seams)
+  }
 
   // The bag only changes by its own tugs and steps, so what's proved of those holds in play.
   claim every method except [tug, step] { identical(@bag, old @bag) }
 
-pub fn Attempt.new(number: Int) -> Attempt {
-  require 0 <= number < puzzles.size
-  claim result.number == number and identical(result.bag, puzzles[number].hang())
-  claim result.tugs == 0
+pub fn Attempt.new(source: Source, puzzle: Puzzle) -> Attempt {
+  require if source is :stock(number) { 0 <= number < puzzles.size and puzzle == puzzles[number] }
+  claim result.source == source and result.puzzle == puzzle
+  claim identical(result.bag, puzzle.hang()) and result.tugs == 0
 
-  Attempt { number, bag: puzzles[number].hang() }
+  Attempt { source, puzzle, bag: puzzle.hang() }
 }
 
 pub fn Attempt.is_ready(self) -> Bool { @bag.is_settled and outcome_of(@bag) == :undecided }
@@ -47,9 +56,11 @@ pub fn Attempt.tug(edit self, tug: Tug) -> Bool {
   claim result == (outcome_of(old @bag) == :undecided and (old @bag).can_tug(tug))
   claim if result { @tugs == old @tugs + 1 } else { identical(self, old self) }
   claim if result { identical(some(@bag), tugged(old @bag, tug)) }
+  claim if result { @plan == old @plan + [(tug.zipper, tug.notch)] }
 
   if not @is_ready() or not @bag.tug(tug) { return false }
   @tugs += 1
+  @plan.push((tug.zipper, tug.notch))
   @hint = none
   true
 }
@@ -75,13 +86,16 @@ fn stepped(take bag: Bag) -> Bag {
   bag
 }
 
-pub fn Attempt.ask_for_hint(edit self) {
-  if @is_ready() and @hint is none { @hint = advice_for(@number, @bag) }
+// A made bag's route can get shorter after an attempt has begun, so this takes its latest form.
+pub fn Attempt.ask_for_hint(edit self, latest: Puzzle) {
+  if not @is_ready() or @hint is not none { return }
+  if @source is :shelf(_) and latest.is_made_like(@puzzle) { @puzzle = latest }
+  if not @puzzle.is_draft() { @hint = advice_for(@puzzle, @bag) }
 }
 
 pub fn Attempt.drop_hint(edit self) { @hint = none }
 
-fn advice_for(number: Int, bag: Bag) -> Advice { advise(bag, puzzles[number].solution()) }
+fn advice_for(puzzle: Puzzle, bag: Bag) -> Advice { advise(bag, puzzle.solution()) }
 
 // The raccoon waits under the lowest zipper's opening, which every pattern lists last.
 pub fn Attempt.waiting_place(self) -> F64 {

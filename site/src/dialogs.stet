@@ -43,7 +43,7 @@ view BagList() {
         class="choice"
         aria-label={puzzle.name}
         aria-describedby="record-{i}"
-        aria-current={i == raid.number}
+        aria-current={raid.source == :stock(i)}
         on.click={commands.run(:open(i))}
       >
         <Thumbnail puzzle={puzzle}/>

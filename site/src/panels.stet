@@ -11,7 +11,10 @@ pub view Briefing() {
   live marshmallows = raid.bag.items.filter(item => item.kind == :marshmallow)
 
   <section class="panel briefing" aria-label="This bag">
-    <h2><small>"Bag {raid.number + 1} "</small>{raid.puzzle.name}</h2>
+    <h2>
+      if raid.source is :stock(number) { <small>"Bag {number + 1} "</small> }
+      {raid.puzzle.name}
+    </h2>
     <p class="tip" role="status">{tip()}</p>
     <dl>
       <div><dt>"Tugs"</dt><dd id="tugs">"{raid.attempt.tugs}"</dd></div>

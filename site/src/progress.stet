@@ -19,5 +19,5 @@ pub fn stars(puzzle: Puzzle) -> Int {
 pub fn add_win(attempt: Attempt) {
   proved require outcome_of(attempt.bag) == :feast
 
-  @saved.change(it => it.add_win(attempt))
+  if attempt.source is :stock(_) { @saved.change(it => it.add_win(attempt)) }
 }

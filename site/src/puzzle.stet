@@ -19,7 +19,13 @@ pub data Puzzle {
 pub Puzzle is Json { is_saved = true }
 
 pub fn Puzzle.par(self) -> Int { @route.size }
+pub fn Puzzle.is_draft(self) -> Bool { @route.is_empty() }
 pub fn Puzzle.solution(self) -> List<Tug> { @route.map(((zipper, notch)) => Tug { zipper, notch }) }
+
+// Such bags play alike, whatever they're called.
+pub fn Puzzle.is_made_like(self, other: Puzzle) -> Bool {
+  @pattern == other.pattern and @contents == other.contents
+}
 
 pub fn Puzzle.items(self) -> List<Item> {
   @contents.map(((kind, x, y)) => Item { kind, position: Vector(F64(x), F64(y)) })

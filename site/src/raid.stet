@@ -1,6 +1,6 @@
 // The state of the raid that's being played.
 import extra/undo
-import ./attempt { Attempt }
+import ./attempt { Attempt, Source }
 import ./bag { Tug }
 import ./noises { noises_between }
 import ./progress
@@ -12,12 +12,12 @@ import ./tumble { step_seconds }
 const fastest_pace = 4.0
 const steps_to_look_still = 12
 
-pub var attempt = Attempt(progress.first_unraided else 0)
+pub var attempt = stock_attempt(progress.first_unraided else 0)
 var history = undo.History<Attempt>.new()
 
-pub live number = @attempt.number
+pub live source = @attempt.source
 pub live hint = @attempt.hint
-pub live puzzle = puzzles[@number]
+pub live puzzle = @attempt.puzzle
 pub live can_undo = @history.can_undo()
 pub live bag = @attempt.bag
 pub live outcome = outcome_of(@bag)
@@ -26,15 +26,17 @@ pub live is_ready = @attempt.is_ready()
 // A new player is shown the first tug without having to ask.
 pub live marked_tug: Tug? = match @hint {
   some(:make(tug)) => tug
-  none if @number == 0 and @attempt.tugs == 0 and progress.total_stars == 0 => @puzzle.solution()[0]
+  none if @source == :stock(0) and @attempt.tugs == 0 and progress.total_stars == 0 => @puzzle.solution()[0]
   else => none
 }
 
+fn stock_attempt(number: Int) -> Attempt { Attempt(:stock(number), puzzles[number]) }
+
 pub fn open(number: Int) {
-  if number == @number {
+  if @source == :stock(number) {
     restart()
   } else {
-    @attempt = Attempt(number)
+    @attempt = stock_attempt(number)
     @history.clear()
   }
 }
@@ -53,10 +55,10 @@ pub fn take_back() {
 pub fn restart() {
   if @attempt.tugs == 0 { return }
   @history.record(@attempt)
-  @attempt = Attempt(@number)
+  @attempt = Attempt(@source, @puzzle)
 }
 
-pub fn ask_for_hint() { @attempt.ask_for_hint() }
+pub fn ask_for_hint() { @attempt.ask_for_hint(@puzzle) }
 
 fn step() {
   if @attempt.bag.is_settled { return }

@@ -1,8 +1,7 @@
-// The player's best results, and the stars that they earn.
+// The player's best results on the sixteen bags, and the stars that a result earns.
 import json { Json }
 import ./attempt { Attempt }
 import ./puzzle { outcome_of }
-import ./puzzles { puzzles }
 
 // Each bag is known by its name, so that the bags can be put in another order.
 pub type Records { pub readonly fewest_tugs: Map<Text, Int> = Map() }
@@ -13,7 +12,10 @@ pub fn Records.new() -> Records { Records {} }
 // This takes the attempt itself, so that no caller can pass the wrong bag or the wrong count.
 pub fn Records.add_win(edit self, attempt: Attempt) {
   proved require outcome_of(attempt.bag) == :feast
-  spec won = puzzles[attempt.number].name
+
+  // A made or received bag may have the same name as one of the sixteen.
+  proved require attempt.source is :stock(_)
+  spec won = attempt.puzzle.name
   claim @fewest_tugs.get(won) == min(attempt.tugs, (old @fewest_tugs).get(won) else attempt.tugs)
   claim every other, now in @fewest_tugs { other == won or (old @fewest_tugs).get(other) == now }
 
@@ -22,7 +24,7 @@ pub fn Records.add_win(edit self, attempt: Attempt) {
     @fewest_tugs.get(other) is some(now) and now <= best
   }
 
-  (name, tugs) = (puzzles[attempt.number].name, attempt.tugs)
+  (name, tugs) = (attempt.puzzle.name, attempt.tugs)
   @fewest_tugs[name] = min(tugs, @fewest_tugs.get(name) else tugs)
 }
 

@@ -28,8 +28,8 @@ view Caught(kind: Kind) {
 }
 
 view Feast(tugs: Int, par: Int) {
-  live next: Int? = if raid.number + 1 < puzzles.size {
-    raid.number + 1
+  live next: Int? = if raid.source is :stock(number) and number + 1 < puzzles.size {
+    number + 1
   } else {
     progress.first_unraided
   }
