@@ -1,14 +1,25 @@
+import widgets/dialog
 import widgets/shortcuts
 import ./commands { Controls, Menu }
 import ./dialogs { Dialogs }
+import ./keeping
 import ./panels { Briefing, PackingPanel, Scales }
 import ./progress
 import ./sound
 import ./stage { Stage }
 import ./verdict { Verdict }
 
-// Only a win or the mute button saves anything.
-claim never uses Storage.set except [progress.add_win, sound.toggle]
+// Only a win, the mute button or a change to the shelf saves anything.
+claim never uses Storage.set except [
+  progress.add_win,
+  sound.toggle,
+  keeping.add_copy,
+  keeping.add_win,
+  keeping.remove,
+]
+
+// Deleting a bag asks first.
+claim before keeping.remove(_) { dialog.confirm returned true }
 
 var listener = shortcuts.Listener()
 
@@ -28,5 +39,6 @@ view Page() {
     <PackingPanel/>
     <Controls/>
     <Dialogs/>
+    <dialog.ConfirmDialog/>
   </main>
 }

@@ -26,7 +26,9 @@ pub type Attempt {
   claim @plan.size == @tugs
 
   // A hint was worked out for this very bag, as it is now. A draft has none.
-  claim if @hint is some(advice) { advice == advice_for(@puzzle, @bag) and not @puzzle.is_draft() }
+  claim if @hint is some(advice) {
+    advice == advice_for(@puzzle, @bag) and not @puzzle.is_draft()
+  }
 
   // The player can always do what it says.
   claim if @hint is not none { @bag.is_settled and outcome_of(@bag) == :undecided }

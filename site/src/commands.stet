@@ -1,12 +1,25 @@
 // What the buttons and their shortcuts do.
 import icons { Icon }
+import widgets/dialog
 import widgets/shortcuts
+import ./attempt { Source }
+import ./keeping
 import ./paw
+import ./puzzle { Puzzle }
 import ./raid
 import ./sound
 
 pub type Topic = bags | packing | help
-pub type Command = put_back | undo | restart | hint | mute | open(number: Int) | show(Topic)
+
+pub type Command =
+  | put_back
+  | undo
+  | restart
+  | hint
+  | mute
+  | open(Source)
+  | sew_from(Puzzle)
+  | show(Topic)
 
 pub const all: List<shortcuts.Command<Command>> = [
   shortcuts.Command { id: Command.put_back, label: "Put a held opening back", keys: "escape" },
@@ -32,8 +45,24 @@ pub fn run(command: Command) {
     :restart => raid.restart()
     :hint => raid.ask_for_hint()
     :mute => sound.toggle()
-    :open(number) => raid.open(number)
+    :open(source) => _ = raid.open(source)
+    :sew_from(original) => _ = raid.open(:shelf(keeping.add_copy(original)))
     :show(topic) => @open_dialog = topic
+  }
+}
+
+pub action ask_to_delete(id: Int, name: Text) {
+  skip if running
+
+  detail = "Its record goes with it, and this can't be undone."
+  if await dialog.confirm(
+    "Delete “{name}”?",
+    detail: detail,
+    accept: "Delete",
+    is_destructive: true,
+  ) {
+    keeping.remove(id)
+    if raid.source == :shelf(id) { raid.abandon() }
   }
 }
 
@@ -45,7 +74,7 @@ pub view Controls() {
     <button disabled={raid.attempt.tugs == 0} on.click={run(:restart)}>
       <Icon name={icons.rotate_ccw}/>"Restart"
     </button>
-    <button disabled={not raid.is_ready} on.click={run(:hint)}>
+    <button disabled={not raid.is_ready or raid.puzzle.is_draft()} on.click={run(:hint)}>
       <Icon name={icons.lightbulb}/>"Hint"
     </button>
     <button class="packed" aria-label="Packing list" on.click={run(:show(:packing))}>

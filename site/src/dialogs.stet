@@ -2,16 +2,9 @@
 import icons { Icon }
 import widgets/dialog
 import widgets/shortcuts
-import ./art/paths { along, through }
-import ./art/stars { Stars }
-import ./art/zipper_art { tape_of }
+import ./bag_list { BagList }
 import ./commands
 import ./panels { PackingList }
-import ./pattern { outline, sew }
-import ./progress
-import ./puzzle { Puzzle }
-import ./puzzles { puzzles }
-import ./raid
 
 pub view Dialogs() {
   topic = commands.open_dialog else return
@@ -33,41 +26,6 @@ view Frame(title: Str, children: view()) {
     </header>
     children()
   </dialog.Dialog>
-}
-
-view BagList() {
-  <p class="total">"You have {progress.total_stars} of {3 * puzzles.size} stars."</p>
-  <div class="bags">
-    for i, puzzle in puzzles {
-      <button
-        class="choice"
-        aria-label={puzzle.name}
-        aria-describedby="record-{i}"
-        aria-current={raid.source == :stock(i)}
-        on.click={commands.run(:open(i))}
-      >
-        <Thumbnail puzzle={puzzle}/>
-        <strong>{puzzle.name}</strong>
-        <Stars count={progress.stars(puzzle)}/>
-        <small id="record-{i}">
-          "Par {puzzle.par()}"
-          if progress.best(puzzle) is some(best) { " · best {best}" }
-        </small>
-      </button>
-    }
-  </div>
-}
-
-view Thumbnail(puzzle: Puzzle) {
-  live seams = sew(puzzle.pattern)
-
-  <svg class="thumbnail" viewBox="-265 10 530 550" aria-hidden="true">
-    <path d={through(outline)} fill="#523830"/>
-    <path d={along(@seams.stitches)} stroke="#8b9a55"/>
-    for i, zipper in @seams.zippers key i {
-      <path d={along(zipper.links)} stroke={tape_of(i).color}/>
-    }
-  </svg>
 }
 
 view Help() {

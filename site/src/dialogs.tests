@@ -1,5 +1,6 @@
 import test_tabs { css, role }
 import ./playing { blue, choose_bag, gold, hold_at, let_settle, open_game, score, tug }
+import ./puzzles { puzzles }
 
 with test_tabs
 

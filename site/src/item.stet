@@ -11,6 +11,7 @@ pub table Kind | label: Str    | width: u8 | grams: u16 | is_noisy: Bool {
   pot          | "Pot"         | 82        | 700        | true
   melon        | "Melon"       | 82        | 1200       | false
 }
+
 pub Kind is Json
 
 // Positions are in the bag's own frame, which turns with it. The knot that it hangs by is at the

@@ -9,6 +9,7 @@ dt, h2 small, .scales small {
 
 .briefing { grid-area: briefing; display: grid; grid-template-columns: 1fr auto; gap: 0.3rem 0.5rem }
 h2 { font-size: 1.1rem; line-height: 1.2 }
+h2, .tip { overflow-wrap: anywhere }
 small { display: block }
 .tip { grid-area: 2 / 1 / 3 / -1; min-height: 3lh; font-size: 0.85rem; line-height: 1.35 }
 dl { display: flex; gap: 0.8rem; text-align: center }

@@ -4,6 +4,7 @@ import ./art/zipper_art { tape_of }
 import ./balance { weigh }
 import ./camera { tilt_degrees }
 import ./item { Kind }
+import ./keeping
 import ./paw
 import ./raid
 
@@ -12,19 +13,30 @@ pub view Briefing() {
 
   <section class="panel briefing" aria-label="This bag">
     <h2>
-      if raid.source is :stock(number) { <small>"Bag {number + 1} "</small> }
+      <small>"{caption()} "</small>
       {raid.puzzle.name}
     </h2>
     <p class="tip" role="status">{tip()}</p>
     <dl>
       <div><dt>"Tugs"</dt><dd id="tugs">"{raid.attempt.tugs}"</dd></div>
-      <div><dt>"Par"</dt><dd id="par">"{raid.puzzle.par()}"</dd></div>
+      <div>
+        <dt>"Par"</dt>
+        <dd id="par">
+          if raid.puzzle.is_draft() { "–" } else { "{raid.puzzle.par()}" }
+        </dd>
+      </div>
       <div>
         <dt>"Eaten"</dt>
         <dd id="eaten">"{@marshmallows.count(item => item.has_fallen)}/{@marshmallows.size}"</dd>
       </div>
     </dl>
   </section>
+}
+
+fn caption() -> Text {
+  if raid.source is :stock(number) { return "Bag {number + 1}" }
+  if raid.puzzle.is_draft() { return "Draft" }
+  if keeping.own_bag(raid.source)?.origin is some(:received(_)) { "Received" } else { "Your bag" }
 }
 
 fn tip() -> Text {

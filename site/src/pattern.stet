@@ -10,6 +10,7 @@ pub type Piece =
   | stitched(corners: List<(Int, Int)>)
   | zipped(span: Size, notch: Size, corners: List<(Int, Int)>)
   | hem(span: Size, notch: Size, from: Int, to: Int)
+
 pub Piece is Json
 
 const right_side = joints_along([

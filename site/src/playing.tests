@@ -49,3 +49,17 @@ pub fn choose_bag(tab: BrowserTab, name: Str) {
   tab.click("Bags")
   tab.click(role(:button, name))
 }
+
+// Each made or received bag in the list, as in "Supper Par 3 · best 2".
+pub fn own_bags(tab: BrowserTab) -> List<Text> {
+  tab.click("Bags")
+  listed = tab.texts(css(".own .choice"))
+  tab.click("Close")
+  listed
+}
+
+// Leaves a new copy in play.
+pub fn try_copy(tab: BrowserTab, name: Str) {
+  tab.click("Bags")
+  tab.click("Copy {name}")
+}

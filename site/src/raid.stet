@@ -2,43 +2,70 @@
 import extra/undo
 import ./attempt { Attempt, Source }
 import ./bag { Tug }
+import ./keeping
 import ./noises { noises_between }
 import ./progress
 import ./puzzle { outcome_of }
 import ./puzzles { puzzles }
 import ./sound
+import ./trial { Snag, snag_in }
 import ./tumble { step_seconds }
 
 const fastest_pace = 4.0
 const steps_to_look_still = 12
 
-pub var attempt = stock_attempt(progress.first_unraided else 0)
+pub var attempt = first_attempt()
 var history = undo.History<Attempt>.new()
 
 pub live source = @attempt.source
 pub live hint = @attempt.hint
-pub live puzzle = @attempt.puzzle
 pub live can_undo = @history.can_undo()
 pub live bag = @attempt.bag
 pub live outcome = outcome_of(@bag)
 pub live is_ready = @attempt.is_ready()
 
+// A made bag can get a new name or par during a raid. If it's sewn differently or deleted, as in
+// another tab, the raid goes on with the bag that was hung.
+live hung = @attempt.puzzle
+
+pub live puzzle = if keeping.puzzle_of(@source) is some(latest) and latest.is_made_like(@hung) {
+  latest
+} else {
+  @hung
+}
+
 // A new player is shown the first tug without having to ask.
 pub live marked_tug: Tug? = match @hint {
   some(:make(tug)) => tug
-  none if @source == :stock(0) and @attempt.tugs == 0 and progress.total_stars == 0 => @puzzle.solution()[0]
+  none if @source == :stock(0) and @attempt.tugs == 0 and progress.total_stars == 0 =>
+    @puzzle.solution()[0]
   else => none
 }
 
-fn stock_attempt(number: Int) -> Attempt { Attempt(:stock(number), puzzles[number]) }
+fn first_attempt() -> Attempt {
+  number = progress.first_unraided else 0
+  Attempt(:stock(number), puzzles[number])
+}
 
-pub fn open(number: Int) {
-  if @source == :stock(number) {
+// Leaves a bag that has been deleted.
+pub fn abandon() {
+  @attempt = first_attempt()
+  @history.clear()
+}
+
+// If the bag can't be played, this says why, and the raid goes on as it was.
+pub fn open(source: Source) -> Snag? {
+  chosen = keeping.puzzle_of(source) else return none
+  if source == @source and chosen.is_made_like(@hung) {
     restart()
-  } else {
-    @attempt = stock_attempt(number)
-    @history.clear()
+    return none
   }
+
+  fresh = Attempt(source, chosen)
+  if snag_in(fresh.bag) is some(snag) { return snag }
+  @attempt = fresh
+  @history.clear()
+  none
 }
 
 pub fn pull(tug: Tug) {
@@ -67,6 +94,7 @@ fn step() {
   for noise in noises_between(before, @attempt.bag.items) { sound.play(noise) }
   if outcome_of(@attempt.bag) == :feast {
     progress.add_win(@attempt)
+    keeping.add_win(@attempt)
     sound.play(:fanfare)
   }
 }

@@ -7,6 +7,7 @@ import ./puzzle { culprit }
 import ./puzzles { puzzles }
 import ./raid
 import ./records { stars_for }
+import ./trial { highest_par }
 
 pub view Verdict() {
   if culprit(raid.bag) is some(kind) {
@@ -28,26 +29,40 @@ view Caught(kind: Kind) {
 }
 
 view Feast(tugs: Int, par: Int) {
-  live next: Int? = if raid.source is :stock(number) and number + 1 < puzzles.size {
-    number + 1
-  } else {
-    progress.first_unraided
-  }
-
   <section class="panel verdict" role="alert">
-    <div class="rating"><Stars count={stars_for(tugs, par)}/></div>
-    <h2>
-      if tugs <= par { "A perfect heist!" } else { "Delicious!" }
-    </h2>
-    <p>"That took {tugs.with_noun("tug", "tugs")}, and par is {par}."</p>
-    if @next is none {
-      <p>"You've raided every bag, for {progress.total_stars} of {3 * puzzles.size} stars."</p>
+    if raid.puzzle.is_draft() {
+      <h2>"Delicious!"</h2>
+      <p>
+        "That took {tugs.with_noun("tug", "tugs")}. A par takes a win in {highest_par} or fewer."
+      </p>
+    } else {
+      <div class="rating"><Stars count={stars_for(tugs, par)}/></div>
+      <h2>
+        if tugs <= par { "A perfect heist!" } else { "Delicious!" }
+      </h2>
+      <p>"That took {tugs.with_noun("tug", "tugs")}, and par is {par}."</p>
     }
-    <footer>
-      <button autofocus={@next is none} on.click={commands.run(:restart)}>"Play again"</button>
-      if @next is some(next) {
-        <button class="primary" autofocus on.click={commands.run(:open(next))}>"Next bag"</button>
-      }
-    </footer>
+    match raid.source {
+      :stock(number) => <Onward number={number}/>
+      :shelf(_) => <footer>
+        <button autofocus on.click={commands.run(:restart)}>"Play again"</button>
+      </footer>
+    }
   </section>
+}
+
+view Onward(number: Int) {
+  live next: Int? = if number + 1 < puzzles.size { number + 1 } else { progress.first_unraided }
+
+  if @next is none {
+    <p>"You've raided every bag, for {progress.total_stars} of {3 * puzzles.size} stars."</p>
+  }
+  <footer>
+    <button autofocus={@next is none} on.click={commands.run(:restart)}>"Play again"</button>
+    if @next is some(next) {
+      <button class="primary" autofocus on.click={commands.run(:open(:stock(next)))}>
+        "Next bag"
+      </button>
+    }
+  </footer>
 }

@@ -1,0 +1,28 @@
+// Keeps the shelf of made and received bags in the browser.
+import storage
+import ./attempt { Attempt, Source }
+import ./puzzle { Puzzle, outcome_of }
+import ./puzzles { puzzles }
+import ./shelf { OwnBag, Shelf }
+
+live saved = storage.slot("shelf", Shelf())
+
+pub live bags = @saved.value.bags
+
+pub fn own_bag(source: Source) -> OwnBag? {
+  if source is :shelf(id) { @saved.value.get(id) } else { none }
+}
+
+// Returns none for a bag that has been deleted.
+pub fn puzzle_of(source: Source) -> Puzzle? {
+  if source is :stock(number) { puzzles[number] } else { own_bag(source)?.puzzle }
+}
+
+pub fn add_copy(original: Puzzle) -> Int { @saved.change(it => it.add_copy(original)) }
+pub fn remove(id: Int) { @saved.change(it => it.remove(id)) }
+
+pub fn add_win(attempt: Attempt) {
+  proved require outcome_of(attempt.bag) == :feast
+
+  if attempt.source is :shelf(_) { @saved.change(it => it.add_win(attempt)) }
+}
