@@ -1,5 +1,6 @@
 import widgets/dialog
 import widgets/shortcuts
+import widgets/toasts
 import ./commands { Controls, Menu }
 import ./dialogs { Dialogs }
 import ./keeping
@@ -16,6 +17,7 @@ claim never uses Storage.set except [
   keeping.add_copy,
   keeping.add_win,
   keeping.remove,
+  keeping.receive,
 ]
 
 // Deleting a bag asks first.
@@ -40,5 +42,6 @@ view Page() {
     <Controls/>
     <Dialogs/>
     <dialog.ConfirmDialog/>
+    <toasts.ToastList/>
   </main>
 }

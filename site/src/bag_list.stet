@@ -40,6 +40,16 @@ view OwnEntry(bag: OwnBag) {
     if bag.origin != :made { <span class="badge">"Received"</span> }
     <div class="tools">
       <CopyButton puzzle={bag.puzzle}/>
+      if not bag.puzzle.is_draft() {
+        <button
+          class="ghost"
+          title="Share"
+          aria-label="Share {@name}"
+          on.click={commands.run(:show(:link(bag.puzzle)))}
+        >
+          <Icon name={icons.share_2}/>
+        </button>
+      }
       <button
         class="ghost"
         title="Delete"

@@ -1,4 +1,5 @@
-.controls { grid-area: controls; z-index: 1; display: flex; gap: 0.4rem }
+.controls { grid-area: controls; z-index: 1; display: flex; flex-wrap: wrap; gap: 0.4rem }
+.own-bag { display: flex; gap: 0.4rem; width: 100% }
 .controls button { flex: 1; min-height: 2.75rem; padding-inline: 0.4rem }
 .controls .packed { flex: 0 0 2.75rem }
 

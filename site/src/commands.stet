@@ -9,7 +9,7 @@ import ./puzzle { Puzzle }
 import ./raid
 import ./sound
 
-pub type Topic = bags | packing | help
+pub type Topic = bags | packing | link(Puzzle) | help
 
 pub type Command =
   | put_back
@@ -80,7 +80,17 @@ pub view Controls() {
     <button class="packed" aria-label="Packing list" on.click={run(:show(:packing))}>
       <Icon name={icons.clipboard_list}/>
     </button>
+    if raid.source is :shelf(_) {
+      <div class="own-bag"><ShareButton puzzle={raid.puzzle}/></div>
+    }
   </div>
+}
+
+// A draft has no link.
+pub view ShareButton(puzzle: Puzzle) {
+  <button disabled={puzzle.is_draft()} on.click={run(:show(:link(puzzle)))}>
+    <Icon name={icons.share_2}/>"Share"
+  </button>
 }
 
 pub view Menu() {

@@ -1,10 +1,11 @@
-// The list of bags, the packing list, and the help.
+// The dialogs: the list of bags, the packing list, a bag's link and the help.
 import icons { Icon }
 import widgets/dialog
 import widgets/shortcuts
 import ./bag_list { BagList }
 import ./commands
 import ./panels { PackingList }
+import ./sharing { ShareLink }
 
 pub view Dialogs() {
   topic = commands.open_dialog else return
@@ -12,6 +13,7 @@ pub view Dialogs() {
   match topic {
     :bags => <Frame title="Choose a bag"><BagList/></Frame>
     :packing => <Frame title="Packing list"><PackingList/></Frame>
+    :link(puzzle) => <Frame title="Share this bag"><ShareLink puzzle={puzzle}/></Frame>
     :help => <Frame title="How to play"><Help/></Frame>
   }
 }

@@ -3,7 +3,9 @@ import storage
 import ./attempt { Attempt, Source }
 import ./puzzle { Puzzle, outcome_of }
 import ./puzzles { puzzles }
+import ./sewing { fault_in }
 import ./shelf { OwnBag, Shelf }
+import ./trial { has_true_par }
 
 live saved = storage.slot("shelf", Shelf())
 
@@ -20,6 +22,12 @@ pub fn puzzle_of(source: Source) -> Puzzle? {
 
 pub fn add_copy(original: Puzzle) -> Int { @saved.change(it => it.add_copy(original)) }
 pub fn remove(id: Int) { @saved.change(it => it.remove(id)) }
+
+pub fn receive(puzzle: Puzzle) -> Int {
+  proved require fault_in(puzzle) is none and has_true_par(puzzle)
+
+  @saved.change(it => it.receive(puzzle))
+}
 
 pub fn add_win(attempt: Attempt) {
   proved require outcome_of(attempt.bag) == :feast

@@ -5,10 +5,10 @@ pub const gold = "The gold zipper"
 pub const blue = "The blue zipper"
 
 // The game is muted, since a test with sound has to run in Chromium, which is much slower.
-pub fn open_game() -> BrowserTab {
-  tab = open_blank_tab()
+pub fn open_game(address: Str = "/", browser: Str = "tab") -> BrowserTab {
+  tab = open_blank_tab(browser: browser)
   tab.store(:local, "muted", "true")
-  tab.visit("/")
+  tab.visit(address)
   tab.set_frame_rate(10)
   tab
 }
@@ -62,4 +62,12 @@ pub fn own_bags(tab: BrowserTab) -> List<Text> {
 pub fn try_copy(tab: BrowserTab, name: Str) {
   tab.click("Bags")
   tab.click("Copy {name}")
+}
+
+// The part of the link that follows the site's name.
+pub fn take_link(tab: BrowserTab) -> Text {
+  tab.click("Share")
+  link = tab.value("Link")
+  tab.click("Close")
+  "/#" + (link.cut_text("/#").1 else panic("the link has no fragment"))
 }
