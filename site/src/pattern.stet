@@ -54,6 +54,16 @@ pub fn is_in_cloth(point: Vector) -> Bool {
   cloth_edge.count(link => link.crosses(way_out)) % 2 == 1
 }
 
+// The outline's joint that's this many links to the right of the middle of the bottom.
+pub fn bottom_joint(links: Int) -> Vector { outline[outline.size / 2 + links] }
+
+pub fn Piece.corners(self) -> List<(Int, Int)> {
+  match self {
+    :stitched(corners) | :zipped(_, _, corners) => corners
+    :hem(_, _, _, _) => []
+  }
+}
+
 pub fn links_of(piece: Piece) -> List<Link> {
   match piece {
     :stitched(corners) | :zipped(_, _, corners) => links_between(joints_along(corners.map(point)))

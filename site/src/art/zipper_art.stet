@@ -19,7 +19,10 @@ const cord_drop = 24.0
 
 // In this file, `place` is a notch that needn't be whole, since a zipper can be held between two.
 pub fn ring_position(zipper: Zipper, place: F64) -> Vector {
-  across = zipper.point_at(place + F64(zipper.span)) - zipper.point_at(place)
+  var across = zipper.point_at(place + F64(zipper.span)) - zipper.point_at(place)
+
+  // A made zipper can double back, so that both of its sliders are in one place.
+  if across.length() < 1.0 { across = Vector(1, 0) }
   aside = Vector(-across.y, across.x) / across.length()
   zipper.point_at(place + F64(zipper.span) / 2.0) + aside * cord_drop
 }
