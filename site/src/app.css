@@ -16,6 +16,9 @@ h1 span { display: block; color: var(--gold); font-size: 0.6em; font-style: ital
 
 .scene { grid-area: scene; position: relative; height: 100%; margin-inline: -0.5rem }
 
+/* The workshop has a row more than play, and puts its panels in the same areas. */
+main.sewing { grid-template-areas: "title" "briefing" "scene" "scales" "packing" "controls" }
+
 @media (orientation: landscape) {
   main {
     grid-template:
@@ -23,11 +26,17 @@ h1 span { display: block; color: var(--gold); font-size: 0.6em; font-style: ital
       / 19rem minmax(0, 1fr);
   }
 
+  main.sewing {
+    grid-template:
+      "title scene" "briefing scene" "scales scene" "packing scene" "controls scene" minmax(0, 1fr)
+      / 22rem minmax(0, 1fr);
+  }
+
   .scene { margin: 0 }
 }
 
 @media (orientation: landscape) and (min-width: 1100px) {
-  main {
+  main, main.sewing {
     grid-template:
       ". scene ." minmax(0, 1fr)
       "title scene scales" "briefing scene packing" "controls scene packing"

@@ -9,6 +9,8 @@ import ./progress
 import ./sound
 import ./stage { Stage }
 import ./verdict { Verdict }
+import ./workbench { Workbench }
+import ./workshop
 
 // Only a win, the mute button or a change to the shelf saves anything.
 claim never uses Storage.set except [
@@ -18,6 +20,8 @@ claim never uses Storage.set except [
   keeping.add_win,
   keeping.remove,
   keeping.receive,
+  keeping.revise,
+  keeping.restore,
 ]
 
 // Deleting a bag asks first.
@@ -28,18 +32,23 @@ var listener = shortcuts.Listener()
 view Page() {
   <main
     class="dark"
-    on.keydown={if @listener.press(event, commands.all) is some(id) { commands.run(id) }}
+    class.sewing={workshop.is_open}
+    on.keydown={if @listener.press(event, commands.on_hand) is some(id) { commands.run(id) }}
   >
     <header>
       <h1>"Raccoon "<span>"and the Zippers"</span></h1>
       <Menu/>
     </header>
-    <Briefing/>
-    <Verdict/>
-    <div class="scene"><Stage/></div>
-    <Scales/>
-    <PackingPanel/>
-    <Controls/>
+    if workshop.id is some(id) {
+      <Workbench id={id}/>
+    } else {
+      <Briefing/>
+      <Verdict/>
+      <div class="scene"><Stage/></div>
+      <Scales/>
+      <PackingPanel/>
+      <Controls/>
+    }
     <Dialogs/>
     <dialog.ConfirmDialog/>
     <toasts.ToastList/>

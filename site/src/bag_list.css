@@ -1,4 +1,6 @@
 .total, small { color: var(--mist) }
+.top { display: flex; flex-wrap: wrap; gap: 0.5rem; align-items: center; justify-content: space-between }
+.top button { min-height: 2.75rem }
 h3 { margin: 1.2rem 0 0; font: 700 1.25rem/1.1 var(--font-heading) }
 
 .bags { display: grid; grid-template-columns: repeat(auto-fill, minmax(8.5rem, 1fr)); gap: 0.5rem; outline: none }

@@ -13,9 +13,15 @@ import ./puzzles { puzzles }
 import ./raid
 import ./records { stars_for }
 import ./shelf { OwnBag }
+import ./workshop
 
 pub view BagList() {
-  <p class="total">"You have {progress.total_stars} of {3 * puzzles.size} stars."</p>
+  <div class="top">
+    <p class="total">"You have {progress.total_stars} of {3 * puzzles.size} stars."</p>
+    <button class="primary" on.click={commands.run(:sew_from(workshop.empty_bag))}>
+      <Icon name={icons.scissors}/>"Sew a new bag"
+    </button>
+  </div>
   <div class="bags">
     for i, puzzle in puzzles {
       <div class="entry">
@@ -39,13 +45,23 @@ view OwnEntry(bag: OwnBag) {
     <Choice source={:shelf(bag.id)} puzzle={bag.puzzle} best={bag.best()}/>
     if bag.origin != :made { <span class="badge">"Received"</span> }
     <div class="tools">
+      if bag.origin == :made {
+        <button
+          class="ghost"
+          title="Edit"
+          aria-label="Edit {@name}"
+          on.click={commands.run(:sew(bag.id))}
+        >
+          <Icon name={icons.scissors}/>
+        </button>
+      }
       <CopyButton puzzle={bag.puzzle}/>
       if not bag.puzzle.is_draft() {
         <button
           class="ghost"
           title="Share"
           aria-label="Share {@name}"
-          on.click={commands.run(:show(:link(bag.puzzle)))}
+          on.click={commands.run(:show(:link(:shelf(bag.id))))}
         >
           <Icon name={icons.share_2}/>
         </button>

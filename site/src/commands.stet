@@ -8,8 +8,9 @@ import ./paw
 import ./puzzle { Puzzle }
 import ./raid
 import ./sound
+import ./workshop
 
-pub type Topic = bags | packing | link(Puzzle) | help
+pub type Topic = bags | packing | link(Source) | help
 
 pub type Command =
   | put_back
@@ -19,6 +20,8 @@ pub type Command =
   | mute
   | open(Source)
   | sew_from(Puzzle)
+  | sew(id: Int)
+  | try_it
   | show(Topic)
 
 pub const all: List<shortcuts.Command<Command>> = [
@@ -32,6 +35,12 @@ pub const all: List<shortcuts.Command<Command>> = [
   shortcuts.Command { id: Command.show(:help), label: "How to play", keys: "?" },
 ]
 
+const for_sewing: List<shortcuts.Command<Command>> = [
+  shortcuts.Command { id: Command.try_it, label: "Try it", keys: "t" },
+] + all.filter(it => it.id is not :restart | :hint | :show(:packing))
+
+pub live on_hand = if workshop.is_open { for_sewing } else { all }
+
 pub var open_dialog: Topic? = none
 
 pub fn run(command: Command) {
@@ -39,16 +48,28 @@ pub fn run(command: Command) {
   paw.cancel()
   @open_dialog = none
 
+  // On a phone, a press on a button needn't take the focus from a field.
+  _ = workshop.finish_typing()
+
   match command {
     :put_back => return
-    :undo => raid.take_back()
+    :undo => if workshop.is_open { workshop.take_back() } else { raid.take_back() }
     :restart => raid.restart()
     :hint => raid.ask_for_hint()
     :mute => sound.toggle()
-    :open(source) => _ = raid.open(source)
-    :sew_from(original) => _ = raid.open(:shelf(keeping.add_copy(original)))
+    :open(source) => play(source)
+    :sew_from(original) => workshop.open(keeping.add_copy(original))
+    :sew(id) => workshop.open(id)
+    :try_it => if workshop.id is some(id) { play(:shelf(id)) }
     :show(topic) => @open_dialog = topic
   }
+}
+
+// A draft that can't be played goes to the workshop, which says why.
+fn play(source: Source) {
+  snag = raid.open(source) else return workshop.close()
+  if source is :shelf(id) { workshop.open(id) }
+  workshop.refuse(snag.reason())
 }
 
 pub action ask_to_delete(id: Int, name: Text) {
@@ -80,15 +101,22 @@ pub view Controls() {
     <button class="packed" aria-label="Packing list" on.click={run(:show(:packing))}>
       <Icon name={icons.clipboard_list}/>
     </button>
-    if raid.source is :shelf(_) {
-      <div class="own-bag"><ShareButton puzzle={raid.puzzle}/></div>
+    if keeping.own_bag(raid.source) is some(bag) {
+      <div class="own-bag">
+        if bag.origin == :made {
+          <button on.click={run(:sew(bag.id))}><Icon name={icons.scissors}/>"Workshop"</button>
+        }
+        <ShareButton source={raid.source}/>
+      </div>
     }
   </div>
 }
 
 // A draft has no link.
-pub view ShareButton(puzzle: Puzzle) {
-  <button disabled={puzzle.is_draft()} on.click={run(:show(:link(puzzle)))}>
+pub view ShareButton(source: Source) {
+  live has_par = keeping.puzzle_of(source) is some(puzzle) and not puzzle.is_draft()
+
+  <button disabled={not @has_par} on.click={run(:show(:link(source)))}>
     <Icon name={icons.share_2}/>"Share"
   </button>
 }

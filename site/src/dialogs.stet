@@ -4,6 +4,7 @@ import widgets/dialog
 import widgets/shortcuts
 import ./bag_list { BagList }
 import ./commands
+import ./keeping
 import ./panels { PackingList }
 import ./sharing { ShareLink }
 
@@ -13,7 +14,9 @@ pub view Dialogs() {
   match topic {
     :bags => <Frame title="Choose a bag"><BagList/></Frame>
     :packing => <Frame title="Packing list"><PackingList/></Frame>
-    :link(puzzle) => <Frame title="Share this bag"><ShareLink puzzle={puzzle}/></Frame>
+    :link(source) => <Frame title="Share this bag">
+      if keeping.puzzle_of(source) is some(puzzle) { <ShareLink puzzle={puzzle}/> }
+    </Frame>
     :help => <Frame title="How to play"><Help/></Frame>
   }
 }
@@ -44,5 +47,5 @@ view Help() {
     <li>"Par earns three stars, and up to two tugs more earns two."</li>
   </ul>
   <p>"With a keyboard, Tab picks a zipper, the arrow keys slide it, and Enter lets go."</p>
-  <shortcuts.Sheet commands={commands.all}/>
+  <shortcuts.Sheet commands={commands.on_hand}/>
 }

@@ -3,7 +3,7 @@ import storage
 import ./attempt { Attempt, Source }
 import ./puzzle { Puzzle, outcome_of }
 import ./puzzles { puzzles }
-import ./sewing { fault_in }
+import ./sewing { Fault, fault_in }
 import ./shelf { OwnBag, Shelf }
 import ./trial { has_true_par }
 
@@ -21,6 +21,8 @@ pub fn puzzle_of(source: Source) -> Puzzle? {
 }
 
 pub fn add_copy(original: Puzzle) -> Int { @saved.change(it => it.add_copy(original)) }
+pub fn revise(id: Int, form: Puzzle) -> Fault? { @saved.change(it => it.revise(id, form)) }
+pub fn restore(id: Int, form: Puzzle) { @saved.change(it => it.restore(id, form)) }
 pub fn remove(id: Int) { @saved.change(it => it.remove(id)) }
 
 pub fn receive(puzzle: Puzzle) -> Int {

@@ -58,10 +58,15 @@ pub fn own_bags(tab: BrowserTab) -> List<Text> {
   listed
 }
 
-// Leaves a new copy in play.
-pub fn try_copy(tab: BrowserTab, name: Str) {
+// Leaves a new copy in the workshop.
+pub fn copy_bag(tab: BrowserTab, name: Str) {
   tab.click("Bags")
   tab.click("Copy {name}")
+}
+
+pub fn try_copy(tab: BrowserTab, name: Str) {
+  copy_bag(tab, name)
+  tab.click("Try it")
 }
 
 // The part of the link that follows the site's name.

@@ -1,0 +1,41 @@
+h2, p { margin: 0 }
+
+.label { grid-area: briefing; display: grid; grid-template-columns: minmax(0, 1fr) auto; gap: 0.3rem 0.5rem; align-items: center; padding: 0.4rem }
+.label h2 { display: none; grid-column: 1 / -1; color: var(--mist); font: 700 0.7rem/1.5 var(--font-sans); letter-spacing: 0.08em; text-transform: uppercase }
+input, textarea { width: 100%; border-color: var(--panel-edge); background: rgb(255 255 255 / 0.06); color: var(--cream) }
+input { font: 700 1.1rem/1.2 var(--font-heading) }
+textarea { grid-column: 1 / -1; height: 2.25rem; min-height: 0; padding-block: 0.3rem; field-sizing: fixed; resize: none }
+#standing { padding-inline: 0.3rem; color: var(--gold); font-weight: 700 }
+#standing.draft { color: var(--mist) }
+
+.scene { grid-area: scene; position: relative; height: 100% }
+
+.refusal {
+  position: absolute;
+  inset: 0 0 auto;
+  width: fit-content;
+  margin-inline: auto;
+  padding: 0.3rem 0.8rem;
+  border: 1px solid var(--alarm);
+  border-radius: var(--radius);
+  background: var(--night);
+  color: var(--alarm);
+  font-size: 0.9rem;
+  font-weight: 700;
+  line-height: 1.25;
+  text-align: center;
+  pointer-events: none;
+}
+
+.controls { grid-area: controls; z-index: 1; display: flex; gap: 0.4rem }
+.controls :global(button) { flex: 1; min-height: 2.75rem; padding-inline: 0.4rem }
+button:not(.primary) { border: 1px solid var(--panel-edge); background: var(--panel); color: var(--cream) }
+button:hover:enabled { border-color: var(--gold) }
+button:disabled { color: rgb(185 196 226 / 0.45); opacity: 1 }
+
+@media (orientation: landscape) and (min-height: 560px) {
+  .label { gap: 0.5rem; padding: 0.8rem }
+  .label h2 { display: block }
+  textarea { height: 5.5rem }
+  .refusal { top: 0.8rem }
+}
