@@ -7,6 +7,14 @@ import ./sewing { hem_reach }
 pub type Tool = item(Kind) | zipper | stitches
 pub type End = left | right
 
+pub fn Tool.label(self) -> Str {
+  match self {
+    :item(kind) => kind.label
+    :zipper => "Zipper"
+    :stitches => "Seam"
+  }
+}
+
 // Something that can be taken hold of. A piece is known by its place in the pattern.
 pub type Handle =
   | item(number: Int)

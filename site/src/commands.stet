@@ -2,8 +2,11 @@
 import icons { Icon }
 import widgets/dialog
 import widgets/shortcuts
+import ./alterations { Tool }
 import ./attempt { Source }
+import ./item { Kind }
 import ./keeping
+import ./needle
 import ./paw
 import ./puzzle { Puzzle }
 import ./raid
@@ -21,6 +24,7 @@ pub type Command =
   | open(Source)
   | sew_from(Puzzle)
   | sew(id: Int)
+  | pick(Tool)
   | try_it
   | show(Topic)
 
@@ -35,9 +39,21 @@ pub const all: List<shortcuts.Command<Command>> = [
   shortcuts.Command { id: Command.show(:help), label: "How to play", keys: "?" },
 ]
 
-const for_sewing: List<shortcuts.Command<Command>> = [
-  shortcuts.Command { id: Command.try_it, label: "Try it", keys: "t" },
-] + all.filter(it => it.id is not :restart | :hint | :show(:packing))
+pub const tools: List<Tool> = [Tool.zipper, Tool.stitches] + Kind.all.map(kind => Tool.item(kind))
+
+const for_sewing: List<shortcuts.Command<Command>> = List.filled_by(
+  tools.size,
+  i => shortcuts.Command {
+    id: Command.pick(tools[i]),
+    label: "Add {tools[i].label().lower_ascii()}",
+    keys: "{i + 1}",
+  },
+)
+  + [
+    shortcuts.Command { id: Command.try_it, label: "Try it", keys: "t" },
+    shortcuts.Command { id: Command.put_back, label: "Put down what's held", keys: "escape" },
+  ]
+  + all.filter(it => it.id is :undo | :mute | :show(:bags) | :show(:help))
 
 pub live on_hand = if workshop.is_open { for_sewing } else { all }
 
@@ -51,6 +67,11 @@ pub fn run(command: Command) {
   // On a phone, a press on a button needn't take the focus from a field.
   _ = workshop.finish_typing()
 
+  // A seam that's pinned out is sewn before the bag is tried. Undo takes back just its pins.
+  if command == :undo and not needle.pins.is_empty() { return needle.put_down() }
+  if command == :try_it and not needle.finish() { return }
+  if command is not :pick(_) | :mute | :show(:help) { needle.put_down() }
+
   match command {
     :put_back => return
     :undo => if workshop.is_open { workshop.take_back() } else { raid.take_back() }
@@ -60,6 +81,7 @@ pub fn run(command: Command) {
     :open(source) => play(source)
     :sew_from(original) => workshop.open(keeping.add_copy(original))
     :sew(id) => workshop.open(id)
+    :pick(tool) => needle.pick(tool)
     :try_it => if workshop.id is some(id) { play(:shelf(id)) }
     :show(topic) => @open_dialog = topic
   }

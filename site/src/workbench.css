@@ -27,6 +27,9 @@ textarea { grid-column: 1 / -1; height: 2.25rem; min-height: 0; padding-block: 0
   pointer-events: none;
 }
 
+/* Its height is fixed, so that the bag doesn't move under a finger that has just chosen something. */
+.details { grid-area: packing; display: grid; gap: 0.25rem; align-content: center; height: 6.4rem; padding: 0.3rem 0.6rem }
+
 .controls { grid-area: controls; z-index: 1; display: flex; gap: 0.4rem }
 .controls :global(button) { flex: 1; min-height: 2.75rem; padding-inline: 0.4rem }
 button:not(.primary) { border: 1px solid var(--panel-edge); background: var(--panel); color: var(--cream) }
@@ -38,4 +41,8 @@ button:disabled { color: rgb(185 196 226 / 0.45); opacity: 1 }
   .label h2 { display: block }
   textarea { height: 5.5rem }
   .refusal { top: 0.8rem }
+}
+
+@media (orientation: landscape) and (min-width: 1100px) {
+  .details { gap: 0.7rem; height: auto; padding: 0.9rem }
 }

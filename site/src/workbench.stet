@@ -2,14 +2,17 @@
 import icons { Icon }
 import ./commands { ShareButton }
 import ./sewing_table { SewingTable }
+import ./toolbox { Guidance, Toolbox }
 import ./workshop
 
 pub view Workbench(id: Int) {
   <Label/>
+  <Toolbox/>
   <div class="scene">
     <SewingTable/>
     if workshop.refusal is some(reason) { <p class="refusal" role="alert">{reason}</p> }
   </div>
+  <section class="panel details" aria-label="What to do"><Guidance/></section>
   <div class="controls">
     <button disabled={not workshop.can_undo} on.click={commands.run(:undo)}>
       <Icon name={icons.undo_2}/>"Undo"
