@@ -113,27 +113,17 @@ fn change_corners(edit piece: Piece, change: fn(edit List<(Int, Int)>)) {
     :hem(_, _, _, _) => return
   }
 
-  if piece is :zipped(span, notch, _) { set_opening(edit piece, span, notch) }
+  if piece is :zipped(span, notch, corners) and corners.size >= 2 {
+    set_opening(edit piece, span, notch)
+  }
 }
 
 // An opening stops at the end of its zipper, so one that's in the way of a change is pushed along.
 fn set_opening(edit piece: Piece, span: Size, notch: Int) {
-  at = max(0, min(notch, length_of(piece) - span))
+  at = max(0, min(notch, links_of(piece).size - span))
   match piece {
     :zipped(_, _, corners) => piece = :zipped(span, at, corners)
     :hem(_, _, from, to) => piece = :hem(span, at, from, to)
     :stitched(_) => {}
-  }
-}
-
-// In links. This also has to measure a piece that can't be sewn, and is about to be refused.
-fn length_of(piece: Piece) -> Int {
-  match piece {
-    :hem(_, _, from, to) => to - from
-    :stitched(corners) | :zipped(_, _, corners) => if corners.size < 2 {
-      0
-    } else {
-      links_of(piece).size
-    }
   }
 }

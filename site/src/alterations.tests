@@ -1,7 +1,7 @@
 import ./puzzles { puzzles }
 import ./sewing { fault_in }
 
-// Its gold zipper has four points, and both openings are at their last notches.
+// Its gold zipper has four points and twenty links, and is open at notch 17.
 const snack = puzzles[0]
 
 test "a new seam goes in before the hem, and a new item after the rest" {

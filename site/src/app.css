@@ -48,5 +48,6 @@ main.sewing { grid-template-areas: "title" "briefing" "scene" "scales" "packing"
   }
 
   header { flex-direction: column; gap: 1rem; align-items: stretch }
+  .sewing header { align-self: end }
   h1 { font-size: 3rem }
 }

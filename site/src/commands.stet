@@ -4,6 +4,7 @@ import widgets/dialog
 import widgets/shortcuts
 import ./alterations { Tool }
 import ./attempt { Source }
+import ./hand
 import ./item { Kind }
 import ./keeping
 import ./needle
@@ -62,6 +63,7 @@ pub var open_dialog: Topic? = none
 pub fn run(command: Command) {
   // A zipper that stayed held might belong to a bag that's no longer there.
   paw.cancel()
+  hand.clear()
   @open_dialog = none
 
   // On a phone, a press on a button needn't take the focus from a field.

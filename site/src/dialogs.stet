@@ -7,6 +7,7 @@ import ./commands
 import ./keeping
 import ./panels { PackingList }
 import ./sharing { ShareLink }
+import ./workshop
 
 pub view Dialogs() {
   topic = commands.open_dialog else return
@@ -17,6 +18,7 @@ pub view Dialogs() {
     :link(source) => <Frame title="Share this bag">
       if keeping.puzzle_of(source) is some(puzzle) { <ShareLink puzzle={puzzle}/> }
     </Frame>
+    :help if workshop.is_open => <Frame title="How to sew"><SewingHelp/></Frame>
     :help => <Frame title="How to play"><Help/></Frame>
   }
 }
@@ -31,6 +33,19 @@ view Frame(title: Str, children: view()) {
     </header>
     children()
   </dialog.Dialog>
+}
+
+view SewingHelp() {
+  <ul>
+    <li>"Pick a zipper, a seam or an item, and tap the cloth to put it there."</li>
+    <li>"Drag an item, a seam, one of its points, a ring or an end of the hem to move it."</li>
+    <li>"Win your bag in twelve tugs or fewer, and it gets a par, hints and a link to share."</li>
+    <li>"Changing a seam, an opening or an item makes it a draft again, until you undo that."</li>
+  </ul>
+  <p>
+    "With a keyboard, Tab picks something in the bag, the arrow keys move it, and Enter lets go. Hold Shift for small steps. Enter again goes to its controls, and Delete removes it. To finish a new seam, press Enter twice on its last point."
+  </p>
+  <shortcuts.Sheet commands={commands.on_hand}/>
 }
 
 view Help() {

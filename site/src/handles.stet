@@ -1,6 +1,6 @@
 // Where a bag's handles are in the workshop, and what dragging or nudging each one does.
 import ./alterations { End, Handle, shifted, with_hem_end, with_opening }
-import ./art/zipper_art { ring_position }
+import ./art/zipper_art { ring_position, tape_of }
 import ./pattern { Piece, bottom_joint, links_of, point }
 import ./puzzle { Puzzle }
 import ./sewing { hem_reach }
@@ -30,11 +30,42 @@ pub fn handles_of(puzzle: Puzzle) -> List<Handle> {
   List.filled_by(puzzle.contents.size, i => Handle.item(i)) + handles
 }
 
+pub fn id_of(handle: Handle) -> HtmlName {
+  match handle {
+    :item(number) => "item-{number}"
+    :seam(piece) => "seam-{piece}"
+    :corner(piece, number) => "corner-{piece}-{number}"
+    :ring(piece) => "start-{piece}"
+    :hem_end(_, end) => "hem-{end.name}"
+  }
+}
+
+pub fn name_of(puzzle: Puzzle, handle: Handle) -> Text {
+  match handle {
+    :item(number) => puzzle.contents[number].0.label
+    :seam(piece) => seam_name(puzzle.pattern, piece)
+    :corner(piece, number) => "{seam_name(puzzle.pattern, piece)}, point {number + 1}"
+    :ring(piece) => "{seam_name(puzzle.pattern, piece)}, ring"
+    :hem_end(_, end) => "Hem, {end.name} end"
+  }
+}
+
+fn seam_name(pattern: [Piece], piece: Int) -> Text {
+  stitched = pattern[..piece].count(it => it is :stitched(_))
+  match pattern[piece] {
+    :stitched(_) => "Seam {stitched + 1}"
+    :zipped(_, _, _) => {
+      color = tape_of(piece - stitched).label
+      "{color[..1].upper_ascii()}{color[1..]} zipper"
+    }
+    :hem(_, _, _, _) => "Hem"
+  }
+}
+
 // Returns none for a stitched seam, and for a zipper that's too short for its opening.
 pub fn zipper_of(piece: Piece) -> Zipper? {
   match piece {
     :stitched(_) => none
-    :hem(_, _, from, to) if from >= to => none
     :zipped(span, notch, _) | :hem(span, notch, _, _) => Zipper.of(links_of(piece), span, notch)
   }
 }

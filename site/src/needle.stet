@@ -1,6 +1,7 @@
 // The tool that's in the maker's hand, and where it points. A seam is pinned out point by point,
 // and the bag doesn't change until it's finished.
 import ./alterations { Tool, with_new }
+import ./hand
 import ./pattern { is_in_cloth, point }
 import ./sewing { Fault, fault_in, most_points }
 import ./vector { Vector }
@@ -55,6 +56,7 @@ pub fn pick(new: Tool) {
     return workshop.refuse(lack.reason)
   }
 
+  hand.clear()
   @tool = new
   Window.focus("needle")
 }
@@ -97,10 +99,11 @@ pub fn finish() -> Bool {
 }
 
 fn add(new: Tool, at: [(Int, Int)]) -> Bool {
-  (form, _) = with_new(workshop.puzzle, new, at)
+  (form, handle) = with_new(workshop.puzzle, new, at)
   @pins = []
   if not workshop.revise(form) { return false }
   put_down()
+  hand.focus_on(handle)
   true
 }
 

@@ -67,6 +67,7 @@ pub fn Piece.corners(self) -> List<(Int, Int)> {
 pub fn links_of(piece: Piece) -> List<Link> {
   match piece {
     :stitched(corners) | :zipped(_, _, corners) => links_between(joints_along(corners.map(point)))
+    :hem(_, _, from, to) if from >= to => []
     :hem(_, _, from, to) => links_between(outline[outline.size / 2 + from..=outline.size / 2 + to])
   }
 }

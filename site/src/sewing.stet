@@ -67,7 +67,6 @@ fn fault_in_piece(piece: Piece) -> Fault? {
     }
     :hem(_, _, from, to) => {
       if from < -hem_reach or to > hem_reach { return :hem_off_bottom }
-      if from >= to { return :short_zipper }
     }
   }
 

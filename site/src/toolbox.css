@@ -1,5 +1,5 @@
 .toolbox { grid-area: scales; display: grid; grid-template-columns: repeat(8, minmax(0, 1fr)); padding: 0.1rem }
-.toolbox button { display: grid; gap: 0; place-items: center; height: auto; min-width: 0; min-height: 2.75rem; padding: 0; border-color: transparent; background: none; box-shadow: none; color: var(--cream) }
+.toolbox button { display: grid; gap: 0; place-items: center; height: auto; min-width: 0; min-height: 2.75rem; padding: 0; border: 1px solid transparent; background: none; box-shadow: none; color: var(--cream) }
 .toolbox button:hover { background: rgb(255 255 255 / 0.1) }
 .toolbox button[aria-pressed="true"] { border-color: var(--gold); background: rgb(255 195 92 / 0.2) }
 .toolbox svg { width: 2.1rem; height: 2.1rem }

@@ -52,7 +52,7 @@ pub view Guidance() {
         if tool is :item(kind) {
           "Tap where the {kind.label.lower_ascii()} goes, or use the arrows and Enter."
         } else {
-          "Tap two to five points, or use the arrows and Enter. It has {needle.pins.size}."
+          "Tap two to five points, or use the arrows and Enter. Then finish it."
         }
       </p>
       <div class="actions">

@@ -4,7 +4,7 @@ h2, p { margin: 0 }
 .label h2 { display: none; grid-column: 1 / -1; color: var(--mist); font: 700 0.7rem/1.5 var(--font-sans); letter-spacing: 0.08em; text-transform: uppercase }
 input, textarea { width: 100%; border-color: var(--panel-edge); background: rgb(255 255 255 / 0.06); color: var(--cream) }
 input { font: 700 1.1rem/1.2 var(--font-heading) }
-textarea { grid-column: 1 / -1; height: 2.25rem; min-height: 0; padding-block: 0.3rem; field-sizing: fixed; resize: none }
+textarea { grid-column: 1 / -1; height: 2.7rem; min-height: 0; padding-block: 0.1rem; line-height: 1.2; field-sizing: fixed; resize: none }
 #standing { padding-inline: 0.3rem; color: var(--gold); font-weight: 700 }
 #standing.draft { color: var(--mist) }
 
@@ -39,7 +39,7 @@ button:disabled { color: rgb(185 196 226 / 0.45); opacity: 1 }
 @media (orientation: landscape) and (min-height: 560px) {
   .label { gap: 0.5rem; padding: 0.8rem }
   .label h2 { display: block }
-  textarea { height: 5.5rem }
+  textarea { height: 6rem; padding-block: 0.4rem; line-height: 1.4 }
   .refusal { top: 0.8rem }
 }
 

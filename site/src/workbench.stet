@@ -1,6 +1,8 @@
 // The workshop's screen: the bag that's being sewn, and the panels around it.
 import icons { Icon }
 import ./commands { ShareButton }
+import ./hand
+import ./inspector { Inspector }
 import ./sewing_table { SewingTable }
 import ./toolbox { Guidance, Toolbox }
 import ./workshop
@@ -12,7 +14,9 @@ pub view Workbench(id: Int) {
     <SewingTable/>
     if workshop.refusal is some(reason) { <p class="refusal" role="alert">{reason}</p> }
   </div>
-  <section class="panel details" aria-label="What to do"><Guidance/></section>
+  <section id="details" class="panel details" aria-label="What's chosen" tabindex="-1">
+    if hand.chosen is some(handle) { <Inspector handle={handle}/> } else { <Guidance/> }
+  </section>
   <div class="controls">
     <button disabled={not workshop.can_undo} on.click={commands.run(:undo)}>
       <Icon name={icons.undo_2}/>"Undo"
