@@ -35,3 +35,8 @@ body {
   border-radius: var(--radius);
   background: var(--panel);
 }
+
+/* The question before a delete, and the message about a link, which stays clear of the buttons. */
+dialog.confirm { background: var(--night); color: var(--cream); overflow-wrap: anywhere }
+dialog.confirm h2 { font-family: var(--font-heading) }
+.toasts { --toasts-inset: auto 0.5rem 10rem auto }

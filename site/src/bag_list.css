@@ -1,7 +1,7 @@
 .total, small { color: var(--mist) }
 .top { display: flex; flex-wrap: wrap; gap: 0.5rem; align-items: center; justify-content: space-between }
 .top button { min-height: 2.75rem }
-h3 { margin: 1.2rem 0 0; font: 700 1.25rem/1.1 var(--font-heading) }
+h3 { margin: 1.2rem 0 0.6rem; font: 700 1.25rem/1.1 var(--font-heading) }
 
 .bags { display: grid; grid-template-columns: repeat(auto-fill, minmax(8.5rem, 1fr)); gap: 0.5rem; outline: none }
 
@@ -31,7 +31,7 @@ h3 { margin: 1.2rem 0 0; font: 700 1.25rem/1.1 var(--font-heading) }
 
 .choice:hover { background: rgb(255 255 255 / 0.1) }
 .thumbnail { width: 4rem; height: 4rem; fill: none; stroke-width: 20; stroke-linecap: round }
-.badge { position: absolute; inset: 0.3rem auto auto 0.3rem; font-size: 0.65rem; pointer-events: none }
+.badge { position: absolute; inset: 0.3rem auto auto 0.3rem; background: var(--night); color: var(--mist); font-size: 0.65rem; pointer-events: none }
 
 .tools { display: flex; border-top: 1px solid var(--panel-edge) }
 .tools button { flex: 1; min-width: 0; min-height: 2.5rem; padding: 0; color: var(--mist); font-size: 0.8rem }

@@ -74,5 +74,17 @@ test "a bag that's deleted in another tab isn't brought back by a win" {
   second.click(css(".confirm .danger"))
   second.click("Copy Half and Half")
   tug(first, gold, 9)
-  expect first.is_visible("Delicious!") and own_bags(first) == ["Half and Half Draft"]
+  expect first.has_text(css(".verdict"), "the win isn't kept")
+  expect own_bags(first) == ["Half and Half Draft"]
+}
+
+test "a shelf that can't be read leaves the sixteen and their records" {
+  tab = open_game()
+  tab.store(:local, "records", `{"fewest_tugs":{"Midnight Snack":2}}`)
+  tab.store(:local, "shelf", "marshmallow")
+  tab.reload()
+  try_copy(tab, "Seesaw")
+  expect own_bags(tab) == ["Seesaw Draft"] and tab.stored(:local, "shelf.unread") == "marshmallow"
+  tab.click("Bags")
+  expect tab.is_visible("You have 3 of 48 stars.")
 }

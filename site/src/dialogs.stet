@@ -60,6 +60,7 @@ view Help() {
     <li>"Things only pass a gap that's at least as wide as they are."</li>
     <li>"The bag leans toward its heavier side, and everything settles before your next tug."</li>
     <li>"Par earns three stars, and up to two tugs more earns two."</li>
+    <li>"From the list of bags, you can sew one of your own, and send it to a friend."</li>
   </ul>
   <p>"With a keyboard, Tab picks a zipper, the arrow keys slide it, and Enter lets go."</p>
   <shortcuts.Sheet commands={commands.on_hand}/>

@@ -28,11 +28,9 @@ pub live is_ready = @attempt.is_ready()
 // another tab, the raid goes on with the bag that was hung.
 live hung = @attempt.puzzle
 
-pub live puzzle = if keeping.puzzle_of(@source) is some(latest) and latest.is_made_like(@hung) {
-  latest
-} else {
-  @hung
-}
+live latest = keeping.puzzle_of(@source)
+pub live is_outdated = not (@latest is some(it) and it.is_made_like(@hung))
+pub live puzzle = if @latest is some(it) and not @is_outdated { it } else { @hung }
 
 // A new player is shown the first tug without having to ask.
 pub live marked_tug: Tug? = match @hint {

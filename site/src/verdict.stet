@@ -30,7 +30,10 @@ view Caught(kind: Kind) {
 
 view Feast(tugs: Int, par: Int) {
   <section class="panel verdict" role="alert">
-    if raid.puzzle.is_draft() {
+    if raid.is_outdated {
+      <h2>"Delicious!"</h2>
+      <p>"This bag has since been changed or deleted, so the win isn't kept."</p>
+    } else if raid.puzzle.is_draft() {
       <h2>"Delicious!"</h2>
       <p>
         "That took {tugs.with_noun("tug", "tugs")}. A par takes a win in {highest_par} or fewer."
