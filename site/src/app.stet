@@ -29,12 +29,18 @@ claim before keeping.remove(_) { dialog.confirm returned true }
 
 var listener = shortcuts.Listener()
 
+fn press_key(event: KeyEvent) {
+  command = if workshop.is_open {
+    @listener.press(event, commands.for_sewing)
+  } else {
+    @listener.press(event, commands.all)
+  }
+
+  if command is some(id) { commands.run(id) }
+}
+
 view Page() {
-  <main
-    class="dark"
-    class.sewing={workshop.is_open}
-    on.keydown={if @listener.press(event, commands.on_hand) is some(id) { commands.run(id) }}
-  >
+  <main class="dark" class.sewing={workshop.is_open} on.keydown={press_key(event)}>
     <header>
       <h1>"Raccoon "<span>"and the Zippers"</span></h1>
       <Menu/>

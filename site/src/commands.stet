@@ -42,7 +42,7 @@ pub const all: List<shortcuts.Command<Command>> = [
 
 pub const tools: List<Tool> = [Tool.zipper, Tool.stitches] + Kind.all.map(kind => Tool.item(kind))
 
-const for_sewing: List<shortcuts.Command<Command>> = List.filled_by(
+pub const for_sewing: List<shortcuts.Command<Command>> = List.filled_by(
   tools.size,
   i => shortcuts.Command {
     id: Command.pick(tools[i]),
@@ -55,8 +55,6 @@ const for_sewing: List<shortcuts.Command<Command>> = List.filled_by(
     shortcuts.Command { id: Command.put_back, label: "Put down what's held", keys: "escape" },
   ]
   + all.filter(it => it.id is :undo | :mute | :show(:bags) | :show(:help))
-
-pub live on_hand = if workshop.is_open { for_sewing } else { all }
 
 pub var open_dialog: Topic? = none
 

@@ -45,7 +45,7 @@ view SewingHelp() {
   <p>
     "With a keyboard, Tab picks something in the bag, the arrow keys move it, and Enter lets go. Hold Shift for small steps. Enter again goes to its controls, and Delete removes it. To finish a new seam, press Enter twice on its last point."
   </p>
-  <shortcuts.Sheet commands={commands.on_hand}/>
+  <shortcuts.Sheet commands={commands.for_sewing}/>
 }
 
 view Help() {
@@ -63,5 +63,5 @@ view Help() {
     <li>"From the list of bags, you can sew one of your own, and send it to a friend."</li>
   </ul>
   <p>"With a keyboard, Tab picks a zipper, the arrow keys slide it, and Enter lets go."</p>
-  <shortcuts.Sheet commands={commands.on_hand}/>
+  <shortcuts.Sheet commands={commands.all}/>
 }

@@ -24,6 +24,8 @@ pub fn Puzzle.solution(self) -> List<Tug> { @route.map(((zipper, notch)) => Tug 
 
 // Such bags play alike, whatever they're called.
 pub fn Puzzle.is_made_like(self, other: Puzzle) -> Bool {
+  claim result == (self == Puzzle { ..other, name: @name, tip: @tip, route: @route })
+
   @pattern == other.pattern and @contents == other.contents
 }
 

@@ -90,11 +90,15 @@ fn step() {
   before = @attempt.bag.items
   @attempt.step()
   for noise in noises_between(before, @attempt.bag.items) { sound.play(noise) }
-  if outcome_of(@attempt.bag) == :feast {
-    progress.add_win(@attempt)
-    keeping.add_win(@attempt)
-    sound.play(:fanfare)
-  }
+  if outcome_of(@attempt.bag) == :feast { celebrate(@attempt) }
+}
+
+fn celebrate(win: Attempt) {
+  proved require outcome_of(win.bag) == :feast
+
+  progress.add_win(win)
+  keeping.add_win(win)
+  sound.play(:fanfare)
 }
 
 // A long tumble is dull to wait for, and so is a bag that already looks still, so both are hurried.

@@ -22,6 +22,11 @@ pub fn OwnBag.best(self) -> Int? {
 // An id is never used twice, so a raid that outlives its bag can't be taken for another's.
 pub type Shelf { pub readonly bags: List<OwnBag> = [], next_id: Int = 0 }
   claim every bag in @bags { bag.id < @next_id }
+
+  // allow(slow-guard): this is the player's own, and the browser has room for only a few thousand.
+  claim every later in 0..@bags.size {
+    every earlier in 0..later { @bags[earlier].id != @bags[later].id }
+  }
   claim every method { @next_id >= old @next_id }
 
 pub Shelf is Json
