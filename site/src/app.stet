@@ -1,6 +1,7 @@
 import widgets/dialog
 import widgets/shortcuts
 import widgets/toasts
+import widgets/tooltips
 import ./commands { Controls, Menu }
 import ./dialogs { Dialogs }
 import ./keeping
@@ -58,5 +59,6 @@ view Page() {
     <Dialogs/>
     <dialog.ConfirmDialog/>
     <toasts.ToastList/>
+    <tooltips.Tooltips/>
   </main>
 }

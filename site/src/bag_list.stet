@@ -48,7 +48,7 @@ view OwnEntry(bag: OwnBag) {
       if bag.origin == :made {
         <button
           class="ghost"
-          title="Edit"
+          data-tip="Edit"
           aria-label="Edit {@name}"
           on.click={commands.run(:sew(bag.id))}
         >
@@ -59,7 +59,7 @@ view OwnEntry(bag: OwnBag) {
       if not bag.puzzle.is_draft() {
         <button
           class="ghost"
-          title="Share"
+          data-tip="Share"
           aria-label="Share {@name}"
           on.click={commands.run(:show(:link(:shelf(bag.id))))}
         >
@@ -68,7 +68,7 @@ view OwnEntry(bag: OwnBag) {
       }
       <button
         class="ghost"
-        title="Delete"
+        data-tip="Delete"
         aria-label="Delete {@name}"
         on.click={commands.ask_to_delete(bag.id, @name)}
       >
@@ -106,7 +106,7 @@ view Choice(source: Source, puzzle: Puzzle, best: Int?) {
 view CopyButton(puzzle: Puzzle) {
   <button
     class="ghost"
-    title="Copy"
+    data-tip="Copy"
     aria-label="Copy {puzzle.name}"
     on.click={commands.run(:sew_from(puzzle))}
   >

@@ -29,7 +29,7 @@ pub view Inspector(handle: Handle) {
       </button>
     }
     if not @is_hem {
-      <button aria-label="Remove" title="Remove" on.click={hand.remove(@whole)}>
+      <button aria-label="Remove" data-tip="Remove" on.click={hand.remove(@whole)}>
         <Icon name={icons.trash_2}/>
         if handle is :item(_) { "Remove" }
       </button>

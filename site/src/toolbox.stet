@@ -11,7 +11,8 @@ pub view Toolbox() {
     for i, tool in commands.tools key i {
       <button
         aria-label="Add {tool.label().lower_ascii()}"
-        title={tool.label()}
+        data-tip={tool.label()}
+        data-tip-keys="{i + 1}"
         aria-pressed={needle.tool == tool}
         on.click={commands.run(:pick(tool))}
       >
