@@ -1,8 +1,8 @@
 # Raccoon and the Zippers
 
-A puzzle game in a web page, drawn in SVG. A camper's food bag hangs from a branch, and you're the raccoon below. Get every marshmallow out in as few tugs as you can, and keep the red, noisy things in. There are sixteen bags.
+A puzzle game in a web page, drawn in SVG. A camper's food bag hangs from a branch, and you're the raccoon below. Get every marshmallow out in as few tugs as you can, and keep the red, noisy things in. There are sixteen bags, and a workshop where you can sew your own and send it to a friend.
 
-Drag a zipper's ring, or tap its teeth, to move its opening. Nothing falls until you let go. With a keyboard, Tab picks a zipper, the arrows slide it, Enter lets go, and `?` lists the other keys. Undo and hints are free. Par earns three stars, and your best results are kept in the browser.
+Drag a zipper's ring, or tap its teeth, to move its opening. Nothing falls until you let go. With a keyboard, Tab picks a zipper, the arrows slide it, Enter lets go, and `?` lists the other keys. Undo and hints are free. Par earns three stars, and your best results are kept in the browser. In a narrow window, the clipboard button shows the packing list.
 
     stet run --watch    # serves the game, and prints its address
     stet test           # runs the tests, some of them in Chromium
@@ -13,7 +13,18 @@ Drag a zipper's ring, or tap its teeth, to move its opening. Nothing falls until
 
 It's written in Stet, whose pages are experimental, and needs Node 22.15 or later to build. It has only been tried in Chromium.
 
+## Open questions
+
+The ticket for the workshop left these open. Each says what the game does today.
+
+- **Should hints replay the maker's win tug for tug?** They go by it as they go by the route of any of the sixteen, and so skip tugs that did nothing. Following them can beat a received bag's par.
+- **Should a maker who opens their own link get a second bag?** They do: a received one, which later edits leave alone. Links to the same bag with different names or plans are different bags too.
+- **How far does the bag's bottom go?** Eleven links each way from the middle, which is the longest hem among the sixteen.
+- **Should an edit be refused if the starting notch would no longer fit?** It isn't. A zipper's end, or a longer opening, pushes the opening along.
+
 ## The workshop
+
+In the list of bags, choose "Sew a new bag", or copy any bag. Pick a zipper, a seam or an item, and tap the cloth to put it there. Drag things to move them, and tap one for its controls. With a keyboard, the digits pick a tool, Tab picks something in the bag, the arrows move it, Enter lets go and Delete removes it. `?` has the rest.
 
 **Sewing.** A bag starts empty, or as a copy of any bag, which plays exactly as its original does. It has up to three zippers and four stitched seams, each through two to five points inside the cloth, and they may cross. It has up to sixteen items, each wholly inside the cloth, and clear of the others and of every seam, open or shut. It always has one hem, whose ends move along the bottom. Every zipper, the hem too, has an opening of two to four links and a starting notch, and is longer than its opening. A name has 1 to 24 characters, and a tip up to 120. An edit that breaks a rule is refused, with the reason, and edits can be undone.
 
@@ -23,6 +34,14 @@ It's written in Stet, whose pages are experimental, and needs Node 22.15 or late
 
 **Keeping.** Made and received bags are listed after the sixteen, each with its own record and stars. The total of 48 stars and "Next bag" cover only the sixteen. Deleting a bag asks first.
 
+Some smaller rules:
+- Each edit is saved as it's made, and a name or a tip when its field is left. Undo lasts through a try, but not through a reload, an edit to another bag, or an edit in another tab.
+- A seam curves inside its middle points, as those of the sixteen do, and is at least one link long. An end that's near another seam is tacked to it. Items keep clear of tacks too, so removing a seam is refused if that would move a tack onto an item.
+- A name's or a tip's characters are Unicode code points, and spaces at either end are dropped.
+- A made bag's record is its par. A win of over twelve tugs leaves a draft with no record.
+- A draft that can't be tried opens in the workshop, which says why.
+- A win isn't kept if its bag has meanwhile been changed or deleted.
+
 These must always hold:
 - A bag is shared, or accepted from a link, only if a known plan wins that very bag in exactly its par.
 - Every rule of play holds in made and received bags too.
@@ -30,15 +49,17 @@ These must always hold:
 
 ## Settled questions, and their limits
 
-- **A zipper always shuts,** and what's in the way gives. Very rarely a jammed row has nowhere to go, and two marshmallows stay squashed 7 units into each other. One case is Starfish after (0, 8) (3, 6) (2, 5) (1, 16) (1, 0), where each pair is a zipper and a notch.
-- **An unfinished raid is dropped,** without asking, by a reload or by choosing another bag. Choosing the bag that's in play restarts it, which can be undone.
+- **A zipper always shuts,** and what's in the way gives. Very rarely a jammed row has nowhere to go, and two marshmallows stay squashed 7 units into each other. One case is Starfish after (0, 8) (3, 6) (2, 5) (1, 16) (1, 0), where each pair is a zipper and a notch. A made bag can be far more cramped. In random ones, with seven tangled seams and up to sixteen items, things are left sunk into a seam or into each other after a few tugs in a hundred.
+- **An unfinished raid is dropped,** without asking, by a reload or by playing another bag, from the list, the workshop or a link. Choosing the bag that's in play restarts it, which can be undone.
 - **A pile that keeps trembling is stopped,** so that the next tug can come, though it might have slipped a little farther. The figures are under "Everything settles".
 
 ## The rules, and what's proved
 
+What's proved of play is proved for any bag, so it covers made and received ones. The tests play the sixteen, except where they're said to play made bags too.
+
 **An opening always has the same length.** It's proved that a tug moves one opening along its zipper, over the same number of links as before, and changes no other seam. That all of a zipper's links are equally long is only tested.
 
-**An item passes only through a gap at least as wide as itself.** The physics proposes each move, and the rule is checked on every one. It's proved that no move in play gets round that check: an item's center never crosses a shut link, and crosses an open one only if the opening is as long as the item is wide and nothing shut is then inside the item. The geometry that finds crossings and distances is only tested, and so is that things which fit do fall through. So is that nothing slips through a narrow place just before or after an opening, though an item that a zipper shuts on may be squeezed out of one. Hanging a bag and finding a hint run the same steps in a loop, and it isn't proved that the loop does nothing else to where things lie.
+**An item passes only through a gap at least as wide as itself.** The physics proposes each move, and the rule is checked on every one. It's proved that no move in play gets round that check: an item's center never crosses a shut link, and crosses an open one only if the opening is as long as the item is wide and nothing shut is then inside the item. The geometry that finds crossings and distances is only tested, and so is that things which fit do fall through. So is that nothing slips through a narrow place just before or after an opening, though an item that a zipper shuts on may be squeezed out of one. That's tested on random made bags too, where a pile could otherwise force an item through, so the physics stops any that's about to be. Hanging a bag and finding a hint run the same steps in a loop, and it isn't proved that the loop does nothing else to where things lie.
 
 **The bag leans toward whichever side holds more weight.** It's proved that a settled bag tilts toward its heavier side, and is level only if the sides are equal. An item that lies across the middle is shared between the sides. How it's shared, and which way the tilt is drawn, are only tested.
 
@@ -46,17 +67,23 @@ These must always hold:
 
 That nothing is then sunk into anything else is only tested: by random play, by every first or second tug that shuts a zipper on an item in a corner, and in slow/plans.sh by every plan of three tugs. Longer play has the one known exception, which is under "A zipper always shuts".
 
-That a settled bag is really at rest is only tested too, and isn't quite always so. In a million random tugs, six ran to the 15 seconds, and all of those stayed put afterward. Two others left a pile that slipped, by up to 15 units, when the bag was set going again. One is Raccoon-Proof after (0, 5) (1, 6) (1, 7).
+That a settled bag is really at rest is only tested too, and isn't quite always so. In a million random tugs, six ran to the 15 seconds, and all of those stayed put afterward. Two others left a pile that slipped, by up to 15 units, when the bag was set going again. One is Raccoon-Proof after (0, 5) (1, 6) (1, 7). In cramped random made bags, about two tugs in a thousand run to the 15 seconds.
 
-**An item gets out only by an opening, and stays out.** It's proved that an item counts as out only once moves that keep the rule of gaps have taken it farther from the knot than any of the cloth, which is checked on every move. It's proved that it then never comes back, and that no item is added, lost or changed into another. That the cloth is closed all round the items, so that the only way there is by the hem's opening, is only tested.
+**An item gets out only by an opening, and stays out.** It's proved that an item counts as out only once moves that keep the rule of gaps have taken it farther from the knot than any of the cloth, which is checked on every move. It's proved that it then never comes back, and that no item is added, lost or changed into another. That the cloth is closed all round the items, so that the only way there is by the hem's opening, is only tested, on made bags too.
 
 **A win is all of the marshmallows, and no noise.** It's proved that a raid is won just when the bag has settled with every marshmallow out and nothing noisy out.
 
-**A record is the fewest tugs that a win took.** It's proved that the count starts at zero and goes up by one for each tug that's accepted, and that nothing else in an attempt changes it or moves an opening. A record can only be made by adding an attempt, or by reading saved text. It's proved that the attempt has to be won, that its bag's record becomes the lower of its count and the old record, and that no other record changes. Stars are proved to go by par. That Undo brings back the right attempt, and that each win is saved in the browser and read back, are only tested. Records that are read back are trusted.
+**A record is the fewest tugs that a win took.** This is about the sixteen, and other bags' records are below. It's proved that the count starts at zero and goes up by one for each tug that's accepted, and that nothing else in an attempt changes it or moves an opening. A record can only be made by adding an attempt, or by reading saved text. It's proved that the attempt has to be won, and at one of the sixteen, whatever its bag is called, that its bag's record becomes the lower of its count and the old record, and that no other record changes. Stars are proved to go by par. That Undo brings back the right attempt, and that each win is saved in the browser and read back, are only tested. Records that are read back are trusted.
 
-**A hint is for the bag as it hangs now.** It's proved that a hint was worked out for the bag in play, as it is now, and that any tug it names would be accepted. That it begins a plan that wins is only tested, and so is the first tug that's shown to a new player. The plan isn't always the shortest, and far from the known route there may be no hint.
+**A hint is for the bag as it hangs now.** It's proved that a hint was worked out for the bag in play, as it is now, that any tug it names would be accepted, and that a draft has none. That it begins a plan that wins is only tested, and so is the first tug that's shown to a new player. The plan isn't always the shortest, and far from the known route there may be no hint. The page waits while it looks. In the largest made bags, finding that there's none took about 2 seconds, and 19 in one that was picked for never coming to rest.
 
-**Par can be met, and up to four it can't be beaten.** Both are only tested. The tests win every bag at par, and try every shorter plan for pars of up to three. slow/plans.sh does that for pars of four, and a test asks for it to be run again if any route or first tug starts to play differently. The four bags with a par of five can't be won in three tugs, and slow/long_pars.sh finds no win in four. But it treats bags that look the same as one, so it could miss a win.
+**In the sixteen, par can be met, and up to four it can't be beaten.** Both are only tested. The tests win every bag at par, and try every shorter plan for pars of up to three. slow/plans.sh does that for pars of four, and a test asks for it to be run again if any route or first tug starts to play differently. The four bags with a par of five can't be won in three tugs, and slow/long_pars.sh finds no win in four. But it treats bags that look the same as one, so it could miss a win.
+
+**A bag is shared or accepted only if its plan wins it in exactly its par.** The bag is hung and its plan is played, each time that a link is made or opened. It's proved that this check passes just when the par is 1 to 12, the bag has a marshmallow, nothing falls out as it's hung, and every tug is accepted, with the win coming on the last. It's proved that a link is made, or accepted, just when that check and the rules for sewing pass, and that no other bag is kept as received. That the rules for sewing are the ones above is only tested, and so is that a link reads back as the bag that was written. The slowest link that a search could find took 1.6 seconds to refuse, in Chromium on a server.
+
+**Nothing made, received or deleted changes another bag, or its record.** It's proved that no two bags on the shelf share an id, and that copying, receiving, editing, undoing, winning and deleting each leave every other bag there as it was. It's proved that a bag that's received again isn't added again, that a received bag's par and contents never change, and that a win counts only for the bag that was played, sewn and packed as it was then. It's proved that a refused edit changes nothing, that a new name or tip keeps the par, that any other edit makes a draft, and that a maker's win becomes the par just if it's the shortest yet and at most twelve tugs. It's proved that a bag is deleted only after a yes.
+
+That the page passes the right bag to each of those, that Undo brings back the right form, and that the shelf is saved and read back, are only tested. Saved bags are trusted, except that their links are checked. If the shelf can't be read, it's shown as empty, and its text is set aside at the next save. Two tabs that save within a few milliseconds can lose one change.
 
 The controls and the figures on the page are only tested. The sounds are run by a test, but nobody has listened to them.
 
@@ -69,9 +96,10 @@ It's all in site/src.
 | The rules | `zipper`, `seams` and `balance` each keep one, and `bag` puts them together |
 | The physics | `tumble`, with `item`, `link` and `vector` |
 | The game | `pattern`, `puzzle`, `puzzles`, `attempt`, `advice`, `records`, `noises` and `camera` |
-| The page's state | `raid`, `paw`, `progress`, `commands` and `sound` |
-| The views | `app`, `stage`, `ground`, `panels`, `verdict`, `dialogs`, and the drawings in `art/` |
+| Made bags | `sewing` has their rules, `trial` checks a par, `parcel` is a link, `shelf` keeps them, and `alterations` and `handles` propose edits |
+| The page's state | `raid`, `paw`, `progress`, `keeping`, `commands` and `sound`, and for sewing, `workshop`, `needle` and `hand` |
+| The views | `app`, `stage`, `ground`, `panels`, `verdict`, `dialogs`, `bag_list`, `sharing` and the drawings in `art/`, and for sewing, `workbench`, `sewing_table`, `toolbox` and `inspector` |
 
-To add a bag, give its seams, its contents and a winning route in `puzzles.stet`. A change to the physics can spoil a route, and the tests will say which. After either, run both scripts in slow/.
+To add a bag, give its seams, its contents and a winning route in `puzzles.stet`. A change to the physics can spoil a route, and the tests will say which. After either, run both scripts in slow/. Such a change can also spoil the plans in links that people have kept, which would then be refused.
 
-The page uses Stet's look, icons, dialog, shortcuts and extra/undo. The verdict is a card and not a dialog, since a modal one would dim the raccoon and block the Undo key.
+The page uses Stet's look, icons, dialog, toasts, tooltips, shortcuts and extra/undo. The verdict is a card over the briefing and not a dialog, since a modal one would hide the bag and block the Undo key. A refused edit is a line above the bag and not a toast, since it should go with the next edit. The workshop leaves out extra/zoomable, whose drags and arrow keys are needed for sewing.
