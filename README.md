@@ -67,7 +67,7 @@ What's proved of play is proved for any bag, so it covers made and received ones
 
 That nothing is then sunk into anything else is only tested: by random play, by every first or second tug that shuts a zipper on an item in a corner, and in slow/plans.sh by every plan of three tugs. Longer play has the one known exception, which is under "A zipper always shuts".
 
-That a settled bag is really at rest is only tested too, and isn't quite always so. In a million random tugs, six ran to the 15 seconds, and all of those stayed put afterward. Two others left a pile that slipped, by up to 15 units, when the bag was set going again. One is Raccoon-Proof after (0, 5) (1, 6) (1, 7). In cramped random made bags, about two tugs in a thousand run to the 15 seconds.
+That a settled bag is really at rest is only tested too, and isn't quite always so. In a million random tugs, six ran to the 15 seconds, and all of those stayed put afterward. Two others left a pile that slipped, by up to 15 units, when the bag was set going again. One is Raccoon-Proof after (0, 5) (1, 6) (1, 7). In cramped random made bags, a few tugs in a thousand run to the 15 seconds.
 
 **An item gets out only by an opening, and stays out.** It's proved that an item counts as out only once moves that keep the rule of gaps have taken it farther from the knot than any of the cloth, which is checked on every move. It's proved that it then never comes back, and that no item is added, lost or changed into another. That the cloth is closed all round the items, so that the only way there is by the hem's opening, is only tested, on made bags too.
 
@@ -79,7 +79,7 @@ That a settled bag is really at rest is only tested too, and isn't quite always 
 
 **In the sixteen, par can be met, and up to four it can't be beaten.** Both are only tested. The tests win every bag at par, and try every shorter plan for pars of up to three. slow/plans.sh does that for pars of four, and a test asks for it to be run again if any route or first tug starts to play differently. The four bags with a par of five can't be won in three tugs, and slow/long_pars.sh finds no win in four. But it treats bags that look the same as one, so it could miss a win.
 
-**A bag is shared or accepted only if its plan wins it in exactly its par.** The bag is hung and its plan is played, each time that a link is made or opened. It's proved that this check passes just when the par is 1 to 12, the bag has a marshmallow, nothing falls out as it's hung, and every tug is accepted, with the win coming on the last. It's proved that a link is made, or accepted, just when that check and the rules for sewing pass, and that no other bag is kept as received. That the rules for sewing are the ones above is only tested, and so is that a link reads back as the bag that was written. The slowest link that a search could find took 1.6 seconds to refuse, in Chromium on a server.
+**A bag is shared or accepted only if its plan wins it in exactly its par.** The bag is hung and its plan is played, each time that a link is made or opened. It's proved that this check passes just when the par is 1 to 12, the bag has a marshmallow, nothing falls out as it's hung, and every tug is accepted, with the win coming on the last. It's proved that a link is made, or accepted, just when that check and the rules for sewing pass, and that no other bag is kept as received. That the rules for sewing are the ones above is only tested, and so is that a link reads back as the bag that was written, and that a plan which won in play wins again when it's checked. The slowest link that a search could find took 1.6 seconds to refuse, in Chromium on a server.
 
 **Nothing made, received or deleted changes another bag, or its record.** It's proved that no two bags on the shelf share an id, and that copying, receiving, editing, undoing, winning and deleting each leave every other bag there as it was. It's proved that a bag that's received again isn't added again, that a received bag's par and contents never change, and that a win counts only for the bag that was played, sewn and packed as it was then. It's proved that a refused edit changes nothing, that a new name or tip keeps the par, that any other edit makes a draft, and that a maker's win becomes the par just if it's the shortest yet and at most twelve tugs. It's proved that a bag is deleted only after a yes.
 
