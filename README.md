@@ -35,7 +35,7 @@ In the list of bags, choose "Sew a new bag", or copy any bag. Pick a zipper, a s
 **Keeping.** Made and received bags are listed after the sixteen, each with its own record and stars. The total of 48 stars and "Next bag" cover only the sixteen. Deleting a bag asks first.
 
 Some smaller rules:
-- Each edit is saved as it's made, and a name or a tip when its field is left. Undo lasts through a try, but not through a reload, an edit to another bag, or an edit in another tab.
+- Each edit is saved as it's made, and a name or a tip when its field is left. Undo lasts through a try, but not through a reload, an edit to another bag, or an edit in another tab. Undoing an edit loses a par that was won after it, and Redo brings that back.
 - A seam curves inside its middle points, as those of the sixteen do, and is at least one link long. An end that's near another seam is tacked to it. Items keep clear of tacks too, so removing a seam is refused if that would move a tack onto an item.
 - A name's or a tip's characters are Unicode code points, and spaces at either end are dropped.
 - A made bag's record is its par. A win of over twelve tugs leaves a draft with no record.

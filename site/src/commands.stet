@@ -19,6 +19,7 @@ pub type Topic = bags | packing | link(Source) | help
 pub type Command =
   | put_back
   | undo
+  | redo
   | restart
   | hint
   | mute
@@ -52,6 +53,7 @@ pub const for_sewing: List<shortcuts.Command<Command>> = List.filled_by(
 )
   + [
     shortcuts.Command { id: Command.try_it, label: "Try it", keys: "t" },
+    shortcuts.Command { id: Command.redo, label: "Redo", keys: "y" },
     shortcuts.Command { id: Command.put_back, label: "Put down what's held", keys: "escape" },
   ]
   + all.filter(it => it.id is :undo | :mute | :show(:bags) | :show(:help))
@@ -75,6 +77,7 @@ pub fn run(command: Command) {
   match command {
     :put_back => return
     :undo => if workshop.is_open { workshop.take_back() } else { raid.take_back() }
+    :redo => workshop.do_again()
     :restart => raid.restart()
     :hint => raid.ask_for_hint()
     :mute => sound.toggle()

@@ -50,6 +50,20 @@ test "removing the pot makes a draft, which Undo takes back, and an old link sti
   expect own_bags(tab) == ["Supper Par 2 · best 2", "Supper Par 2"]
 }
 
+test "a par that's lost by undoing an earlier edit comes back with Redo" {
+  tab = open_game()
+  copy_bag(tab, "Half and Half")
+  tab.press_in("Hem, ring", "right")
+  for key in ["enter", "t"] { tab.press(key) }
+  tug(tab, gold, 9)
+  tab.click("Workshop")
+  expect standing(tab) == "Par 1" and tab.is_disabled("Redo")
+  tab.click("Undo")
+  expect standing(tab) == "Draft"
+  tab.press("y")
+  expect own_bags(tab) == ["Half and Half Par 1 · best 1"] and not tab.is_disabled("Share")
+}
+
 test "Half and Half can be tried or not, by where its hem starts" {
   set_time_limit(120s)
   tab = open_game()

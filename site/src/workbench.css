@@ -32,6 +32,7 @@ textarea { grid-column: 1 / -1; height: 2.7rem; min-height: 0; padding-block: 0.
 
 .controls { grid-area: controls; z-index: 1; display: flex; gap: 0.4rem }
 .controls :global(button) { flex: 1; min-height: 2.75rem; padding-inline: 0.4rem }
+.controls button.redo { flex: 0 0 2.75rem }
 button:not(.primary) { border: 1px solid var(--panel-edge); background: var(--panel); color: var(--cream) }
 button:hover:enabled { border-color: var(--gold) }
 button:disabled { color: rgb(185 196 226 / 0.45); opacity: 1 }

@@ -21,6 +21,15 @@ pub view Workbench(id: Int) {
     <button disabled={not workshop.can_undo} on.click={commands.run(:undo)}>
       <Icon name={icons.undo_2}/>"Undo"
     </button>
+    <button
+      class="redo"
+      aria-label="Redo"
+      data-tip="Redo"
+      disabled={not workshop.can_redo}
+      on.click={commands.run(:redo)}
+    >
+      <Icon name={icons.redo_2}/>
+    </button>
     <ShareButton source={:shelf(id)}/>
     <button class="primary" on.click={commands.run(:try_it)}>
       <Icon name={icons.play}/>"Try it"

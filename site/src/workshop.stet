@@ -36,6 +36,7 @@ live is_history_fresh =
   @left_as is some((owner, form)) and owner == @id and form == as_draft(@puzzle)
 
 pub live can_undo = @is_history_fresh and @history.can_undo()
+pub live can_redo = @is_history_fresh and @history.can_redo()
 
 pub live name = @typed_name else @puzzle.name
 pub live tip = @typed_tip else @puzzle.tip
@@ -77,12 +78,24 @@ pub fn revise(form: Puzzle) -> Bool {
 }
 
 pub fn take_back() {
-  own_id = @id else return
   if not @can_undo { return }
-  var earlier = copy @puzzle
-  @history.undo(edit earlier)
-  keeping.restore(own_id, earlier)
-  @left_as = (own_id, as_draft(earlier))
+  var form = copy @puzzle
+  @history.undo(edit form)
+  restore(form)
+}
+
+// Undoing an edit loses any par that was won after it, so there has to be a way forward again.
+pub fn do_again() {
+  if not @can_redo { return }
+  var form = copy @puzzle
+  @history.redo(edit form)
+  restore(form)
+}
+
+fn restore(form: Puzzle) {
+  own_id = @id else return
+  keeping.restore(own_id, form)
+  @left_as = (own_id, as_draft(form))
   @complaint = none
 }
 
