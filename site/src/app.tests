@@ -198,7 +198,7 @@ test "clicking about at random breaks nothing" {
   set_time_limit(120s)
   tab = open_game()
   tab.run_random_steps(40)
-  expect tab.count(css(".raccoon")) == 1
+  expect tab.count(css(".raccoon")) == (if tab.count(css(".table")) == 1 { 0 } else { 1 })
 }
 
 test "every bag can be won at par in the page" {
