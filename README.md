@@ -15,12 +15,9 @@ It's written in Stet, whose pages are experimental, and needs Node 22.15 or late
 
 ## Open questions
 
-The ticket for the workshop left these open. Each says what the game does today.
+The ticket for Flip left this open. It says what the game does today.
 
-- **Should hints replay the maker's win tug for tug?** They go by it as they go by the route of any of the sixteen, and so skip tugs that did nothing. Following them can beat a received bag's par.
-- **Should a maker who opens their own link get a second bag?** They do: a received one, which later edits leave alone. Links to the same bag with different names or plans are different bags too.
-- **How far does the bag's bottom go?** Eleven links each way from the middle, which is the longest hem among the sixteen.
-- **Should an edit be refused if the starting notch would no longer fit?** It isn't. A zipper's end, or a longer opening, pushes the opening along.
+- **Should undoing a flip keep a par that was won after it?** It doesn't. As with any other edit, Undo and Redo bring the bag back with the par that it last had that way round. Flipping again does keep the newer par.
 
 ## The workshop
 
@@ -28,7 +25,9 @@ In the list of bags, choose "Sew a new bag", or copy any bag. Pick a zipper, a s
 
 **Sewing.** A bag starts empty, or as a copy of any bag, which plays exactly as its original does. It has up to three zippers and four stitched seams, each through two to five points inside the cloth, and they may cross. It has up to sixteen items, each wholly inside the cloth, and clear of the others and of every seam, open or shut. It always has one hem, whose ends move along the bottom. Every zipper, the hem too, has an opening of two to four links and a starting notch, and is longer than its opening. A name has 1 to 24 characters, and a tip up to 120. An edit that breaks a rule is refused, with the reason, and edits can be undone.
 
-**Trying.** "Try it" is refused if there's no marshmallow, or if anything falls out as the bag is hung. A draft has no par, hints, stars, record or link. A win in at most twelve tugs becomes its par and the route for its hints, and the maker's shorter win lowers the par. Any change to seams, openings or items makes it a draft again, and Undo brings back the par and the record. Changing the name or tip loses nothing.
+**Trying.** "Try it" is refused if there's no marshmallow, or if anything falls out as the bag is hung. A draft has no par, hints, stars, record or link. A win in at most twelve tugs becomes its par and the route for its hints, and the maker's shorter win lowers the par. Any change to seams, openings or items, apart from a flip, makes it a draft again, and Undo brings back the par and the record. Changing the name or tip loses nothing.
+
+**Flipping.** "Flip", or F, mirrors the bag about its middle line: its seams, zippers, hem, starting openings and items. Each zipper keeps its color and the length of its opening. A zipper's notch 0 goes to the mirror image of where it was, but the hem's notches still count from the left. The name and tip stay. The maker's winning tugs are flipped too, and the par, record, hints and link go by those. A draft stays a draft. A flip is one edit. The sixteen and received bags have to be copied first.
 
 **Sharing.** A bag with a par has a link, which holds the whole bag and its winning plan. Opening the link starts the bag and keeps it, just once. A received bag keeps the sender's par, and is changed only by copying it. A link that's cut short, breaks a rule or whose plan doesn't win is refused with a message, and changes nothing.
 
@@ -40,15 +39,23 @@ Some smaller rules:
 - A name's or a tip's characters are Unicode code points, and spaces at either end are dropped.
 - A made bag's record is its par. A win of over twelve tugs leaves a draft with no record.
 - A draft that can't be tried opens in the workshop, which says why.
-- A win isn't kept if its bag has meanwhile been changed or deleted.
+- A win isn't kept if its bag has meanwhile been changed, flipped or deleted.
+- A flip puts down whatever is held, including the pins of an unfinished seam.
+- The flipped tugs are played before the par is kept. If they don't win, the bag is flipped but becomes a draft, the workshop says so, and Undo brings the par back.
 
 These must always hold:
 - A bag is shared, or accepted from a link, only if a known plan wins that very bag in exactly its par.
 - Every rule of play holds in made and received bags too.
 - Nothing made, received or deleted changes another bag, or another bag's record.
+- Flipping twice puts every seam, opening and item back exactly where it was.
+- The sixteen play as they did before there was Flip, and links and saved bags from then still open.
 
 ## Settled questions, and their limits
 
+- **Hints skip tugs that did nothing.** They go by a maker's win as they go by the route of any of the sixteen, so following them can beat a received bag's par.
+- **A maker's own link gives a separate, received bag,** which later edits leave alone. Links to the same bag with different names or plans are different bags too.
+- **The bag's bottom reaches eleven links each way** from the middle, which is the longest hem among the sixteen.
+- **An opening that no longer fits is pushed along,** by its zipper's end or by its own growth. The edit isn't refused.
 - **A zipper always shuts,** and what's in the way gives. Very rarely a jammed row has nowhere to go, and two marshmallows stay squashed 7 units into each other. One case is Starfish after (0, 8) (3, 6) (2, 5) (1, 16) (1, 0), where each pair is a zipper and a notch. A made bag can be far more cramped. In random ones, with seven tangled seams and up to sixteen items, things are left sunk into a seam or into each other after a few tugs in a hundred.
 - **An unfinished raid is dropped,** without asking, by a reload or by playing another bag, from the list, the workshop or a link. Choosing the bag that's in play restarts it, which can be undone.
 - **A pile that keeps trembling is stopped,** so that the next tug can come, though it might have slipped a little farther. The figures are under "Everything settles".
