@@ -6,7 +6,7 @@ import ./art/zipper_art { tape_of }
 import ./attempt { Source }
 import ./commands
 import ./keeping
-import ./pattern { outline, sew }
+import ./pattern { outline }
 import ./progress
 import ./puzzle { Puzzle }
 import ./puzzles { puzzles }
@@ -115,7 +115,7 @@ view CopyButton(puzzle: Puzzle) {
 }
 
 view Thumbnail(puzzle: Puzzle) {
-  live seams = sew(puzzle.pattern)
+  live seams = puzzle.seams()
 
   <svg class="thumbnail" viewBox="-265 10 530 550" aria-hidden="true">
     <path d={through(outline)} fill="#523830"/>

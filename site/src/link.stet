@@ -16,6 +16,8 @@ pub fn Link.nearest_to(self, point: Vector) -> Vector {
 
 pub fn Link.distance_to(self, point: Vector) -> F64 { @nearest_to(point).distance_to(point) }
 
+pub fn Link.mirrored(self) -> Link { Link { from: @from.mirrored(), to: @to.mirrored() } }
+
 // A point that's exactly on the line counts as being on one side of it. So a path through the joint
 // between two links crosses one of them, and can't slip between.
 fn Link.separates(self, a: Vector, b: Vector) -> Bool {

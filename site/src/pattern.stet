@@ -26,7 +26,17 @@ pub const cloth_edge = links_between(outline + [Vector(10, 30), Vector(-10, 30),
 
 const longest_tack = 42.0
 
-pub fn sew(pattern: [Piece]) -> Seams {
+// A flipped bag is sewn the way round that it was, and then mirrored. Otherwise a tack that's as
+// near to both sides would go to the same side as before.
+pub fn sew(pattern: [Piece], is_flipped: Bool = false) -> Seams {
+  if is_flipped {
+    sew_plain(pattern.map(piece => piece.flipped())).flipped()
+  } else {
+    sew_plain(pattern)
+  }
+}
+
+fn sew_plain(pattern: [Piece]) -> Seams {
   chains = pattern.map(links_of)
   var seams = Seams { stitches: stitched_outline(pattern), zippers: [] }
   for i, piece in pattern {
@@ -62,6 +72,19 @@ pub fn Piece.corners(self) -> List<(Int, Int)> {
     :stitched(corners) | :zipped(_, _, corners) => corners
     :hem(_, _, _, _) => []
   }
+}
+
+pub fn Piece.flipped(self) -> Piece {
+  match self {
+    :stitched(corners) => :stitched(corners.map(((x, y)) => (-x, y)))
+    :zipped(span, notch, corners) => :zipped(span, notch, corners.map(((x, y)) => (-x, y)))
+    :hem(span, notch, from, to) => :hem(span, @flipped_notch(notch), -to, -from)
+  }
+}
+
+// A zipper's notches are mirrored along with it, but a hem's always count from the left.
+pub fn Piece.flipped_notch(self, notch: Int) -> Int {
+  if self is :hem(span, _, from, to) { to - from - span - notch } else { notch }
 }
 
 pub fn links_of(piece: Piece) -> List<Link> {

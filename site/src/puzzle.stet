@@ -3,6 +3,7 @@ import json { Json }
 import ./bag { Bag, Tug }
 import ./item { Item, Kind }
 import ./pattern { Piece, sew }
+import ./seams { Seams }
 import ./vector { Vector }
 
 pub data Puzzle {
@@ -13,10 +14,16 @@ pub data Puzzle {
   // The shortest known way to win. Each tug is a zipper's number, and the notch to slide it to.
   // A draft has none.
   route: List<(Int, Int)>,
+  // Everything above is already as it's shown. This only has the physics break its ties the other
+  // way, so that a flipped bag plays as an exact mirror image, and its route still wins.
+  is_flipped: Bool = false,
 }
 
 // People keep links, so this form has to stay readable.
-pub Puzzle is Json { is_saved = true }
+pub Puzzle is Json {
+  is_saved = true
+  omits_defaults = true
+}
 
 pub fn Puzzle.par(self) -> Int { @route.size }
 pub fn Puzzle.is_draft(self) -> Bool { @route.is_empty() }
@@ -26,15 +33,29 @@ pub fn Puzzle.solution(self) -> List<Tug> { @route.map(((zipper, notch)) => Tug 
 pub fn Puzzle.is_made_like(self, other: Puzzle) -> Bool {
   claim result == (self == Puzzle { ..other, name: @name, tip: @tip, route: @route })
 
-  @pattern == other.pattern and @contents == other.contents
+  @pattern == other.pattern and @contents == other.contents and @is_flipped == other.is_flipped
 }
+
+// The bag's mirror image about its middle line, with the route that wins it.
+pub fn Puzzle.flipped(self) -> Puzzle {
+  zippers = @pattern.filter(piece => piece is not :stitched(_))
+  Puzzle {
+    ..self,
+    pattern: @pattern.map(piece => piece.flipped()),
+    contents: @contents.map(((kind, x, y)) => (kind, -x, y)),
+    route: @route.map(((zipper, notch)) => (zipper, zippers[zipper].flipped_notch(notch))),
+    is_flipped: not @is_flipped,
+  }
+}
+
+pub fn Puzzle.seams(self) -> Seams { sew(@pattern, is_flipped: @is_flipped) }
 
 pub fn Puzzle.items(self) -> List<Item> {
   @contents.map(((kind, x, y)) => Item { kind, position: Vector(F64(x), F64(y)) })
 }
 
 pub fn Puzzle.hang(self) -> Bag {
-  var bag = Bag(sew(@pattern), @items())
+  var bag = Bag(@seams(), @items())
   bag.settle()
   bag
 }

@@ -3,7 +3,14 @@ import ./link { Link, link_length }
 import ./vector { Vector }
 import ./zipper { Zipper }
 
-pub data Seams { stitches: List<Link>, zippers: List<Zipper> }
+pub data Seams { stitches: List<Link>, zippers: List<Zipper>, is_flipped: Bool = false }
+
+// The last zipper is the hem, whose notches still count from the left.
+pub fn Seams.flipped(self) -> Seams {
+  var zippers = @zippers.map(zipper => zipper.mirrored())
+  if zippers.pop() is some(hem) { zippers.push(hem.reversed()) }
+  Seams { stitches: @stitches.map(link => link.mirrored()), zippers, is_flipped: not @is_flipped }
+}
 
 // Every link that's shut, whether it's stitched or zipped.
 pub fn Seams.walls(self) -> List<Link> {

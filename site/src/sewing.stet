@@ -2,7 +2,7 @@
 // opened.
 import ./item { Item }
 import ./link { Link }
-import ./pattern { Piece, cloth_edge, is_in_cloth, links_of, point, sew }
+import ./pattern { Piece, cloth_edge, is_in_cloth, links_of, point }
 import ./puzzle { Puzzle }
 import ./tumble { seam_radius }
 
@@ -37,7 +37,7 @@ pub fn fault_in(puzzle: Puzzle) -> Fault? {
   if fault_in_pattern(puzzle.pattern) is some(fault) { return fault }
   if puzzle.contents.size > 16 { return :too_many_items }
 
-  seams = sew(puzzle.pattern)
+  seams = puzzle.seams()
   fault_in_items(puzzle.items(), seams.stitches + seams.zippers.flat_map(zipper => zipper.links))
 }
 

@@ -91,4 +91,11 @@ test "an item is inside the cloth, and clear of items and of seams, open or shut
 test "whatever a bag is made of, checking it doesn't panic" (puzzle: Puzzle) {
   _ = fault_with(puzzle.pattern + [hem], puzzle.contents)
   _ = fault_with(puzzle.pattern, puzzle.contents)
+  _ = fault_in(Puzzle {
+    ..puzzle,
+    name: "Supper",
+    tip: "",
+    pattern: puzzle.pattern + [hem],
+    is_flipped: true,
+  })
 }

@@ -47,7 +47,8 @@ pub view SewingTable() {
     workshop.puzzle.pattern
   }
 
-  live seams = sew(@pattern)
+  live is_flipped = workshop.puzzle.is_flipped
+  live seams = sew(@pattern, is_flipped: @is_flipped)
 
   <svg
     id="table"

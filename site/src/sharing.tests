@@ -97,6 +97,17 @@ test "a bad link is refused with a message, saves nothing, and leaves the raid g
   expect tab.is_visible("A perfect heist!")
 }
 
+// The game wrote both of these before it had Flip.
+test "a link and a saved bag from before Flip still open, and the link hasn't changed" {
+  link = "/#bag-eyJuYW1lIjoiVGhlIEJyYWlkIiwidGlwIjoiVGhlIHBvdCBpcyBuZWFyIHRoZSBtaWRkbGUuIEEgc2hvcnQgcm9sbCB3b3VsZCBjYXJyeSBpdHMgd2VpZ2h0IHRvIHRoZSBvdGhlciBzaWRlLiIsInBhdHRlcm4iOlt7InppcHBlZCI6WzMsMixbWy0yMjUsMTkwXSxbLTEwMCwyMDBdLFs4MCwzNzBdLFsyMjgsMzQwXV1dfSx7InppcHBlZCI6WzMsMTMsW1stMjI4LDMzMF0sWy05MCwzODBdLFs4MCwyMTBdLFsyMjgsMjIwXV1dfSx7InppcHBlZCI6WzIsNixbWy02MCwzNjBdLFstMjAsNDQwXSxbNjAsNTIwXV1dfSx7ImhlbSI6WzMsOSwtOCw4XX1dLCJjb250ZW50cyI6W1sicG90IiwzMCwxNDBdLFsibWFyc2htYWxsb3ciLC05MCwxMjBdLFsibWFyc2htYWxsb3ciLC00MCwxMzBdLFsibWFyc2htYWxsb3ciLDkwLDIwMF0sWyJrZXR0bGUiLC04MCwyNzVdLFsibWFyc2htYWxsb3ciLC0xOTUsMjU1XSxbIm1hcnNobWFsbG93IiwxMTAsMzE1XSxbImN1cCIsMTcwLDI2NV0sWyJtYXJzaG1hbGxvdyIsNzAsMjc1XSxbImFwcGxlIiwtNjUsNDM1XV0sInJvdXRlIjpbWzEsOV0sWzMsMV0sWzAsMTFdLFsxLDRdXX0"
+  shelf = `{"bags":[{"id":0,"puzzle":{"name":"The Braid","tip":"The pot is near the middle. A short roll would carry its weight to the other side.","pattern":[{"zipped":[3,2,[[-225,190],[-100,200],[80,370],[228,340]]]},{"zipped":[3,13,[[-228,330],[-90,380],[80,210],[228,220]]]},{"zipped":[2,6,[[-60,360],[-20,440],[60,520]]]},{"hem":[3,9,-8,8]}],"contents":[["pot",30,140],["marshmallow",-90,120],["marshmallow",-40,130],["marshmallow",90,200],["kettle",-80,275],["marshmallow",-195,255],["marshmallow",110,315],["cup",170,265],["marshmallow",70,275],["apple",-65,435]],"route":[[1,9],[3,1],[0,11],[1,4]]},"origin":"made"}],"next_id":1}`
+  tab = open_game()
+  tab.store(:local, "shelf", shelf)
+  tab.visit(link)
+  expect own_bags(tab) == ["The Braid Par 4 · best 4", "The Braid Par 4"]
+  expect take_link(tab) == link
+}
+
 test "a bag whose saved par has been tampered with isn't shared" {
   tab = open_game("/#" + forged(supper))
   saved = tab.stored(:local, "shelf") else panic("nothing was saved")

@@ -15,6 +15,9 @@ pub fn Vector.length(self) -> F64 { @dot(self).sqrt() }
 pub fn Vector.distance_to(self, other: Vector) -> F64 { (other - self).length() }
 pub fn Vector.degrees(self) -> F64 { @y.atan2(@x) * 180.0 / pi }
 
+// This subtracts, since negating a zero would have it drawn as "-0.0".
+pub fn Vector.mirrored(self) -> Vector { Vector(0.0 - @x, @y) }
+
 pub fn Vector.limited_to(self, longest: F64) -> Vector {
   if @dot(self) <= longest * longest { self } else { self * (longest / @length()) }
 }

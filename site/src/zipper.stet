@@ -40,6 +40,17 @@ pub fn Zipper.slide_to(edit self, notch: Int) {
   @notch = notch
 }
 
+// Notch 0 goes to the mirror image of where it was.
+pub fn Zipper.mirrored(self) -> Zipper {
+  Zipper { ..self, links: @links.map(link => link.mirrored()) }
+}
+
+// The same zipper, with its notches counted from the other end.
+pub fn Zipper.reversed(self) -> Zipper {
+  links = @links.reversed().map(link => Link { from: link.to, to: link.from })
+  Zipper { links, span: @span, notch: @last_notch() - @notch }
+}
+
 // The change of notch, 1 or -1, that leads to whichever end lies farther in `direction`.
 pub fn Zipper.step_toward(self, direction: Vector) -> Int {
   end_to_end = @links[@links.size - 1].to - @links[0].from

@@ -1,0 +1,58 @@
+import ./jumbles { jumble }
+import ./link { Link }
+import ./puzzles { puzzles }
+import ./sewing { fault_in }
+
+// The sixteen, and then made bags.
+fn any_puzzle(number: Int) -> Puzzle { puzzles.get(number) else jumble(number) }
+
+test "a flip mirrors seams, items and tugs, but the hem's notches still count from the left" {
+  expect puzzles[3].flipped() == Puzzle {
+    name: "Ballast",
+    tip: puzzles[3].tip,
+    pattern: [
+      :zipped(2, 2, [(225, 340), (50, 340)]),
+      :stitched([(50, 340), (-225, 340)]),
+      :stitched([(0, 355), (0, 525)]),
+      :stitched([(225, 190), (120, 265), (30, 215), (25, 50)]),
+      :hem(4, 14, -7, 11),
+    ],
+    contents: [
+      (:marshmallow, -210, 315), (:marshmallow, -170, 315), (:marshmallow, -130, 315),
+      (:marshmallow, -90, 315), (:melon, -100, 470), (:pot, 100, 185),
+    ],
+    route: [(1, 1), (1, 9)],
+    is_flipped: true,
+  }
+
+  expect puzzles[0].flipped().route == [(0, 8), (1, 9)]
+}
+
+test "a flipped bag keeps the rules for sewing, and a second flip puts it all back" {
+  puzzle = any_puzzle(each(0..48))
+  expect fault_in(puzzle.flipped()) is none
+  expect puzzle.flipped().flipped() == puzzle
+}
+
+fn has_mirror_image(links: [Link], link: Link) -> Bool {
+  (from, to) = (Vector(-link.from.x, link.from.y), Vector(-link.to.x, link.to.y))
+  links.has(Link { from, to }) or links.has(Link { from: to, to: from })
+}
+
+test "every shut link and every tack is mirrored exactly" {
+  puzzle = any_puzzle(each(0..48))
+  (before, after) = (puzzle.seams().walls(), puzzle.flipped().seams().walls())
+  expect after.size == before.size and before.all(link => has_mirror_image(after, link))
+}
+
+test "a tack that could go to either side is mirrored, and so doesn't land on an item" {
+  puzzle = Puzzle {
+    ..puzzles[0],
+    pattern: [:stitched([(0, 65), (0, 400)]), :hem(2, 0, -6, 6)],
+    contents: [(:cup, 22, 72)],
+    route: [],
+  }
+
+  expect fault_in(puzzle) is none and fault_in(puzzle.flipped()) is none
+  expect fault_in(Puzzle { ..puzzle.flipped(), is_flipped: false }) == :item_on_seam
+}
