@@ -46,7 +46,7 @@ pub type Bag {
   pub readonly calm_steps: Int = 0,
   pub readonly steps_since_tug: Int = 0,
 }
-  claim if @is_settled { @tilt == weigh(@items).lean() }
+  claim if @is_settled { @tilt == weigh(@items, is_flipped: @seams.is_flipped).lean() }
   claim @is_settled == (@calm_steps >= calm_steps_to_settle or @steps_since_tug >= longest_settling)
   claim 0 <= @calm_steps <= @steps_since_tug and @stirred.size == @items.size
 
@@ -89,7 +89,8 @@ pub fn Bag.new(take seams: Seams, take items: List<Item>) -> Bag {
   claim identical(result.seams, seams) and identical(result.items, items)
   claim result.steps_since_tug == 0
 
-  Bag { walls: seams.walls(), tilt: weigh(items).lean(), stirred: items, seams, items }
+  tilt = weigh(items, is_flipped: seams.is_flipped).lean()
+  Bag { walls: seams.walls(), tilt, stirred: items, seams, items }
 }
 
 // The way that things fall, in the bag's own frame.
@@ -116,6 +117,7 @@ pub fn Bag.tug(edit self, tug: Tug) -> Bool {
   claim if result { @steps_since_tug == 0 }
   claim identical(@items, old @items) and identical(@seams.stitches, old @seams.stitches)
   claim @seams.zippers.size == old @seams.zippers.size
+  claim @seams.is_flipped == old @seams.is_flipped
   claim every i, before in old @seams.zippers {
     identical(@seams.zippers[i].links, before.links)
       and @seams.zippers[i].span == before.span
@@ -154,9 +156,14 @@ pub fn Bag.step(edit self) {
 
   if @is_settled { return }
   @pinched = @pinched.filter(i => @items[i].is_cut_by(@walls))
-  motions = propose_motions(@items, @walls, @seams.zippers, @down(), @pinched)
+  motions = if @seams.is_flipped {
+    propose_in_mirror(@items, @seams, @down(), @pinched)
+  } else {
+    propose_motions(@items, @walls, @seams.zippers, @down(), @pinched)
+  }
+
   @items = move_all(@items, motions, @seams, @down())
-  lean = weigh(@items).lean()
+  lean = weigh(@items, is_flipped: @seams.is_flipped).lean()
   @swing = next_swing(@swing, lean - @tilt)
   @tilt += @swing / steps_a_second
 
@@ -176,7 +183,7 @@ pub fn Bag.step(edit self) {
   // stopped, and the rest of the calm shows whether any starts again.
   if @is_settled or @calm_steps == calm_steps_to_hang_still { @items = @items.map(stopped) }
   if @is_settled or @calm_steps >= calm_steps_to_hang_still {
-    @tilt = weigh(@items).lean()
+    @tilt = weigh(@items, is_flipped: @seams.is_flipped).lean()
     @swing = 0
   }
 }
@@ -193,6 +200,15 @@ pub fn Bag.settle(edit self) {
     if @is_settled { return }
     @step()
   }
+}
+
+// The physics takes the walls in order, so it isn't quite even-handed, and a tumble can turn that
+// into a lost win. So a flipped bag's motions are worked out for the bag that it mirrors.
+fn propose_in_mirror(items: [Item], seams: Seams, down: Vector, pinched: [Int]) -> List<Motion> {
+  unflipped = seams.flipped()
+  images = items.map(item => item.mirrored())
+  propose_motions(images, unflipped.walls(), unflipped.zippers, down.mirrored(), pinched)
+    .map(motion => Motion { velocity: motion.velocity.mirrored(), spin: -motion.spin })
 }
 
 fn stopped(item: Item) -> Item {

@@ -11,8 +11,8 @@ const half_lean_grams = 150
 pub data Balance { left: Int, right: Int }
 
 // An item that lies across the middle is shared between the sides, by how much of its width is on
-// each.
-fn grams_on_right(item: Item) -> Int {
+// each. Half a gram is rounded to the right, or in a flipped bag to the left.
+fn grams_on_right(item: Item, is_flipped: Bool) -> Int {
   claim 0 <= result <= grams_inside(item)
   claim if item.position.x >= F64(item.kind.width) / 2.0 { result == grams_inside(item) }
   claim if item.position.x <= -(F64(item.kind.width) / 2.0) { result == 0 }
@@ -20,9 +20,11 @@ fn grams_on_right(item: Item) -> Int {
   grams = grams_inside(item)
   if item.position.x >= item.radius() { return grams }
   if item.position.x <= -item.radius() { return 0 }
-  share = 0.5 + item.position.x / F64(item.kind.width)
-  (F64(grams) * share).round().to_int_clamped(0, grams)
+  offset = item.position.x / F64(item.kind.width)
+  if is_flipped { grams - share_of(grams, 0.5 - offset) } else { share_of(grams, 0.5 + offset) }
 }
+
+fn share_of(grams: Int, share: F64) -> Int { (F64(grams) * share).round().to_int_clamped(0, grams) }
 
 fn grams_inside(item: Item) -> Int {
   claim if item.has_fallen { result == 0 } else { result == item.kind.grams }
@@ -30,11 +32,11 @@ fn grams_inside(item: Item) -> Int {
   if item.has_fallen { 0 } else { Int(item.kind.grams) }
 }
 
-pub fn weigh(items: [Item]) -> Balance {
+pub fn weigh(items: [Item], is_flipped: Bool = false) -> Balance {
   claim result.left + result.right == items.sum(grams_inside)
-  claim result.right == items.sum(grams_on_right)
+  claim result.right == items.sum(item => grams_on_right(item, is_flipped))
 
-  right = items.sum(grams_on_right)
+  right = items.sum(item => grams_on_right(item, is_flipped))
   Balance { left: items.sum(grams_inside) - right, right }
 }
 

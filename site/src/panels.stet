@@ -53,7 +53,7 @@ fn tip() -> Text {
 }
 
 pub view Scales() {
-  live weights = weigh(raid.bag.items)
+  live weights = weigh(raid.bag.items, is_flipped: raid.bag.seams.is_flipped)
 
   <section class="panel scales" aria-label="The weight on each side">
     <p class.heavier={@weights.left > @weights.right}>

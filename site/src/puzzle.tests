@@ -1,7 +1,9 @@
+import random
 import ./jumbles { jumble }
 import ./link { Link }
 import ./puzzles { puzzles }
 import ./sewing { fault_in }
+import ./trial { has_true_par }
 
 // The sixteen, and then made bags.
 fn any_puzzle(number: Int) -> Puzzle { puzzles.get(number) else jumble(number) }
@@ -55,4 +57,57 @@ test "a tack that could go to either side is mirrored, and so doesn't land on an
 
   expect fault_in(puzzle) is none and fault_in(puzzle.flipped()) is none
   expect fault_in(Puzzle { ..puzzle.flipped(), is_flipped: false }) == :item_on_seam
+}
+
+// Makes the same tugs on a bag and on its flip, and compares the two after every step.
+fn expect_mirrored_play(puzzle: Puzzle) {
+  flip = puzzle.flipped()
+  var bag = Bag(puzzle.seams(), puzzle.items()), twin = Bag(flip.seams(), flip.items())
+  for turn in 0..=puzzle.par() {
+    while not bag.is_settled {
+      bag.step()
+      twin.step()
+      expect twin.tilt == -bag.tilt and twin.is_settled == bag.is_settled
+      for i, item in bag.items {
+        expect twin.items[i].position == Vector(-item.position.x, item.position.y)
+        expect twin.items[i].angle == -item.angle and twin.items[i].has_fallen == item.has_fallen
+      }
+    }
+
+    if turn < puzzle.par() {
+      expect bag.tug(puzzle.solution()[turn]) == twin.tug(flip.solution()[turn])
+    }
+  }
+}
+
+// Mirroring their points alone isn't enough for Rolling Hills or The Braid.
+test "each of the sixteen is won by its flipped route, once it's flipped" {
+  expect has_true_par(puzzles[each(0..puzzles.size)].flipped())
+}
+
+test "a flipped bag plays as an exact mirror image, whatever the tugs" {
+  set_time_limit(120s)
+  number = each(0..40)
+  var puzzle = any_puzzle(number), rng = random.new(u64(number))
+  zippers = puzzle.seams().zippers
+  for _ in 0..5 {
+    zipper = rng.below(zippers.size)
+    puzzle.route.push((zipper, rng.below(zippers[zipper].last_notch() + 1)))
+  }
+
+  expect_mirrored_play(puzzle)
+}
+
+test "half a gram goes to the other side of a flipped bag" {
+  // Three quarters of this marshmallow's 50 grams are on the right.
+  expect_mirrored_play(Puzzle { ..puzzles[0], contents: [(:marshmallow, 9, 200)] })
+}
+
+test "an item that falls right on the loose end of an opening does the same in a flipped bag" {
+  expect_mirrored_play(Puzzle {
+    ..puzzles[0],
+    pattern: [:zipped(2, 0, [(0, 300), (each(-100, 100), 300)]), :hem(2, 0, -6, 6)],
+    contents: [(:apple, 0, 200)],
+    route: [],
+  })
 }
