@@ -27,6 +27,7 @@ pub type Command =
   | sew_from(Puzzle)
   | sew(id: Int)
   | pick(Tool)
+  | flip
   | try_it
   | show(Topic)
 
@@ -52,6 +53,7 @@ pub const for_sewing: List<shortcuts.Command<Command>> = List.filled_by(
   },
 )
   + [
+    shortcuts.Command { id: Command.flip, label: "Flip", keys: "f" },
     shortcuts.Command { id: Command.try_it, label: "Try it", keys: "t" },
     shortcuts.Command { id: Command.redo, label: "Redo", keys: "y" },
     shortcuts.Command { id: Command.put_back, label: "Put down what's held", keys: "escape" },
@@ -85,6 +87,7 @@ pub fn run(command: Command) {
     :sew_from(original) => workshop.open(keeping.add_copy(original))
     :sew(id) => workshop.open(id)
     :pick(tool) => needle.pick(tool)
+    :flip => workshop.flip()
     :try_it => if workshop.id is some(id) { play(:shelf(id)) }
     :show(topic) => @open_dialog = topic
   }

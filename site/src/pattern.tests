@@ -23,3 +23,12 @@ test "a seam that stops short is tacked to the side of the bag" {
 }
 
 expect sew(sample).walls().all(wall => wall.from.distance_to(wall.to) < 25.001)
+
+// Otherwise a flip could take a seam's point off the cloth.
+test "a point is in the cloth just if its mirror image is, even on the edge" {
+  for x in 0..250 {
+    for y in 25..545 {
+      expect is_in_cloth(point((x, y))) == is_in_cloth(point((-x, y)))
+    }
+  }
+}

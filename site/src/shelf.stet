@@ -85,7 +85,7 @@ pub fn Shelf.revise(edit self, id: Int, form: Puzzle) -> Fault? {
   none
 }
 
-// This is for Undo, which brings back a form along with the route that it had.
+// This is for Undo and Flip, whose forms come with a route of their own.
 pub fn Shelf.restore(edit self, id: Int, form: Puzzle) {
   claim takes_form(id, form, old @bags, @bags)
 

@@ -63,3 +63,16 @@ pub fn has_true_par(puzzle: Puzzle) -> Bool {
 
   outcome_of(bag) == :feast
 }
+
+// The flipped route ought always to win, but that's only tested. So it's played before it's kept.
+pub fn checked_flip(puzzle: Puzzle) -> Puzzle {
+  claim result == Puzzle { ..puzzle.flipped(), route: result.route }
+  claim result.is_draft() == not has_true_par(puzzle.flipped())
+  claim result.is_draft() or result == puzzle.flipped()
+
+  // Nobody gets a par from a flip that they didn't have, or that can't be met.
+  claim result.is_draft() or (result.par() == puzzle.par() and has_true_par(result))
+
+  flip = puzzle.flipped()
+  if has_true_par(flip) { flip } else { Puzzle { ..flip, route: [] } }
+}

@@ -39,3 +39,10 @@ test "a par can be twelve, but not thirteen" {
   expect is_true(dithering[..10] + [(0, 8), (1, 1)])
   expect not is_true(dithering + [(0, 8), (1, 1)])
 }
+
+test "a flip keeps a par only if the flipped route wins" {
+  expect checked_flip(puzzles[0]).route == [(0, 8), (1, 9)]
+  draft = Puzzle { ..puzzles[0], route: [] }
+  expect checked_flip(draft) == draft.flipped()
+  expect checked_flip(Puzzle { ..draft, route: [(0, 8)] }) == draft.flipped()
+}

@@ -31,7 +31,8 @@ textarea { grid-column: 1 / -1; height: 2.7rem; min-height: 0; padding-block: 0.
 .details { grid-area: packing; display: grid; gap: 0.25rem; align-content: center; height: 6.4rem; padding: 0.3rem 0.6rem }
 
 .controls { grid-area: controls; z-index: 1; display: flex; gap: 0.4rem }
-.controls :global(button) { flex: 1; min-height: 2.75rem; padding-inline: 0.4rem }
+/* Five buttons only fit a phone with their words under their pictures. */
+.controls :global(button) { flex: 1; flex-direction: column; gap: 0.1rem; min-height: 2.75rem; padding: 0 0.4rem; line-height: 1.1 }
 .controls button.redo { flex: 0 0 2.75rem }
 button:not(.primary) { border: 1px solid var(--panel-edge); background: var(--panel); color: var(--cream) }
 button:hover:enabled { border-color: var(--gold) }

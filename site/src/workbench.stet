@@ -30,6 +30,7 @@ pub view Workbench(id: Int) {
     >
       <Icon name={icons.redo_2}/>
     </button>
+    <button on.click={commands.run(:flip)}><Icon name={icons.flip_vertical_2}/>"Flip"</button>
     <ShareButton source={:shelf(id)}/>
     <button class="primary" on.click={commands.run(:try_it)}>
       <Icon name={icons.play}/>"Try it"

@@ -4,6 +4,7 @@ import extra/undo
 import ./keeping
 import ./puzzle { Puzzle }
 import ./sewing { fault_in }
+import ./trial { checked_flip }
 
 pub const empty_bag = Puzzle {
   name: "My bag",
@@ -75,6 +76,18 @@ pub fn revise(form: Puzzle) -> Bool {
   @history.record(before)
   @left_as = (own_id, as_draft(form))
   true
+}
+
+// Unlike other edits, this brings its route along.
+pub fn flip() {
+  before = @puzzle
+  form = checked_flip(before)
+  if not @is_history_fresh { @history.clear() }
+  @history.record(before)
+  restore(form)
+  if form.is_draft() and not before.is_draft() {
+    refuse("Your win doesn't work flipped, so this is a draft. Win it again, or undo.")
+  }
 }
 
 pub fn take_back() {
