@@ -41,7 +41,9 @@ view SewingHelp() {
     <li>"Drag an item, a seam, one of its points, a ring or an end of the hem to move it."</li>
     <li>"Win your bag in twelve tugs or fewer, and it gets a par, hints and a link to share."</li>
     <li>"Changing a seam, an opening or an item makes it a draft again, until you undo that."</li>
-    <li>"Flip mirrors the whole bag left to right. Your win is flipped too, so it keeps its par."</li>
+    <li>
+      "Flip mirrors the whole bag left to right. Your win is flipped too, so it keeps its par."
+    </li>
   </ul>
   <p>
     "With a keyboard, Tab picks something in the bag, the arrow keys move it, and Enter lets go. Hold Shift for small steps. Enter again goes to its controls, and Delete removes it. To finish a new seam, press Enter twice on its last point."

@@ -29,7 +29,13 @@ pub data Item {
 pub fn Item.radius(self) -> F64 { F64(@kind.width) / 2.0 }
 
 pub fn Item.mirrored(self) -> Item {
-  Item { ..self, position: @position.mirrored(), velocity: @velocity.mirrored(), angle: -@angle, spin: -@spin }
+  Item {
+    ..self,
+    position: @position.mirrored(),
+    velocity: @velocity.mirrored(),
+    angle: -@angle,
+    spin: -@spin,
+  }
 }
 
 pub fn Item.is_cut_by(self, links: [Link]) -> Bool {

@@ -38,13 +38,31 @@ pub fn Puzzle.is_made_like(self, other: Puzzle) -> Bool {
 
 // The bag's mirror image about its middle line, with the route that wins it.
 pub fn Puzzle.flipped(self) -> Puzzle {
-  zippers = @pattern.filter(piece => piece is not :stitched(_))
+  claim result.name == @name and result.tip == @tip and result.par() == @par()
+
+  // So a flip is always saved, even if the bag looks the same both ways round.
+  claim not result.is_made_like(self)
+
+  // The hem comes last, so its number is the count of the other zippers.
+  hem = @pattern[@pattern.size - 1]
+  hem_number = @pattern.count(piece => piece is :zipped(_, _, _))
   Puzzle {
     ..self,
     pattern: @pattern.map(piece => piece.flipped()),
     contents: @contents.map(((kind, x, y)) => (kind, -x, y)),
-    route: @route.map(((zipper, notch)) => (zipper, zippers[zipper].flipped_notch(notch))),
+    route: @route.map(
+      ((zipper, notch)) => (
+        zipper,
+        if zipper == hem_number { hem.flipped_notch(notch) } else { notch },
+      )
+    ),
     is_flipped: not @is_flipped,
+  }
+}
+
+pub proof fn flips_back(puzzle: Puzzle) {
+  claim if puzzle.flipped() returns flip {
+    if flip.flipped() returns back { back == puzzle }
   }
 }
 
