@@ -19,14 +19,16 @@ pub fn Link.distance_to(self, point: Vector) -> F64 { @nearest_to(point).distanc
 pub fn Link.mirrored(self) -> Link { Link { from: @from.mirrored(), to: @to.mirrored() } }
 
 // A point that's exactly on the line counts as being on one side of it. So a path through the joint
-// between two links crosses one of them, and can't slip between.
-fn Link.separates(self, a: Vector, b: Vector) -> Bool {
+// between two links crosses one of them, and can't slip between. In a flipped bag it's the other
+// side.
+fn Link.separates(self, a: Vector, b: Vector, is_flipped: Bool) -> Bool {
   along = @to - @from
-  (along.cross(a - @from) > 0.0) != (along.cross(b - @from) > 0.0)
+  side = if is_flipped { -1.0 } else { 1.0 }
+  (side * along.cross(a - @from) > 0.0) != (side * along.cross(b - @from) > 0.0)
 }
 
-pub fn Link.crosses(self, other: Link) -> Bool {
-  @separates(other.from, other.to) and other.separates(@from, @to)
+pub fn Link.crosses(self, other: Link, is_flipped: Bool = false) -> Bool {
+  @separates(other.from, other.to, is_flipped) and other.separates(@from, @to, is_flipped)
 }
 
 pub fn links_between(joints: [Vector]) -> List<Link> {

@@ -13,6 +13,9 @@ test "a path through a chain crosses exactly one link, even at a joint" {
   x = F64(each(1..100))
   expect chain.size == 4
   expect chain.count(link => link.crosses(Link { from: Vector(x, -1), to: Vector(x, 1) })) == 1
+  expect chain.count(
+    link => link.crosses(Link { from: Vector(x, -1), to: Vector(x, 1) }, is_flipped: true)
+  ) == 1
 }
 
 test "all links are the same length, however the path bends" (bends: List<(i8, i8)>) {

@@ -24,11 +24,6 @@ pub fn Seams.walls(self) -> List<Link> {
   walls
 }
 
-// A path that goes right through a joint counts as being to one side of it, and a flip swaps sides.
-fn Seams.is_crossed(self, link: Link, path: Link) -> Bool {
-  if @is_flipped { link.mirrored().crosses(path.mirrored()) } else { link.crosses(path) }
-}
-
 // A gap can be narrower than its opening is long, where the zipper bends or another seam divides
 // it. So this measures the room that's really there.
 fn Seams.has_room(self, width: Int, center: Vector) -> Bool {
@@ -49,13 +44,13 @@ fn Seams.has_room(self, width: Int, center: Vector) -> Bool {
 // crosses an open one only if the opening is as long as the item is wide, and nothing that's shut
 // is then inside the item.
 pub spec fn keeps_to_gaps(seams: Seams, width: Int, path: Link) -> Bool {
-  (every link in seams.stitches { not seams.is_crossed(link, path) })
+  (every link in seams.stitches { not link.crosses(path, is_flipped: seams.is_flipped) })
     and every zipper in seams.zippers { keeps_to_opening(seams, zipper, width, path) }
 }
 
 spec fn keeps_to_opening(seams: Seams, zipper: Zipper, width: Int, path: Link) -> Bool {
   every i in 0..zipper.links.size {
-    if seams.is_crossed(zipper.links[i], path) {
+    if zipper.links[i].crosses(path, is_flipped: seams.is_flipped) {
       zipper.is_open(i) and width <= zipper.span * link_length and is_clear(seams, width, path.to)
     }
   }
@@ -73,7 +68,7 @@ spec fn is_clear(seams: Seams, width: Int, center: Vector) -> Bool {
 pub fn Seams.allow(self, width: Int, path: Link) -> Bool {
   claim result == keeps_to_gaps(self, width, path)
 
-  not @stitches.any(link => @is_crossed(link, path))
+  not @stitches.any(link => link.crosses(path, is_flipped: @is_flipped))
     and @zippers.all(zipper => @let_past(zipper, width, path))
 }
 
@@ -81,7 +76,7 @@ fn Seams.let_past(self, zipper: Zipper, width: Int, path: Link) -> Bool {
   claim result == keeps_to_opening(self, zipper, width, path)
 
   for i, link in zipper.links {
-    if not @is_crossed(link, path) { continue }
+    if not link.crosses(path, is_flipped: @is_flipped) { continue }
     fits = zipper.is_open(i) and width <= zipper.opening_length() and @has_room(width, path.to)
     if not fits { return false }
   }
