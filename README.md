@@ -40,7 +40,7 @@ Some smaller rules:
 - A made bag's record is its par. A win of over twelve tugs leaves a draft with no record.
 - A draft that can't be tried opens in the workshop, which says why.
 - A win isn't kept if its bag has meanwhile been changed, flipped or deleted.
-- A flip puts down whatever is held, including the pins of an unfinished seam.
+- A flip puts down whatever is held, including the pins of an unfinished seam. A flipped zipper's ring hangs on its other side, as on any zipper that's sewn the other way.
 - The flipped tugs are played before the par is kept. If they don't win, the bag is flipped but becomes a draft, the workshop says so, and Undo brings the par back.
 
 These must always hold:
@@ -86,9 +86,13 @@ That a settled bag is really at rest is only tested too, and isn't quite always 
 
 **In the sixteen, par can be met, and up to four it can't be beaten.** Both are only tested. The tests win every bag at par, and try every shorter plan for pars of up to three. slow/plans.sh does that for pars of four, and a test asks for it to be run again if any route or first tug starts to play differently. The four bags with a par of five can't be won in three tugs, and slow/long_pars.sh finds no win in four. But it treats bags that look the same as one, so it could miss a win.
 
-**A bag is shared or accepted only if its plan wins it in exactly its par.** The bag is hung and its plan is played, each time that a link is made or opened. It's proved that this check passes just when the par is 1 to 12, the bag has a marshmallow, nothing falls out as it's hung, and every tug is accepted, with the win coming on the last. It's proved that a link is made, or accepted, just when that check and the rules for sewing pass, and that no other bag is kept as received. That the rules for sewing are the ones above is only tested, and so is that a link reads back as the bag that was written, and that a plan which won in play wins again when it's checked. The slowest link that a search could find took 1.6 seconds to refuse, in Chromium on a server.
+**A bag is shared or accepted only if its plan wins it in exactly its par.** The bag is hung and its plan is played, each time that a link is made or opened. It's proved that this check passes just when the par is 1 to 12, the bag has a marshmallow, nothing falls out as it's hung, and every tug is accepted, with the win coming on the last. It's proved that a link is made, or accepted, just when that check and the rules for sewing pass, and that no other bag is kept as received. That the rules for sewing are the ones above is only tested, and so is that a link reads back as the bag that was written, and that a plan which won in play wins again when it's checked. The slowest bags that a search could find took about 2 seconds to check, in Chromium on a server.
 
-**Nothing made, received or deleted changes another bag, or its record.** It's proved that no two bags on the shelf share an id, and that copying, receiving, editing, undoing, winning and deleting each leave every other bag there as it was. It's proved that a bag that's received again isn't added again, that a received bag's par and contents never change, and that a win counts only for the bag that was played, sewn and packed as it was then. It's proved that a refused edit changes nothing, that a new name or tip keeps the par, that any other edit makes a draft, and that a maker's win becomes the par just if it's the shortest yet and at most twelve tugs. It's proved that a bag is deleted only after a yes.
+**A flipped bag is the same puzzle in a mirror.** It's proved that flipping twice gives back the very same bag and route, and that a flip keeps the name and the tip. The flipped route is played at each flip. It's proved that the par is kept, unchanged, just when that route passes the check above, and that the bag is otherwise a draft.
+
+That everything goes to its mirror image, that a flipped bag keeps the rules for sewing, and that its route does win, are only tested. The physics isn't quite even-handed: with only their points mirrored, Rolling Hills and The Braid aren't won by their flipped routes. So a bag remembers that it's flipped, through edits, copies and links, and the physics then takes the other hand. The tests compare a bag with its flip at every step, on the sixteen and on made bags. In 108,000 random tugs on such bags, the two never differed at all. A bag that's mirrored by hand can still play differently, and so can a flipped one in a version of the game from before Flip. The page waits while the route is played, which took a tenth of a second for The Braid.
+
+**Nothing made, received or deleted changes another bag, or its record.** It's proved that no two bags on the shelf share an id, and that copying, receiving, editing, flipping, undoing, winning and deleting each leave every other bag there as it was. It's proved that a bag that's received again isn't added again, that a received bag's par and contents never change, and that a win counts only for the bag that was played, sewn and packed as it was then. It's proved that a refused edit changes nothing, that a new name or tip keeps the par, that any other edit but a flip makes a draft, and that a maker's win becomes the par just if it's the shortest yet and at most twelve tugs. It's proved that a bag is deleted only after a yes.
 
 That the page passes the right bag to each of those, that Undo brings back the right form, and that the shelf is saved and read back, are only tested. Saved bags are trusted, except that their links are checked. If the shelf can't be read, it's shown as empty, and its text is set aside at the next save. Two tabs that save within a few milliseconds can lose one change.
 
@@ -103,7 +107,7 @@ It's all in site/src.
 | The rules | `zipper`, `seams` and `balance` each keep one, and `bag` puts them together |
 | The physics | `tumble`, with `item`, `link` and `vector` |
 | The game | `pattern`, `puzzle`, `puzzles`, `attempt`, `advice`, `records`, `noises` and `camera` |
-| Made bags | `sewing` has their rules, `trial` checks a par, `parcel` is a link, `shelf` keeps them, and `alterations` and `handles` propose edits |
+| Made bags | `sewing` has their rules, `trial` checks a par or a flip, `parcel` is a link, `shelf` keeps them, and `alterations` and `handles` propose edits |
 | The page's state | `raid`, `paw`, `progress`, `keeping`, `commands` and `sound`, and for sewing, `workshop`, `needle` and `hand` |
 | The views | `app`, `stage`, `ground`, `panels`, `verdict`, `dialogs`, `bag_list`, `sharing` and the drawings in `art/`, and for sewing, `workbench`, `sewing_table`, `toolbox` and `inspector` |
 
