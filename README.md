@@ -90,7 +90,7 @@ That a settled bag is really at rest is only tested too, and isn't quite always 
 
 **A flipped bag is the same puzzle in a mirror.** It's proved that flipping twice gives back the very same bag and route, and that a flip keeps the name and the tip. The flipped route is played at each flip. It's proved that the par is kept, unchanged, just when that route passes the check above, and that the bag is otherwise a draft.
 
-That everything goes to its mirror image, that a flipped bag keeps the rules for sewing, and that its route does win, are only tested. The physics isn't quite even-handed: with only their points mirrored, Rolling Hills and The Braid aren't won by their flipped routes. So a bag remembers that it's flipped, through edits, copies and links, and the physics then takes the other hand. The tests compare a bag with its flip at every step, on the sixteen and on made bags. In 108,000 random tugs on such bags, the two never differed at all. A bag that's mirrored by hand can still play differently, and so can a flipped one in a version of the game from before Flip. The page waits while the route is played, which took a tenth of a second for The Braid.
+That everything goes to its mirror image, that a flipped bag keeps the rules for sewing, and that its route does win, are only tested. The physics isn't quite even-handed: with only their points mirrored, Rolling Hills and The Braid aren't won by their flipped routes. So a bag remembers that it's flipped, through edits, copies and links, and the physics then favors the other side. The tests compare a bag with its flip at every step, on the sixteen and on made bags. After each of 108,000 more random tugs on such bags, every item lay exactly at its mirror image. A bag that's mirrored by hand can still play differently, and so can a flipped one in a version of the game from before Flip. The page waits while the route is played, which took a tenth of a second for The Braid.
 
 **Nothing made, received or deleted changes another bag, or its record.** It's proved that no two bags on the shelf share an id, and that copying, receiving, editing, flipping, undoing, winning and deleting each leave every other bag there as it was. It's proved that a bag that's received again isn't added again, that a received bag's par and contents never change, and that a win counts only for the bag that was played, sewn and packed as it was then. It's proved that a refused edit changes nothing, that a new name or tip keeps the par, that any other edit but a flip makes a draft, and that a maker's win becomes the par just if it's the shortest yet and at most twelve tugs. It's proved that a bag is deleted only after a yes.
 
