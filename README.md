@@ -17,7 +17,7 @@ It's written in Stet, whose pages are experimental, and needs Node 22.15 or late
 
 The ticket for Flip left this open. It says what the game does today.
 
-- **Should undoing a flip keep a par that was won after it?** It doesn't. As with any other edit, Undo and Redo bring the bag back with the par that it last had that way round. Flipping again does keep the newer par.
+- **Should undoing a flip keep a par that was won after it?** It doesn't. As with any other edit, Undo and Redo bring the bag back with the par that it last had that way round. Flipping back in place of Undo does keep the newer par. After the Undo, only Redo brings it back.
 
 ## The workshop
 
@@ -62,41 +62,75 @@ These must always hold:
 
 ## The rules, and what's proved
 
-What's proved of play is proved for any bag, so it covers made and received ones. The tests play the sixteen, except where they're said to play made bags too.
+The proofs cover any bag, including made and received ones. The tests play the sixteen, except where they're said to play made bags too.
 
-**An opening always has the same length.** It's proved that a tug moves one opening along its zipper, over the same number of links as before, and changes no other seam. That all of a zipper's links are equally long is only tested.
+Two gaps are shared by the rules below:
+- **The page around the rules is only tested.** That means the controls, what's drawn and shown, Undo and Redo, saving and reading back, and handing each rule the right bag. The sounds are run by a test, but nobody has listened to them.
+- **What's proved of how items move is proved one step at a time.** Hanging a bag, finding a hint and checking a par run many steps unseen. It isn't proved that nothing else moves an item between those steps.
 
-**An item passes only through a gap at least as wide as itself.** The physics proposes each move, and the rule is checked on every one. It's proved that no move in play gets round that check: an item's center never crosses a shut link, and crosses an open one only if the opening is as long as the item is wide and nothing shut is then inside the item. The geometry that finds crossings and distances is only tested, and so is that things which fit do fall through. So is that nothing slips through a narrow place just before or after an opening, though an item that a zipper shuts on may be squeezed out of one. That's tested on random made bags too, where a pile could otherwise force an item through, so the physics stops any that's about to be. Hanging a bag and finding a hint run the same steps in a loop, and it isn't proved that the loop does nothing else to where things lie.
+**An opening always has the same length.**
+- Proved: a tug moves one opening along its zipper, keeps its number of links, and changes no other seam.
+- Only tested: all of a zipper's links are equally long.
 
-**The bag leans toward whichever side holds more weight.** It's proved that a settled bag tilts toward its heavier side, and is level only if the sides are equal. An item that lies across the middle is shared between the sides. How it's shared, and which way the tilt is drawn, are only tested.
+**An item passes only through a gap at least as wide as itself.** This is checked on every move.
+- Proved: no move gets round the check. An item's center never crosses a shut link. It crosses an open one only if the opening is at least as long as the item is wide, and the item is then clear of everything shut.
+- Only tested: the geometry that finds crossings and distances, and that things which fit do fall through.
+- Only tested, on made bags too: nothing slips through any other narrow place, such as between two seams. The exception is an item that a zipper shuts on, which may be squeezed through one.
 
-**Everything settles before the next tug.** It's proved that a tug is refused until the bag has settled, and that it settles within 15 simulated seconds. It's also proved that in a settled bag, every item has stayed within half a unit of one spot for half a second, unless those 15 seconds are up. A marshmallow is 36 units wide.
+**The bag leans toward whichever side holds more weight.**
+- Proved: a settled bag tilts toward its heavier side, and is level only if the sides are equal.
+- Only tested: how an item that lies across the middle is shared between the sides.
 
-That nothing is then sunk into anything else is only tested: by random play, by every first or second tug that shuts a zipper on an item in a corner, and in slow/plans.sh by every plan of three tugs. Longer play has the one known exception, which is under "A zipper always shuts".
+**Everything settles before the next tug.**
+- Proved: a tug is refused until the bag has settled. That's when every item has stayed within half a unit of one spot for half a second, or else after 15 simulated seconds, when whatever still moves is stopped. A marshmallow is 36 units wide.
+- Not proved: that a settled item rests on anything. In a made bag, an item that's too wide for an opening at a zipper's loose end can hang there in mid-air (REVIEWS.md).
+- Only tested: nothing is left sunk into anything else. The tests use random play, and every first or second tug that shuts a zipper on an item in a corner. slow/plans.sh tries every plan of three tugs. Longer play has one known exception in the sixteen, and made bags have more, even small ones. See "A zipper always shuts".
+- Only tested, and not quite always so: a settled bag is really at rest. In a million random tugs, six ran to the 15 seconds, and all six stayed put afterward. Two others left a pile that slipped by up to 15 units when the bag was set going again. One is Raccoon-Proof after (0, 5) (1, 6) (1, 7). In cramped random made bags, a few tugs in a thousand run to the 15 seconds.
 
-That a settled bag is really at rest is only tested too, and isn't quite always so. In a million random tugs, six ran to the 15 seconds, and all of those stayed put afterward. Two others left a pile that slipped, by up to 15 units, when the bag was set going again. One is Raccoon-Proof after (0, 5) (1, 6) (1, 7). In cramped random made bags, a few tugs in a thousand run to the 15 seconds.
+**An item gets out only by an opening, and stays out.**
+- Proved: an item counts as out only once it has moved farther from the knot than any of the cloth, and then it never comes back. No item is added, lost or changed into another.
+- Only tested, on made bags too: the cloth is closed all round, so that the hem's opening is the only way out.
 
-**An item gets out only by an opening, and stays out.** It's proved that an item counts as out only once moves that keep the rule of gaps have taken it farther from the knot than any of the cloth, which is checked on every move. It's proved that it then never comes back, and that no item is added, lost or changed into another. That the cloth is closed all round the items, so that the only way there is by the hem's opening, is only tested, on made bags too.
+**A win is all of the marshmallows, and no noise.**
+- Proved: a raid is won just when the bag has settled with every marshmallow out and nothing noisy out.
 
-**A win is all of the marshmallows, and no noise.** It's proved that a raid is won just when the bag has settled with every marshmallow out and nothing noisy out.
+**In the sixteen, a record is the fewest tugs that a win took.**
+- Proved: the count starts at zero, and goes up by one for each tug that's accepted. Nothing else in a raid, apart from Undo and Restart, changes it or moves an opening.
+- Proved: only a win at one of the sixteen sets such a record, even if another bag has the same name. The record becomes the lower of the count and the old record, and no other record changes.
+- Proved: par or better earns three stars, up to two tugs more earns two, and any other win earns one.
+- Saved records are trusted when they're read back.
 
-**A record is the fewest tugs that a win took.** This is about the sixteen, and other bags' records are below. It's proved that the count starts at zero and goes up by one for each tug that's accepted, and that nothing else in an attempt changes it or moves an opening. A record can only be made by adding an attempt, or by reading saved text. It's proved that the attempt has to be won, and at one of the sixteen, whatever its bag is called, that its bag's record becomes the lower of its count and the old record, and that no other record changes. Stars are proved to go by par. That Undo brings back the right attempt, and that each win is saved in the browser and read back, are only tested. Records that are read back are trusted.
+**A hint is for the bag as it hangs now.**
+- Proved: a hint was worked out for the bag in play as it is now, and any tug that it names would be accepted.
+- Proved: no hint is worked out for a draft. But one from before the bag became a draft can still be shown (REVIEWS.md).
+- Only tested: a hint begins a plan that wins, and so does the first tug that's shown to a new player.
+- The plan isn't always the shortest, and far from the known route there may be no hint. The page waits while it looks. In the largest made bags, finding that there's none took about 2 seconds, and 19 in one that was picked for never coming to rest.
 
-**A hint is for the bag as it hangs now.** It's proved that a hint was worked out for the bag in play, as it is now, that any tug it names would be accepted, and that a draft has none. That it begins a plan that wins is only tested, and so is the first tug that's shown to a new player. The plan isn't always the shortest, and far from the known route there may be no hint. The page waits while it looks. In the largest made bags, finding that there's none took about 2 seconds, and 19 in one that was picked for never coming to rest.
+**In the sixteen, par can be met, and a par of up to four can't be beaten.**
+- Only tested: the tests win every bag at par, and try every shorter plan for pars of up to three. slow/plans.sh does that for pars of four, and a test asks for it to be run again if any route or first tug starts to play differently.
+- The four bags with a par of five can't be won in three tugs. slow/long_pars.sh finds no win in four, but it could miss one, since it treats bags that look the same as one.
 
-**In the sixteen, par can be met, and up to four it can't be beaten.** Both are only tested. The tests win every bag at par, and try every shorter plan for pars of up to three. slow/plans.sh does that for pars of four, and a test asks for it to be run again if any route or first tug starts to play differently. The four bags with a par of five can't be won in three tugs, and slow/long_pars.sh finds no win in four. But it treats bags that look the same as one, so it could miss a win.
+**A bag is shared or accepted only if its plan wins it in exactly its par.** This is checked each time that a link is made or opened, by hanging the bag and playing its plan.
+- Proved: the check passes just when the par is 1 to 12, the bag has a marshmallow, nothing falls out as it's hung, every tug is accepted, and the win comes on the last.
+- Proved: a link is made, or a readable one accepted, just when the bag passes that check and the one for sewing. No other bag is added as received.
+- Only tested: the check for sewing matches the rules under "Sewing", a link reads back as the bag that was written, and a plan that won in play wins again when it's checked.
+- The slowest bags that a search could find took about 2 seconds to check, in Chromium on a server.
 
-**A bag is shared or accepted only if its plan wins it in exactly its par.** The bag is hung and its plan is played, each time that a link is made or opened. It's proved that this check passes just when the par is 1 to 12, the bag has a marshmallow, nothing falls out as it's hung, and every tug is accepted, with the win coming on the last. It's proved that a link is made, or accepted, just when that check and the rules for sewing pass, and that no other bag is kept as received. That the rules for sewing are the ones above is only tested, and so is that a link reads back as the bag that was written, and that a plan which won in play wins again when it's checked. The slowest bags that a search could find took about 2 seconds to check, in Chromium on a server.
+**A flipped bag is the same puzzle in a mirror.** Each flip plays the flipped route, by the same check as for a link.
+- Proved: the bag keeps its par, unchanged, if that check passes, and is otherwise a draft. It keeps its name and tip.
+- Proved: flipping twice puts every seam, opening and item back exactly. The route comes back too, unless either flip made a draft.
+- Only tested: everything goes to its mirror image, a flipped bag keeps the rules for sewing, and its route does win. The tests compare a bag with its flip at every step, on the sixteen and on made bags. After each of 108,000 more random tugs, every item lay exactly at its mirror image.
+- The physics slightly favors one side. So a bag remembers that it's flipped, through edits, copies and links, and the physics then favors the other. A bag that's mirrored by hand can play differently, as Rolling Hills and The Braid do. So can a flipped bag in a version of the game from before Flip.
+- The page waits while the route is played, which took a tenth of a second for The Braid.
 
-**A flipped bag is the same puzzle in a mirror.** It's proved that flipping twice gives back the very same bag and route, and that a flip keeps the name and the tip. The flipped route is played at each flip. It's proved that the par is kept, unchanged, just when that route passes the check above, and that the bag is otherwise a draft.
-
-That everything goes to its mirror image, that a flipped bag keeps the rules for sewing, and that its route does win, are only tested. The physics isn't quite even-handed: with only their points mirrored, Rolling Hills and The Braid aren't won by their flipped routes. So a bag remembers that it's flipped, through edits, copies and links, and the physics then favors the other side. The tests compare a bag with its flip at every step, on the sixteen and on made bags. After each of 108,000 more random tugs on such bags, every item lay exactly at its mirror image. A bag that's mirrored by hand can still play differently, and so can a flipped one in a version of the game from before Flip. The page waits while the route is played, which took a tenth of a second for The Braid.
-
-**Nothing made, received or deleted changes another bag, or its record.** It's proved that no two bags on the shelf share an id, and that copying, receiving, editing, flipping, undoing, winning and deleting each leave every other bag there as it was. It's proved that a bag that's received again isn't added again, that a received bag's par and contents never change, and that a win counts only for the bag that was played, sewn and packed as it was then. It's proved that a refused edit changes nothing, that a new name or tip keeps the par, that any other edit but a flip makes a draft, and that a maker's win becomes the par just if it's the shortest yet and at most twelve tugs. It's proved that a bag is deleted only after a yes.
-
-That the page passes the right bag to each of those, that Undo brings back the right form, and that the shelf is saved and read back, are only tested. Saved bags are trusted, except that their links are checked. If the shelf can't be read, it's shown as empty, and its text is set aside at the next save. Two tabs that save within a few milliseconds can lose one change.
-
-The controls and the figures on the page are only tested. The sounds are run by a test, but nobody has listened to them.
+**Nothing made, received or deleted changes another bag, or its record.**
+- Proved: copying, receiving, editing, flipping, undoing, winning and deleting each leave every other saved bag as it was. No two saved bags share an id.
+- Proved: a bag that's received again isn't added again, and a received bag's par and contents never change.
+- Proved: a refused edit changes no saved bag. It can still wipe another bag's Undo (REVIEWS.md).
+- Proved: a new name or tip keeps the par, and any other edit but a flip makes a draft.
+- Proved: a win counts only for the bag that was played, sewn and packed as it was then. A maker's win becomes the par just if it's the shortest yet and at most twelve tugs. Bringing an earlier win back by Undo doesn't count as winning.
+- Proved: a bag is deleted only after a yes.
+- Saved bags are trusted when they're read back, and their pars are checked again only for a link or a flip. If they can't be read, none are listed, and their text is set aside at the next save. Two tabs that save within a few milliseconds can lose one change.
 
 ## The code
 
