@@ -1,9 +1,35 @@
-// Bags that keep the rules for sewing, but are far more crowded and tangled than the sixteen.
+// Made bags for the tests.
 import random
 import ./item { Kind }
+import ./pattern { Piece }
 import ./puzzle { Puzzle }
 import ./sewing { fault_in }
 
+// A new bag with these seams and items added, and its hem as it comes.
+pub fn new_bag(seams: [Piece], contents: [(Kind, Int, Int)]) -> Puzzle {
+  Puzzle { name: "My bag", tip: "", pattern: seams + [:hem(3, 0, -8, 8)], contents, route: [] }
+}
+
+// The right-hand cup, which is packed at `x`, rolls very slowly toward the zipper's opening.
+pub fn slow_cup(x: Int) -> Puzzle {
+  new_bag(
+    [:zipped(2, 2, [(-220, 350), (220, 340)])],
+    [(:cup, -200, 300), (:cup, x, 300), (:marshmallow, 0, 500)],
+  )
+}
+
+// One marshmallow rolls slowly out of the bag as it's hung.
+pub fn slow_spill() -> Puzzle {
+  var puzzle = new_bag(
+    [:zipped(2, 6, [(-220, 330), (220, 320)])],
+    [(:marshmallow, -190, 200), (:marshmallow, 170, 240)],
+  )
+
+  puzzle.pattern[1] = :hem(4, 2, -8, 8)
+  puzzle
+}
+
+// This keeps the rules for sewing, but is far more crowded and tangled than the sixteen.
 pub fn jumble(seed: Int) -> Puzzle {
   var rng = random.new(u64(seed))
   var puzzle = Puzzle {

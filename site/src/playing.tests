@@ -1,5 +1,8 @@
 // Steps and questions that the page tests share.
+import json
 import test_tabs { BrowserTab, becomes_true, css, open_blank_tab, role }
+import ./puzzle { Puzzle }
+import ./shelf { Origin, OwnBag }
 
 pub const gold = "The gold zipper"
 pub const blue = "The blue zipper"
@@ -10,6 +13,15 @@ pub fn open_game(address: Str = "/", browser: Str = "tab") -> BrowserTab {
   tab.store(:local, "muted", "true")
   tab.visit(address)
   tab.set_frame_rate(10)
+  tab
+}
+
+// Opens the game with this bag on its shelf, and chooses it.
+pub fn open_saved(puzzle: Puzzle, origin: Origin = :made) -> BrowserTab {
+  tab = open_game()
+  saved = json.encode(OwnBag { id: 0, puzzle, origin })
+  tab.store(:local, "shelf", `{"bags":[` + saved + `],"next_id":1}`)
+  choose_bag(tab, puzzle.name)
   tab
 }
 

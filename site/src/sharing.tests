@@ -1,8 +1,9 @@
 import test_tabs { BrowserTab, css, role }
 import ./item { Kind }
+import ./jumbles { slow_cup }
 import ./parcel { forged }
 import ./playing {
-  blue, choose_bag, gold, notch, open_game, own_bags, score, take_link, try_copy, tug,
+  blue, choose_bag, gold, notch, open_game, open_saved, own_bags, score, take_link, try_copy, tug,
 }
 import ./puzzles { puzzles }
 
@@ -114,4 +115,14 @@ test "a bag whose saved par has been tampered with isn't shared" {
   tab.store(:local, "shelf", saved.replace("[0,8],", ""))
   tab.click("Share")
   expect tab.has_text(role(:alert), "can't be confirmed") and tab.count("Link") == 0
+}
+
+test "a cup that's slow to fall out still wakes the camper, so there's no par and no link" {
+  set_time_limit(120s)
+  tab = open_saved(slow_cup(180))
+  tug(tab, blue, 5)
+  expect tab.texts(css(".verdict h2")) == ["Busted!"] and tab.is_disabled("Share")
+  tab.visit("/#" + forged(Puzzle { ..slow_cup(180), route: [(1, 5)] }))
+  expect tab.has_text(css(".toast"), "par can't be confirmed")
+  expect own_bags(tab) == ["My bag Draft"]
 }

@@ -1,3 +1,4 @@
+import ./jumbles { slow_cup, slow_spill }
 import ./puzzles { puzzles }
 
 fn half_and_half(notch: Size) -> Puzzle {
@@ -21,6 +22,11 @@ test "a bag can't be tried if it spills as it's hung, or has no marshmallow" {
 test "something quiet that spills is a snag too" {
   puzzle = Puzzle { ..half_and_half(5), contents: [(:apple, -90, 490), (:marshmallow, 110, 240)] }
   expect refusal(puzzle) == "As the bag is hung, 1 apple would fall out."
+}
+
+test "a bag can't be tried if it spills, however long that takes" {
+  expect refusal(slow_cup(170)) == "As the bag is hung, 1 tin cup would fall out."
+  expect refusal(slow_spill()) == "As the bag is hung, 1 marshmallow would fall out."
 }
 
 fn is_true(route: [(Int, Int)]) -> Bool { has_true_par(Puzzle { ..puzzles[0], route }) }
