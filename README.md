@@ -58,7 +58,8 @@ These must always hold:
 - **An opening that no longer fits is pushed along,** by its zipper's end or by its own growth. The edit isn't refused.
 - **A zipper always shuts,** and what's in the way gives. Very rarely a jammed row has nowhere to go, and two marshmallows stay squashed 7 units into each other. One case is Starfish after (0, 8) (3, 6) (2, 5) (1, 16) (1, 0), where each pair is a zipper and a notch. A made bag can be far more cramped. In random ones, with seven tangled seams and up to sixteen items, things are left sunk into a seam or into each other after a few tugs in a hundred.
 - **An unfinished raid is dropped,** without asking, by a reload or by playing another bag, from the list, the workshop or a link. Choosing the bag that's in play restarts it, which can be undone.
-- **A pile that keeps trembling is stopped,** so that the next tug can come, though it might have slipped a little farther. The figures are under "Everything settles".
+- **A pile that only trembles in place is stopped,** from 15 simulated seconds after the tug, though it might have slipped a little farther. The figures are under "Everything settles".
+- **Whatever still moves after five simulated minutes is stopped,** so that every tumble ends. That takes about 80 seconds to watch, and Undo works meanwhile. Of 2,500 cramped random bags, one had a jam that churned for that long. The slowest tumble that a search could find to end by itself took 72 simulated seconds.
 
 ## The rules, and what's proved
 
@@ -82,10 +83,12 @@ Two gaps are shared by the rules below:
 - Only tested: how an item that lies across the middle is shared between the sides.
 
 **Everything settles before the next tug.**
-- Proved: a tug is refused until the bag has settled. That's when every item has stayed within half a unit of one spot for half a second, or else after 15 simulated seconds, when whatever still moves is stopped. A marshmallow is 36 units wide.
+- Proved: a tug is refused until the bag has settled. That's when every item has stayed within half a unit of one spot for half a second. A marshmallow is 36 units wide.
+- Proved: a bag settles in only two other ways. From 15 simulated seconds on, it's stopped once no item has left its own box, at most 20 units each way, for five seconds. At five minutes, it's stopped whatever it's doing.
+- Only tested: an item's box is just the ground that it has already covered, with half a unit to spare, so that a slow roll isn't taken for a tremble.
 - Not proved: that a settled item rests on anything. In a made bag, an item that's too wide for an opening at a zipper's loose end can hang there in mid-air (REVIEWS.md).
 - Only tested: nothing is left sunk into anything else. The tests use random play, and every first or second tug that shuts a zipper on an item in a corner. slow/plans.sh tries every plan of three tugs. Longer play has one known exception in the sixteen, and made bags have more, even small ones. See "A zipper always shuts".
-- Only tested, and not quite always so: a settled bag is really at rest. In a million random tugs, six ran to the 15 seconds, and all six stayed put afterward. Two others left a pile that slipped by up to 15 units when the bag was set going again. One is Raccoon-Proof after (0, 5) (1, 6) (1, 7). In cramped random made bags, a few tugs in a thousand run to the 15 seconds.
+- Only tested, and not quite always so: a settled bag is really at rest. A pile that trembles by less than the half unit counts as still, unless it's seen to creep a tenth of a unit in the half second. About two tugs in a million leave such a pile, which would have slipped by up to 15 units. One is Raccoon-Proof after (0, 5) (1, 6) (1, 7). In cramped random made bags, a few tugs in a thousand leave a pile that has to be stopped.
 
 **An item gets out only by an opening, and stays out.**
 - Proved: an item counts as out only once it has moved farther from the knot than any of the cloth, and then it never comes back. No item is added, lost or changed into another.
@@ -139,7 +142,7 @@ It's all in site/src.
 | | |
 |-|-|
 | The rules | `zipper`, `seams` and `balance` each keep one, and `bag` puts them together |
-| The physics | `tumble`, with `item`, `link` and `vector` |
+| The physics | `tumble`, with `haunt`, `item`, `link` and `vector` |
 | The game | `pattern`, `puzzle`, `puzzles`, `attempt`, `advice`, `records`, `noises` and `camera` |
 | Made bags | `sewing` has their rules, `trial` checks a par or a flip, `parcel` is a link, `shelf` keeps them, and `alterations` and `handles` propose edits |
 | The page's state | `raid`, `paw`, `progress`, `keeping`, `commands` and `sound`, and for sewing, `workshop`, `needle` and `hand` |

@@ -1,5 +1,6 @@
 // The hanging bag. All of the game's rules meet here, and nothing else can change a Bag.
 import ./balance { weigh }
+import ./haunt { Haunt }
 import ./item { Item }
 import ./link { Link }
 import ./pattern { outline }
@@ -26,8 +27,13 @@ const calm_steps_to_hang_still = 12
 // An item that has drifted this far by the end of the calm, and is still going, is creeping.
 const creep_distance = 0.1
 
-// A few times in a million tugs, a wedged pile trembles without end. It's stopped after this long.
-const longest_settling = 15 * steps_a_second
+// A wedged pile can tremble without end. It has this long to calm down, and is then stopped as soon
+// as every item has kept to its haunt for a while.
+const steps_to_calm_down = 15 * steps_a_second
+const trembling_steps_to_settle = 5 * steps_a_second
+
+// A jam can also churn for ever. Whatever still moves after this long is stopped.
+const longest_settling = 300 * steps_a_second
 
 pub data Tug { zipper: Int, notch: Int }
 
@@ -44,11 +50,15 @@ pub type Bag {
   // Where the items were when they last stirred, which was `calm_steps` ago.
   stirred: List<Item>,
   pub readonly calm_steps: Int = 0,
+  // Every item has kept to its haunt for the last `trembling_steps`.
+  haunts: List<Haunt>,
+  trembling_steps: Int = 0,
   pub readonly steps_since_tug: Int = 0,
 }
   claim if @is_settled { @tilt == weigh(@items, is_flipped: @seams.is_flipped).lean() }
-  claim @is_settled == (@calm_steps >= calm_steps_to_settle or @steps_since_tug >= longest_settling)
+  claim @is_settled == is_tumble_over(@steps_since_tug, @calm_steps, @trembling_steps)
   claim 0 <= @calm_steps <= @steps_since_tug and @stirred.size == @items.size
+  claim 0 <= @trembling_steps <= @steps_since_tug and @haunts.size == @items.size
 
   // The physics never bumps into a wall that has since been opened, or misses one that has shut.
   claim identical(@walls, @seams.walls())
@@ -58,11 +68,13 @@ pub type Bag {
     if item.has_fallen { is_beyond_cloth(item.position) }
   }
 
-  // These say what the constants above have to come to: half a second, and fifteen seconds.
-  claim if @is_settled {
-    2 * @calm_steps >= steps_a_second or @steps_since_tug == 15 * steps_a_second
+  // These say what the constants above have to come to. Short of five minutes, a bag only settles
+  // after half a second of calm, or five seconds of trembling that end fifteen or more after a tug.
+  claim if @is_settled and @steps_since_tug != 300 * steps_a_second {
+    2 * @calm_steps >= steps_a_second
+      or (@trembling_steps >= 5 * steps_a_second and @steps_since_tug >= 15 * steps_a_second)
   }
-  claim if not @is_settled { @steps_since_tug < 15 * steps_a_second }
+  claim if not @is_settled { @steps_since_tug < 300 * steps_a_second }
 
   // Nothing is added, lost or swapped, and what's out stays out.
   claim every method { keeps_contents(old @items, @items) }
@@ -90,7 +102,7 @@ pub fn Bag.new(take seams: Seams, take items: List<Item>) -> Bag {
   claim result.steps_since_tug == 0
 
   tilt = weigh(items, is_flipped: seams.is_flipped).lean()
-  Bag { walls: seams.walls(), tilt, stirred: items, seams, items }
+  Bag { walls: seams.walls(), tilt, stirred: items, haunts: haunts_of(items), seams, items }
 }
 
 // The way that things fall, in the bag's own frame.
@@ -136,6 +148,8 @@ pub fn Bag.tug(edit self, tug: Tug) -> Bool {
   @walls = walls
   @is_settled = false
   @calm_steps = 0
+  @haunts = haunts_of(@items)
+  @trembling_steps = 0
   @steps_since_tug = 0
   true
 }
@@ -152,6 +166,13 @@ pub fn Bag.step(edit self) {
     @calm_steps == old @calm_steps + 1
       and identical(@stirred, old @stirred)
       and every i, item in @items { item.position.distance_to(@stirred[i].position) <= 0.5 }
+  }
+
+  // It only counts as trembling if no item has got anywhere new since that count began.
+  claim if @trembling_steps > 0 and not old @is_settled {
+    @trembling_steps == old @trembling_steps + 1
+      and identical(@haunts, old @haunts)
+      and every i, item in @items { @haunts[i].holds(item.position) }
   }
 
   if @is_settled { return }
@@ -176,8 +197,15 @@ pub fn Bag.step(edit self) {
     @stirred = @items
   }
 
+  if keep_to_haunts(@items, @haunts) {
+    @trembling_steps += 1
+  } else {
+    @trembling_steps = 0
+    for i, edit haunt in @haunts { haunt = haunt.following(@items[i].position) }
+  }
+
   @steps_since_tug += 1
-  @is_settled = @calm_steps >= calm_steps_to_settle or @steps_since_tug >= longest_settling
+  @is_settled = is_tumble_over(@steps_since_tug, @calm_steps, @trembling_steps)
 
   // On a gentle slope, a moving item crawls on and on, though a still one would stick. So all are
   // stopped, and the rest of the calm shows whether any starts again.
@@ -211,6 +239,12 @@ fn propose_in_mirror(items: [Item], seams: Seams, down: Vector, pinched: [Int]) 
     .map(motion => Motion { velocity: motion.velocity.mirrored(), spin: -motion.spin })
 }
 
+fn is_tumble_over(steps: Int, calm_steps: Int, trembling_steps: Int) -> Bool {
+  calm_steps >= calm_steps_to_settle
+    or (steps >= steps_to_calm_down and trembling_steps >= trembling_steps_to_settle)
+    or steps >= longest_settling
+}
+
 fn stopped(item: Item) -> Item {
   if item.has_fallen { item } else { Item { ..item, velocity: Vector {} } }
 }
@@ -225,6 +259,19 @@ fn are_still(items: [Item], before: [Item]) -> Bool {
   for i, item in items {
     is_still = item.position.distance_to(before[i].position) <= calm_distance
     if not is_still { return false }
+  }
+
+  true
+}
+
+fn haunts_of(items: [Item]) -> List<Haunt> { items.map(item => Haunt.around(item.position)) }
+
+fn keep_to_haunts(items: [Item], haunts: [Haunt]) -> Bool {
+  require haunts.size == items.size
+  claim result == every i, item in items { haunts[i].holds(item.position) }
+
+  for i, item in items {
+    if not haunts[i].holds(item.position) { return false }
   }
 
   true

@@ -60,11 +60,11 @@ test "things fall toward the side that's heavier" {
   expect bag.tilt > 0 and bag.down().x > 0.0
 }
 
-test "a bag that can't come to rest is stopped after fifteen seconds" {
-  far_above = Item { kind: :apple, position: Vector(0, -20_000) }
+test "a bag that can't come to rest is stopped after five minutes" {
+  far_above = Item { kind: :apple, position: Vector(0, -300_000) }
   var bag = Bag(Seams { stitches: [], zippers: [] }, [far_above])
   bag.settle()
-  expect bag.is_settled and bag.steps_since_tug == 1800
+  expect bag.is_settled and bag.steps_since_tug == 5 * 60 * 120
 }
 
 test "a bag isn't settled until each kind of item has lain still for half a second" {

@@ -58,3 +58,25 @@ test "a crowded bag settles only once it's still, or is trembling in place" {
   set_time_limit(120s)
   watch(jumble(each(0..24)), 4)
 }
+
+test "a pile that only trembles is still stopped after fifteen seconds" {
+  puzzle = Puzzle {
+    name: "Jitters",
+    tip: "",
+    pattern: [
+      :stitched([(-12, 496), (76, 485)]),
+      :zipped(2, 5, [(232, 384), (-128, 270), (-126, 504), (94, 275)]),
+      :zipped(4, 0, [(86, 240), (-88, 207)]),
+      :hem(4, 9, -11, 11),
+    ],
+    contents: [
+      (:marshmallow, -48, 167), (:apple, 144, 113), (:marshmallow, -164, 361), (:cup, 42, 447),
+      (:apple, -9, 96),
+    ],
+    route: [],
+  }
+
+  var bag = Bag(puzzle.seams(), puzzle.items())
+  expect_to_come_to_rest(edit bag)
+  expect bag.steps_since_tug == 15 * steps_a_second
+}
