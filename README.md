@@ -38,7 +38,8 @@ Some smaller rules:
 - A seam curves inside its middle points, as those of the sixteen do, and is at least one link long. An end that's near another seam is tacked to it. Items keep clear of tacks too, so removing a seam is refused if that would move a tack onto an item.
 - A name's or a tip's characters are Unicode code points, and spaces at either end are dropped.
 - A made bag's record is its par. A win of over twelve tugs leaves a draft with no record.
-- A draft that can't be tried opens in the workshop, which says why.
+- A made bag that can't be tried opens in the workshop, which says why. A bag that was received by an earlier version of the game may turn out to spill as it's hung. It opens with a card that says so, and offers a copy to mend.
+- A saved bag keeps its par even if its plan no longer wins, but then it has no link. Copy it, and win the copy.
 - A win isn't kept if its bag has meanwhile been changed, flipped or deleted.
 - A flip puts down whatever is held, including the pins of an unfinished seam. A flipped zipper's ring hangs on its other side, as on any zipper that's sewn the other way.
 - The flipped tugs are played before the par is kept. If they don't win, the bag is flipped but becomes a draft, the workshop says so, and Undo brings the par back.

@@ -51,7 +51,8 @@ pub fn abandon() {
   @history.clear()
 }
 
-// If the bag can't be played, this says why, and the raid goes on as it was.
+// If a made bag can't be played, this says why, and the raid goes on as it was. A received one
+// can't be mended in the workshop, so it opens all the same.
 pub fn open(source: Source) -> Snag? {
   chosen = keeping.puzzle_of(source) else return none
   if source == @source and chosen.is_made_like(@hung) {
@@ -60,7 +61,8 @@ pub fn open(source: Source) -> Snag? {
   }
 
   fresh = Attempt(source, chosen)
-  if snag_in(fresh.bag) is some(snag) { return snag }
+  is_made = keeping.own_bag(source)?.origin is some(:made)
+  if is_made and snag_in(fresh.bag) is some(snag) { return snag }
   @attempt = fresh
   @history.clear()
   none

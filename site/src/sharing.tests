@@ -1,6 +1,6 @@
 import test_tabs { BrowserTab, css, role }
 import ./item { Kind }
-import ./jumbles { slow_cup }
+import ./jumbles { slow_cup, slow_spill }
 import ./parcel { forged }
 import ./playing {
   blue, choose_bag, gold, notch, open_game, open_saved, own_bags, score, take_link, try_copy, tug,
@@ -125,4 +125,22 @@ test "a cup that's slow to fall out still wakes the camper, so there's no par an
   tab.visit("/#" + forged(Puzzle { ..slow_cup(180), route: [(1, 5)] }))
   expect tab.has_text(css(".toast"), "par can't be confirmed")
   expect own_bags(tab) == ["My bag Draft"]
+}
+
+// These could be tried and won when a tumble was cut short, and so may be on someone's shelf.
+test "a saved bag that spills as it's hung still opens, and only a made one opens in the workshop" {
+  set_time_limit(120s)
+  (puzzle, spilled) = each((slow_cup(170), "1 tin cup"), (slow_spill(), "1 marshmallow"))
+  is_made = each(true, false)
+  reason = "As the bag is hung, {spilled} would fall out."
+  tab = open_saved(Puzzle { ..puzzle, route: [(1, 5)] }, if is_made { :made } else { :received(1) })
+  if not is_made {
+    expect tab.texts(css(".briefing h2")) == ["Received My bag"] and tab.count("Try it") == 0
+    expect tab.texts(css(".verdict h2, .verdict p")) == ["This bag spills", reason]
+    tab.click("Mend a copy")
+    tab.click("Try it")
+  }
+
+  expect tab.texts(css(".refusal")) == [reason]
+  expect own_bags(tab)[0] == "My bag Par 1 · best 1"
 }

@@ -7,14 +7,27 @@ import ./puzzle { culprit }
 import ./puzzles { puzzles }
 import ./raid
 import ./records { stars_for }
-import ./trial { highest_par }
+import ./trial { Snag, highest_par, snag_in }
 
 pub view Verdict() {
-  if culprit(raid.bag) is some(kind) {
+  if raid.attempt.tugs == 0 and snag_in(raid.bag) is some(snag) {
+    <Spilled snag={snag}/>
+  } else if culprit(raid.bag) is some(kind) {
     <Caught kind={kind}/>
   } else if raid.outcome == :feast {
     <Feast tugs={raid.attempt.tugs} par={raid.puzzle.par()}/>
   }
+}
+
+// This is for a bag that was received by an earlier version of the game, which missed a slow spill.
+view Spilled(snag: Snag) {
+  <section class="panel verdict" role="alert">
+    <h2>"This bag spills"</h2>
+    <p>{snag.reason()}</p>
+    <footer>
+      <button autofocus on.click={commands.run(:sew_from(raid.puzzle))}>"Mend a copy"</button>
+    </footer>
+  </section>
 }
 
 view Caught(kind: Kind) {
