@@ -108,7 +108,7 @@ Two gaps are shared by the rules below:
 - Proved: a hint was worked out for the bag in play as it is now, and any tug that it names would be accepted.
 - Proved: no hint is worked out for a draft. But one from before the bag became a draft can still be shown (REVIEWS.md).
 - Only tested: a hint begins a plan that wins, and so does the first tug that's shown to a new player.
-- The plan isn't always the shortest, and far from the known route there may be no hint. The page waits while it looks. In the largest made bags, finding that there's none took about 2 seconds, and 19 in one that was picked for never coming to rest.
+- The plan isn't always the shortest, and far from the known route there may be no hint. Off that route, a tug is passed over unless the marshmallows are out within 15 simulated seconds. The page waits while it looks. In the largest made bags, finding that there's none took about 2 seconds, and 19 in one that was picked for never coming to rest.
 
 **In the sixteen, par can be met, and a par of up to four can't be beaten.**
 - Only tested: the tests win every bag at par, and try every shorter plan for pars of up to three. slow/plans.sh does that for pars of four, and a test asks for it to be run again if any route or first tug starts to play differently.

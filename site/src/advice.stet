@@ -2,6 +2,10 @@
 // and plays each one out before it recommends it.
 import ./bag { Bag, Tug }
 import ./puzzle { outcome_of }
+import ./tumble { steps_a_second }
+
+// In a bag that never comes to rest, playing out every single tug in full would take minutes.
+const steps_for_a_guess = 15 * steps_a_second
 
 pub type Advice = make(Tug) | go_back
 
@@ -14,7 +18,7 @@ pub fn advise(bag: Bag, route: [Tug]) -> Advice {
   }
 
   for tug in every_tug(bag) {
-    if wins(bag, [tug]) { return :make(tug) }
+    if soon_empties(bag, tug) and wins(bag, [tug]) { return :make(tug) }
   }
 
   :go_back
@@ -27,6 +31,13 @@ pub fn every_tug(bag: Bag) -> List<Tug> {
   }
 
   tugs.filter(tug => bag.can_tug(tug))
+}
+
+fn soon_empties(start: Bag, tug: Tug) -> Bool {
+  var bag = copy start
+  if not bag.tug(tug) { return false }
+  while not bag.is_settled and bag.steps_since_tug < steps_for_a_guess { bag.step() }
+  bag.items.all(item => item.kind != :marshmallow or item.has_fallen)
 }
 
 // A tug is skipped if its opening is already there, as when the player has made it out of order.

@@ -1,3 +1,4 @@
+import ./jumbles { slow_cup }
 import ./puzzle { after_tug }
 import ./puzzles { puzzles }
 
@@ -38,4 +39,10 @@ test "after any first tug, hints either say to go back or lead all the way to a 
 
     expect followed == 0 or outcome_of(bag) == :feast
   }
+}
+
+test "a hint isn't fooled by a cup that's slow to fall out" {
+  start = slow_cup(180).hang()
+  expect soon_empties(start, Tug { zipper: 1, notch: 5 })
+  expect advise(start, [Tug { zipper: 1, notch: 5 }]) != :make(Tug { zipper: 1, notch: 5 })
 }
