@@ -3,7 +3,7 @@ import random
 import ./advice { every_tug }
 import ./bag { Bag, Tug }
 import ./item { Kind }
-import ./jumbles { jumble }
+import ./jumbles { jumble, new_bag }
 import ./link { joints_along, links_between }
 import ./pattern { sew }
 import ./puzzle { Puzzle, after_tug }
@@ -240,4 +240,20 @@ test "a marshmallow that crawls toward an opening isn't left to fall at the next
 
   (name, tugs) = cases[each(0..cases.size)]
   expect_at_rest(after_tugs(name, tugs))
+}
+
+test "something that drops into an opening's loose end doesn't hang there" {
+  kind = each(Kind.cup, Kind.apple, Kind.kettle, Kind.pot, Kind.melon)
+  zipper = [(0, 250), (150, 400)]
+  puzzle = new_bag([:zipped(2, 0, zipper)], [(kind, 0, 150), (:marshmallow, 60, 490)])
+  var bag = Bag(puzzle.seams(), puzzle.items())
+  while not bag.is_settled {
+    from = bag.items[0].position
+    bag.step()
+    path = Link { from, to: bag.items[0].position }
+    expect kind == :cup or not bag.seams.zippers[0].links.any(link => link.crosses(path))
+  }
+
+  expect bag.items[0].position.y > 470.0 and not bag.items[0].has_fallen
+  expect_no_overlaps(bag)
 }
