@@ -1,13 +1,15 @@
-// Watches tumbles as a player would, and checks that none is called settled too soon. This goes by
-// where the items are seen to be, and not by the counts that the bag keeps.
+// Watches tumbles as a player would, and checks that each ends with everything at rest. This goes
+// by where the items are seen to be, and not by the counts that the bag keeps.
 import random
 import ./advice { every_tug }
 import ./bag { Bag }
 import ./item { Item, Kind }
 import ./jumbles { jumble, new_bag }
+import ./pattern { Piece, links_of }
 import ./puzzle { Puzzle }
 import ./sewing { fault_in }
-import ./tumble { steps_a_second }
+import ./tumble { seam_radius, steps_a_second }
+import ./vector { Vector }
 
 // The farthest that any item ranged in these frames, across or down.
 fn widest_range(frames: [List<Item>]) -> F64 {
@@ -21,6 +23,41 @@ fn widest_range(frames: [List<Item>]) -> F64 {
   widest
 }
 
+// The way that each thing which touches an item pushes it. Only what's drawn counts: shut links,
+// sliders and other items.
+fn pushes_on(bag: Bag, item: Item) -> List<Vector> {
+  center = item.position
+  var solids = bag.seams.walls().map(wall => (wall.nearest_to(center), seam_radius))
+  for zipper in bag.seams.zippers {
+    for place in [zipper.notch, zipper.notch + zipper.span] {
+      solids.push((zipper.point_at(F64(place)), seam_radius))
+    }
+  }
+
+  for other in bag.items {
+    if not other.has_fallen { solids.push((other.position, other.radius())) }
+  }
+
+  solids.filter_map(((place, radius)) => {
+    distance = place.distance_to(center)
+    if 0.0 < distance < item.radius() + radius + 0.6 { (center - place) / distance } else { none }
+  })
+}
+
+// It lies on something that's nearly level, or between two things that together push it up.
+fn is_held_up(bag: Bag, item: Item) -> Bool {
+  up = -bag.down()
+  pushes = pushes_on(bag, item)
+  (lefts, rights) =
+    (pushes.filter(it => up.cross(it) < 0.0), pushes.filter(it => up.cross(it) > 0.0))
+  pushes.any(it => it.dot(up) > 0.995)
+    or lefts.any(left => rights.any(right => left.cross(right) > -0.1))
+}
+
+fn is_anything_sunk(bag: Bag) -> Bool {
+  bag.items.any(item => not item.has_fallen and item.is_cut_by(bag.seams.walls()))
+}
+
 fn expect_to_come_to_rest(edit bag: Bag) {
   var frames = List<List<Item>>()
   while not bag.is_settled {
@@ -32,6 +69,12 @@ fn expect_to_come_to_rest(edit bag: Bag) {
   if widest_range(frames[frames.size - steps_a_second / 2..]) > 1.0 {
     expect frames.size >= 15 * steps_a_second
     expect widest_range(frames[frames.size - 5 * steps_a_second..]) <= 20.0
+    return
+  }
+
+  // What's jammed into a seam is held there by the jam.
+  for item in bag.items.filter(it => not it.has_fallen) {
+    expect is_held_up(bag, item) or (is_anything_sunk(bag) and not pushes_on(bag, item).is_empty())
   }
 }
 
@@ -52,6 +95,19 @@ test "however slowly something rolls along a shelf, the bag waits for it" {
   set_time_limit(120s)
   shelf = [(-200, 340), (200, 340 - each(65..=105))]
   watch(new_bag([:stitched(shelf)], [(each(Kind.all), 0, 130), (:melon, 120, 460)]), 0)
+}
+
+test "whatever falls on an opening's loose end comes to rest on something solid" {
+  set_time_limit(120s)
+  far_end = each((150, 250), (150, 400), (30, 400), (-150, 270), (-130, 200))
+  (span, is_reversed) = (each(2, 3), each(false, true))
+  var zipper: Piece = :zipped(span, 0, [(0, 250), far_end])
+  if is_reversed {
+    zipper = :zipped(span, links_of(zipper).size - span, [far_end, (0, 250)])
+  }
+
+  item = (each(Kind.cup, Kind.apple, Kind.pot), 12 * each(-3..=3), 130)
+  watch(new_bag([zipper], [item, (:marshmallow, 60, 490)]), 2)
 }
 
 test "a crowded bag settles only once it's still, or is trembling in place" {
