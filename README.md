@@ -36,6 +36,7 @@ In the list of bags, choose "Sew a new bag", or copy any bag. Pick a zipper, a s
 Some smaller rules:
 - Each edit is saved as it's made, and a name or a tip when its field is left. Undo lasts through a try, but not through a reload, an edit to another bag, or an edit in another tab. Undoing an edit loses a par that was won after it, and Redo brings that back.
 - A seam curves inside its middle points, as those of the sixteen do, and is at least one link long. An end that's near another seam is tacked to it. Items keep clear of tacks too, so removing a seam is refused if that would move a tack onto an item.
+- Things can brush past the slider at an opening's loose end. But an item that's too wide, and gets caught in the opening there, is lifted off it. For the rest of the raid, sliders are solid for that item, so it rests on them or rolls away.
 - A name's or a tip's characters are Unicode code points, and spaces at either end are dropped.
 - A made bag's record is its par. A win of over twelve tugs leaves a draft with no record.
 - A made bag that can't be tried opens in the workshop, which says why. A bag that was received by an earlier version of the game may turn out to spill as it's hung. It opens with a card that says so, and offers a copy to mend.
@@ -87,7 +88,7 @@ Two gaps are shared by the rules below:
 - Proved: a tug is refused until the bag has settled. That's when every item has stayed within half a unit of one spot for half a second. A marshmallow is 36 units wide.
 - Proved: a bag settles in only two other ways. From 15 simulated seconds on, it's stopped once no item has left its own box, at most 20 units each way, for five seconds. At five minutes, it's stopped whatever it's doing.
 - Only tested: an item's box is just the ground that it has already covered, with half a unit to spare, so that a slow roll isn't taken for a tremble.
-- Not proved: that a settled item rests on anything. In a made bag, an item that's too wide for an opening at a zipper's loose end can hang there in mid-air (REVIEWS.md).
+- Only tested, on made bags too: every item in a still bag is held up by something shut, a slider or another item.
 - Only tested: nothing is left sunk into anything else. The tests use random play, and every first or second tug that shuts a zipper on an item in a corner. slow/plans.sh tries every plan of three tugs. Longer play has one known exception in the sixteen, and made bags have more, even small ones. See "A zipper always shuts".
 - Only tested, and not quite always so: a settled bag is really at rest. A pile that trembles by less than the half unit counts as still, unless it's seen to creep a tenth of a unit in the half second. About two tugs in a million leave such a pile, which would have slipped by up to 15 units. One is Raccoon-Proof after (0, 5) (1, 6) (1, 7). In cramped random made bags, a few tugs in a thousand leave a pile that has to be stopped.
 

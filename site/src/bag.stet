@@ -47,6 +47,8 @@ pub type Bag {
   walls: List<Link>,
   // The numbers of the items that a zipper has shut on, until they're clear of every wall again.
   pinched: List<Int> = [],
+  // The numbers of the items that have been caught on an opening's loose end.
+  hooked: List<Int> = [],
   // Where the items were when they last stirred, which was `calm_steps` ago.
   stirred: List<Item>,
   pub readonly calm_steps: Int = 0,
@@ -178,12 +180,17 @@ pub fn Bag.step(edit self) {
   if @is_settled { return }
   @pinched = @pinched.filter(i => @items[i].is_cut_by(@walls))
   motions = if @seams.is_flipped {
-    propose_in_mirror(@items, @seams, @down(), @pinched)
+    propose_in_mirror(@items, @seams, @down(), @pinched, @hooked)
   } else {
-    propose_motions(@items, @walls, @seams.zippers, @down(), @pinched)
+    propose_motions(@items, @walls, @seams.zippers, @down(), @pinched, @hooked)
   }
 
-  @items = move_all(@items, motions, @seams, @down())
+  next = move_all(@items, motions, @seams, @down())
+  for i, item in @items {
+    if is_hooked(item, motions[i], next[i], @walls) and not @hooked.has(i) { @hooked.push(i) }
+  }
+
+  @items = next
   lean = weigh(@items, is_flipped: @seams.is_flipped).lean()
   @swing = next_swing(@swing, lean - @tilt)
   @tilt += @swing / steps_a_second
@@ -232,11 +239,19 @@ pub fn Bag.settle(edit self) {
 
 // The physics takes the walls in order, so it isn't quite even-handed, and a tumble can turn that
 // into a lost win. So a flipped bag's motions are worked out for the bag that it mirrors.
-fn propose_in_mirror(items: [Item], seams: Seams, down: Vector, pinched: [Int]) -> List<Motion> {
+fn propose_in_mirror(items: [Item], seams: Seams, down: Vector, pinched: [Int], hooked: [Int]) -> List<Motion> {
   unflipped = seams.flipped()
   images = items.map(item => item.mirrored())
-  propose_motions(images, unflipped.walls(), unflipped.zippers, down.mirrored(), pinched)
+  propose_motions(images, unflipped.walls(), unflipped.zippers, down.mirrored(), pinched, hooked)
     .map(motion => Motion { velocity: motion.velocity.mirrored(), spin: -motion.spin })
+}
+
+// Whether the seams kept an item from setting off, though nothing shut is in its way. That happens
+// when it's too wide for an opening, and has dropped into it past a loose end.
+fn is_hooked(before: Item, wanted: Motion, after: Item, walls: [Link]) -> Bool {
+  still = Vector {}
+  was_refused = wanted.velocity != still and after.velocity == still
+  was_refused and before.velocity == still and not before.is_cut_by(walls)
 }
 
 fn is_tumble_over(steps: Int, calm_steps: Int, trembling_steps: Int) -> Bool {

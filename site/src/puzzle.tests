@@ -1,5 +1,5 @@
 import random
-import ./jumbles { jumble }
+import ./jumbles { jumble, new_bag }
 import ./link { Link }
 import ./puzzles { puzzles }
 import ./sewing { fault_in }
@@ -110,4 +110,9 @@ test "an item that falls right on the loose end of an opening does the same in a
     contents: [(:apple, 0, 200)],
     route: [],
   })
+}
+
+test "an item that's lifted off a loose end does the same in a flipped bag" {
+  contents = [(each(Kind.apple, Kind.pot), 0, 150), (Kind.marshmallow, 60, 490)]
+  expect_mirrored_play(new_bag([:zipped(2, 0, [(0, 250), (150, 400)])], contents))
 }

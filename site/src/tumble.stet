@@ -35,12 +35,14 @@ pub data Motion { velocity: Vector, spin: F64 }
 
 // Returns how each item should move for the next step. `down` is a unit vector. `pinched` has the
 // numbers of the items that a zipper has shut on, which have to be squeezed out somehow.
+// `hooked` has those that an opening has caught, which have to be lifted off it.
 pub fn propose_motions(
   items: [Item],
   walls: [Link],
   zippers: [Zipper],
   down: Vector,
   pinched: [Int],
+  hooked: [Int],
 ) -> List<Motion> {
   pull = down * (gravity * step_seconds)
   var motions = items.map(item => {
@@ -48,7 +50,7 @@ pub fn propose_motions(
   })
 
   gives = gives_of(items, zippers)
-  var contacts = find_contacts(items, walls, zippers)
+  var contacts = find_contacts(items, walls, zippers, hooked)
   for _ in 0..solver_rounds {
     for edit contact in contacts { push_apart(edit contact, gives, edit motions) }
   }
@@ -89,12 +91,20 @@ fn is_too_tight(item: Item, stride: Vector, walls: [Link]) -> Bool {
   false
 }
 
-fn find_contacts(items: [Item], walls: [Link], zippers: [Zipper]) -> List<Contact> {
+fn find_contacts(items: [Item], walls: [Link], zippers: [Zipper], hooked: [Int]) -> List<Contact> {
   var contacts = List<Contact>()
   for i, item in items {
     if item.has_fallen { continue }
     first = contacts.size
     add_wall_contacts(edit contacts, i, item, walls)
+
+    // Things brush past the slider at a loose end, as the plans in people's links may need them to.
+    // But once an item has been hooked there, sliders are solid for it, so it has them to rest on.
+    if hooked.has(i) {
+      for slider in zippers.flat_map(zipper => zipper.sliders()) {
+        add_contact(edit contacts, i, none, item.position - slider, item.radius() + seam_radius)
+      }
+    }
 
     // While something shut is inside an item, the seams won't let it through any opening. So those
     // have to push back too, or it could be squeezed against one and stick there.

@@ -257,3 +257,21 @@ test "something that drops into an opening's loose end doesn't hang there" {
   expect bag.items[0].position.y > 470.0 and not bag.items[0].has_fallen
   expect_no_overlaps(bag)
 }
+
+test "something that only brushes past a loose end isn't turned aside" {
+  contents = [(Kind.apple, -10, 150), (Kind.marshmallow, -60, 490)]
+  beside_zipper = new_bag([:zipped(2, 0, [(0, 250), (150, 250)])], contents)
+  expect beside_zipper.hang().items == new_bag([], contents).hang().items
+}
+
+test "an apple that's lifted off a level opening rests on both sliders, through tugs of the hem" {
+  var bag = new_bag([:zipped(2, 0, [(-15, 250), (150, 250)])], [(:apple, 0, 150)]).hang()
+  for notch in [5, 9] {
+    bag = after_tug(bag, Tug { zipper: 1, notch }) else panic("the tug was refused")
+    apple = bag.items[0].position
+    expect apple.y < 250.0
+    for x in [-15.0, 35.0] {
+      expect apple.distance_to(Vector(x, 250)).is_near(29.0 + 3.0, 0.1)
+    }
+  }
+}

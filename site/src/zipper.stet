@@ -28,6 +28,8 @@ pub fn Zipper.opening_length(self) -> Int { @span * link_length }
 pub fn Zipper.is_open(self, link: Int) -> Bool { @notch <= link < @notch + @span }
 pub fn Zipper.open_links(self) -> [Link] { @links[@notch..@notch + @span] }
 
+pub fn Zipper.sliders(self) -> List<Vector> { [@links[@notch].from, @links[@notch + @span - 1].to] }
+
 pub fn Zipper.can_slide_to(self, notch: Int) -> Bool {
   0 <= notch <= @last_notch() and notch != @notch
 }
