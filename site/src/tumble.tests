@@ -6,7 +6,7 @@ import ./item { Kind }
 import ./jumbles { jumble, new_bag }
 import ./link { joints_along, links_between }
 import ./pattern { sew }
-import ./puzzle { Puzzle, after_tug }
+import ./puzzle { Puzzle, after_tug, outcome_of }
 import ./puzzles { puzzles }
 import ./seams { Seams }
 
@@ -274,4 +274,15 @@ test "an apple that's lifted off a level opening rests on both sliders, through 
       expect apple.distance_to(Vector(x, 250)).is_near(29.0 + 3.0, 0.1)
     }
   }
+}
+
+test "an upright zipper that shuts on a marshmallow pushes it aside, the other way if flipped" {
+  puzzle = new_bag([:zipped(2, 0, [(0, 300), (0, 500)])], [(:marshmallow, 0, 200)])
+  shut = Tug { zipper: 0, notch: 6 }
+  bag = after_tug(puzzle.hang(), shut) else panic("the tug was refused")
+  twin = after_tug(puzzle.flipped().hang(), shut) else panic("the tug was refused")
+  place = bag.items[0].position
+  expect place.y > 500.0 and place.x.abs() > 18.0 and not bag.items[0].has_fallen
+  expect twin.items[0].position == Vector(-place.x, place.y)
+  expect every_tug(bag).any(tug => after_tug(bag, tug) is some(end) and outcome_of(end) == :feast)
 }
