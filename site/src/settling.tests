@@ -2,11 +2,11 @@
 // by where the items are seen to be, and not by the counts that the bag keeps.
 import random
 import ./advice { every_tug }
-import ./bag { Bag }
+import ./bag { Bag, Tug }
 import ./item { Item, Kind }
 import ./jumbles { jumble, new_bag }
 import ./pattern { Piece, links_of }
-import ./puzzle { Puzzle }
+import ./puzzle { Puzzle, after_tug }
 import ./sewing { fault_in }
 import ./tumble { seam_radius, steps_a_second }
 import ./vector { Vector }
@@ -108,6 +108,35 @@ test "whatever falls on an opening's loose end comes to rest on something solid"
 
   item = (each(Kind.cup, Kind.apple, Kind.pot), 12 * each(-3..=3), 130)
   watch(new_bag([zipper], [item, (:marshmallow, 60, 490)]), 2)
+}
+
+fn inner_tugs(bag: Bag) -> List<Tug> {
+  every_tug(bag).filter(tug => tug.zipper != bag.seams.zippers.size - 1)
+}
+
+// Each bag hangs level, so things fall straight down the line of a zipper.
+test "however squarely a zipper shuts on something, it's left clear of the teeth, and held up" {
+  set_time_limit(120s)
+  (down, up) = ([(0, 300), (0, 450)], [(0, 450), (0, 300)])
+  kind = each(Kind.marshmallow, Kind.apple, Kind.pot)
+  span = each(2, 4)
+  puzzle = each(
+    new_bag([:zipped(span, 0, down)], [(kind, 0, 200)]),
+    new_bag([:zipped(span, 6 - span, up)], [(kind, 0, 200), (:cup, 0, 120)]),
+    new_bag([:zipped(span, 0, down), :zipped(span, 6 - span, up)], [(kind, 0, 200)]),
+    new_bag([:zipped(span, 0, [(90, 250), (90, 400)])], [(kind, 90, 180), (kind, -90, 180)]),
+  )
+
+  expect fault_in(puzzle) is none
+  start = (if each(false, true) { puzzle.flipped() } else { puzzle }).hang()
+  for before in [start] + inner_tugs(start).filter_map(tug => after_tug(start, tug)) {
+    for tug in inner_tugs(before) {
+      var bag = copy before
+      expect bag.tug(tug)
+      expect_to_come_to_rest(edit bag)
+      expect not is_anything_sunk(bag)
+    }
+  }
 }
 
 test "a crowded bag settles only once it's still, or is trembling in place" {
