@@ -58,7 +58,7 @@ These must always hold:
 - **A maker's own link gives a separate, received bag,** which later edits leave alone. Links to the same bag with different names or plans are different bags too.
 - **The bag's bottom reaches eleven links each way** from the middle, which is the longest hem among the sixteen.
 - **An opening that no longer fits is pushed along,** by its zipper's end or by its own growth. The edit isn't refused.
-- **A zipper always shuts,** and what's in the way gives. Very rarely a jammed row has nowhere to go, and two marshmallows stay squashed 7 units into each other. One case is Starfish after (0, 8) (3, 6) (2, 5) (1, 16) (1, 0), where each pair is a zipper and a notch. A made bag can be far more cramped. In random ones, with seven tangled seams and up to sixteen items, things are left sunk into a seam or into each other after a few tugs in a hundred.
+- **A zipper always shuts,** and what's in the way gives. An item with the teeth right through its center is pushed aside: to the right of an upright zipper, or to the left in a flipped bag. Very rarely a jammed row has nowhere to go, and two marshmallows stay squashed 7 units into each other. One case is Starfish after (0, 8) (3, 6) (2, 5) (1, 16) (1, 0), where each pair is a zipper and a notch. A made bag can be far more cramped. In random ones, with seven tangled seams and up to sixteen items, things are left sunk into a seam or into each other after a few tugs in a hundred.
 - **An unfinished raid is dropped,** without asking, by a reload or by playing another bag, from the list, the workshop or a link. Choosing the bag that's in play restarts it, which can be undone.
 - **A pile that only trembles in place is stopped,** from 15 simulated seconds after the tug, though it might have slipped a little farther. The figures are under "Everything settles".
 - **Whatever still moves after five simulated minutes is stopped,** so that every tumble ends. That takes about 80 seconds to watch, and Undo works meanwhile. Of 2,500 cramped random bags, one had a jam that churned for that long. The slowest tumble that a search could find to end by itself took 72 simulated seconds.

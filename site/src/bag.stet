@@ -239,7 +239,13 @@ pub fn Bag.settle(edit self) {
 
 // The physics takes the walls in order, so it isn't quite even-handed, and a tumble can turn that
 // into a lost win. So a flipped bag's motions are worked out for the bag that it mirrors.
-fn propose_in_mirror(items: [Item], seams: Seams, down: Vector, pinched: [Int], hooked: [Int]) -> List<Motion> {
+fn propose_in_mirror(
+  items: [Item],
+  seams: Seams,
+  down: Vector,
+  pinched: [Int],
+  hooked: [Int],
+) -> List<Motion> {
   unflipped = seams.flipped()
   images = items.map(item => item.mirrored())
   propose_motions(images, unflipped.walls(), unflipped.zippers, down.mirrored(), pinched, hooked)

@@ -22,9 +22,25 @@ pub fn Link.mirrored(self) -> Link { Link { from: @from.mirrored(), to: @to.mirr
 // between two links crosses one of them, and can't slip between. In a flipped bag it's the other
 // side.
 fn Link.separates(self, a: Vector, b: Vector, is_flipped: Bool) -> Bool {
-  along = @to - @from
+  along = @heading()
   side = if is_flipped { -1.0 } else { 1.0 }
   (side * along.cross(a - @from) > 0.0) != (side * along.cross(b - @from) > 0.0)
+}
+
+// Upright links all count as pointing down. Otherwise a point on two that were sewn opposite ways
+// would be between them, and could never leave.
+fn Link.heading(self) -> Vector {
+  if @from.x == @to.x and @to.y < @from.y { @from - @to } else { @to - @from }
+}
+
+// Points square across the link, toward the side that `point` counts as being on.
+pub fn Link.side_toward(self, point: Vector) -> Vector {
+  along = @heading()
+  if along.cross(point - @from) > 0.0 {
+    Vector(-along.y, along.x)
+  } else {
+    Vector(along.y, -along.x)
+  }
 }
 
 pub fn Link.crosses(self, other: Link, is_flipped: Bool = false) -> Bool {

@@ -18,6 +18,14 @@ test "a path through a chain crosses exactly one link, even at a joint" {
   ) == 1
 }
 
+test "a point on a link can leave by the side that it counts as on, and only by that" {
+  far = each(Vector(0, 25), Vector(0, -25), Vector(25, 0), Vector(-15, 20))
+  link = Link { from: Vector(0, 0), to: far }
+  point = far / 2.0
+  expect not link.crosses(Link { from: point, to: point + link.side_toward(point) })
+  expect link.crosses(Link { from: point, to: point - link.side_toward(point) })
+}
+
 test "all links are the same length, however the path bends" (bends: List<(i8, i8)>) {
   var corners: List<Vector> = [Vector(-200, 0), Vector(-150, 10)]
   for (x, y) in bends { corners.push(Vector(F64(x), F64(y))) }

@@ -13,6 +13,10 @@ pub const seam_radius = 3.0
 
 // Things this near each other could meet within a step.
 const contact_range = 8.0
+
+// Any distance under this could be just rounding.
+const hair = 0.000001
+
 const solver_rounds = 8
 const right_of_way = 12.0
 
@@ -132,9 +136,15 @@ fn add_wall_contacts(edit contacts: List<Contact>, index: Int, item: Item, walls
   reach = clearance + contact_range + F64(link_length)
   for wall in walls {
     if (wall.from.y - center.y).abs() < reach and (wall.from.x - center.x).abs() < reach {
-      add_contact(edit contacts, index, none, center - wall.nearest_to(center), clearance)
+      add_contact(edit contacts, index, none, away_from(wall, center), clearance)
     }
   }
+}
+
+// A center that's right on a wall is no way from it, so it's taken to be a hair to one side.
+fn away_from(wall: Link, center: Vector) -> Vector {
+  away = center - wall.nearest_to(center)
+  if away.dot(away) < hair * hair { wall.side_toward(center).limited_to(hair) } else { away }
 }
 
 fn add_contact(edit contacts: List<Contact>, item: Int, other: Int?, away: Vector, clearance: F64) {
