@@ -1,0 +1,48 @@
+// Every control can be reached, whatever the window. test/large_font.mjs tries a larger font.
+import test_tabs { BoundingBox, BrowserTab, css, wait }
+import ./playing { blue, gold, open_game, score, try_copy, tug }
+import ./workshop { rename }
+
+with test_tabs
+
+// Turns the wheel as far as it goes, and returns where the targets are then.
+fn after_scrolling(tab: BrowserTab, way: F64, target: Str) -> List<BoundingBox> {
+  tab.scroll_by(css("h1"), way * 5000.0, way * 5000.0)
+  wait(1s)
+  tab.bounding_boxes(target)
+}
+
+// A page scrolls by whole pixels, so half of one may be left over.
+fn expect_within_reach(tab: BrowserTab, target: Str, width: Int, height: Int) {
+  tab.resize(width, height)
+  for box in after_scrolling(tab, -1.0, target) { expect box.x >= 0.0 and box.y >= 0.0 }
+  for box in after_scrolling(tab, 1.0, target) {
+    expect box.x + box.width <= F64(width) + 0.5 and box.y + box.height <= F64(height) + 0.5
+  }
+}
+
+// Leaves a copy of Midnight Snack with its win on show.
+fn won_copy() -> BrowserTab {
+  tab = open_game()
+  try_copy(tab, "Midnight Snack")
+  tug(tab, gold, 8)
+  tug(tab, blue, 1)
+  tab
+}
+
+test "in a short window, the buttons of play and of the workshop can be scrolled to and clicked" {
+  set_time_limit(120s)
+  (width, height) = each((1366, 650), (667, 320))
+  tab = open_game()
+  tug(tab, gold, 8)
+  expect_within_reach(tab, css(".controls button"), width, height)
+  for button in ["Hint", "Restart", "Undo"] { tab.click(button) }
+  expect score(tab)[0] == "1"
+
+  maker = won_copy()
+  maker.click("Workshop")
+  rename(maker, "Supper")
+  expect_within_reach(maker, css(".controls button"), width, height)
+  for button in ["Undo", "Redo", "Flip", "Share", "Close", "Try it"] { maker.click(button) }
+  expect maker.texts(css(".briefing h2")) == ["Your bag Supper"]
+}
