@@ -2,7 +2,7 @@
 
 A puzzle game in a web page, drawn in SVG. A camper's food bag hangs from a branch, and you're the raccoon below. Get every marshmallow out in as few tugs as you can, and keep the red, noisy things in. There are sixteen bags, and a workshop where you can sew your own and send it to a friend.
 
-Drag a zipper's ring, or tap its teeth, to move its opening. Nothing falls until you let go. With a keyboard, Tab picks a zipper, the arrows slide it, Enter lets go, and `?` lists the other keys. Undo and hints are free. Par earns three stars, and your best results are kept in the browser. In a narrow window, the clipboard button shows the packing list.
+Drag a zipper's ring, or tap its teeth, to move its opening. Nothing falls until you let go. With a keyboard, Tab picks a zipper, the arrows slide it, Enter lets go, and `?` lists the other keys. Undo and hints are free. Par earns three stars, and your best results are kept in the browser. In a narrow window, the clipboard button shows the packing list. If the window is too small for everything, as with a large font, the page scrolls. By touch, scroll it from a panel, since the picture is for dragging.
 
     stet run --watch    # serves the game, and prints its address
     stet test           # runs the tests, some of them in Chromium

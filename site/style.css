@@ -39,4 +39,4 @@ body {
 /* The question before a delete, and the message about a link, which stays clear of the buttons. */
 dialog.confirm { background: var(--night); color: var(--cream); overflow-wrap: anywhere }
 dialog.confirm h2 { font-family: var(--font-heading) }
-.toasts { --toasts-inset: auto 0.5rem 10rem auto }
+.toasts { --toasts-inset: auto 0.5rem min(10rem, 50dvh) auto }

@@ -1,6 +1,6 @@
 #!/usr/bin/env node
-// Plays the built page by mouse alone, with the browser's default font at 24. A page test can't set
-// that, so this talks to Chromium itself.
+// Plays the built page by mouse alone, with the browser's default font at 24, and checks that no
+// window puts a control out of reach. A page test can't set the font, so this talks to Chromium.
 import assert from 'node:assert/strict'
 import { spawn } from 'node:child_process'
 import { once } from 'node:events'
@@ -67,6 +67,7 @@ async function until(what, attempt) {
 
 const mouse = (type, more) => send('Input.dispatchMouseEvent', { type, ...more })
 const shows = text => until(text, () => ask(it => document.body.innerText.includes(it), text))
+const setFont = size => send('Page.setFontSizes', { fontSizes: { standard: size } })
 const resize = (width, height) =>
   send('Emulation.setDeviceMetricsOverride', { width, height, deviceScaleFactor: 1, mobile: false })
 
@@ -119,11 +120,43 @@ async function tug(zipper, notch) {
       && !document.querySelector('.bag[aria-busy=true]'), zipper, notch))
 }
 
+// Lists what can't be scrolled to, and the bag if it's too small to play with. A page scrolls by
+// whole pixels, so half of one may be left over.
+function faults() {
+  const view = document.documentElement, scene = document.querySelector('.scene')
+  const found = scene.offsetWidth < 96 || scene.offsetHeight < 96 ? ['a tiny bag'] : []
+  for (const control of document.querySelectorAll('button, input, textarea, .scene')) {
+    scrollTo(0, 0)
+    const { left, top } = control.getBoundingClientRect()
+    scrollTo(5000, 5000)
+    const { right, bottom } = control.getBoundingClientRect()
+    if (Math.max(-left, -top, right - view.clientWidth, bottom - view.clientHeight) > 0.5) {
+      found.push(control.ariaLabel ?? control.textContent)
+    }
+  }
+
+  return found
+}
+
+// This ends at the font and the size that it began with.
+async function tryEveryWindow() {
+  for (const font of [16, 24]) {
+    await setFont(font)
+    for (const width of [260, 390, 667, 1100, 1366]) {
+      for (const height of [240, 320, 440, 560, 650]) {
+        await resize(width, height)
+        const found = await ask(faults)
+        assert.deepEqual(found, [], `at font ${font}, in ${width} by ${height}: ${found}`)
+      }
+    }
+  }
+}
+
 try {
   const { targetId } = await send('Target.createTarget', { url: 'about:blank' })
   sessionId = (await send('Target.attachToTarget', { targetId, flatten: true })).sessionId
   await send('Page.enable')
-  await send('Page.setFontSizes', { fontSizes: { standard: 24 } })
+  await setFont(24)
   await resize(1366, 650)
   await send('Page.navigate', { url: `http://127.0.0.1:${server.address().port}/` })
   await shows('Midnight Snack')
@@ -139,7 +172,12 @@ try {
   await shows('DRAFT')
   await tug(0, 8)
   await tug(1, 1)
-  for (const name of ['Workshop', 'Flip', 'Undo', 'Redo', 'Share']) await click(name)
+  await tryEveryWindow()
+  await click('Workshop')
+  await tryEveryWindow()
+  await click('Add zipper')
+  await tryEveryWindow()
+  for (const name of ['Flip', 'Undo', 'Redo', 'Share']) await click(name)
   await shows('Copy link')
   for (const name of ['Close', 'Try it']) await click(name)
   await shows('YOUR BAG')

@@ -1,12 +1,15 @@
+/* Whatever doesn't fit the window runs over, and the page scrolls to it. */
 main {
+  --least-scene: 96px;
+
   display: grid;
-  grid-template: "title" "briefing" "scene" minmax(0, 1fr) "scales" "controls" / minmax(0, 1fr);
+  grid-template:
+    "title" "briefing" "scene" minmax(var(--least-scene), 1fr) "scales" "controls" / minmax(0, 1fr);
   gap: 0.4rem;
   align-items: start;
   height: 100dvh;
   min-height: 21rem;
   padding: 0.5rem;
-  overflow: clip;
   color: var(--cream);
 }
 
@@ -14,7 +17,8 @@ header { grid-area: title; z-index: 1; display: flex; gap: 0.5rem; align-items: 
 h1 { margin: 0; font-size: 1.3rem; line-height: 1; text-shadow: 0 2px 8px var(--night) }
 h1 span { display: block; color: var(--gold); font-size: 0.6em; font-style: italic }
 
-.scene { grid-area: scene; position: relative; height: 100%; margin-inline: -0.5rem }
+/* The scenery runs far off every side. Containing it keeps the page from scrolling to that. */
+.scene { grid-area: scene; position: relative; height: 100%; margin-inline: -0.5rem; contain: layout }
 
 /* The workshop has a row more than play, and puts its panels in the same areas. */
 main.sewing { grid-template-areas: "title" "briefing" "scene" "scales" "packing" "controls" }
@@ -23,13 +27,13 @@ main.sewing { grid-template-areas: "title" "briefing" "scene" "scales" "packing"
   main {
     grid-template:
       "title scene" "briefing scene" "controls scene" "scales scene" minmax(0, 1fr)
-      / 19rem minmax(0, 1fr);
+      / 19rem minmax(var(--least-scene), 1fr);
   }
 
   main.sewing {
     grid-template:
       "title scene" "briefing scene" "scales scene" "packing scene" "controls scene" minmax(0, 1fr)
-      / 22rem minmax(0, 1fr);
+      / 22rem minmax(var(--least-scene), 1fr);
   }
 
   .scene { margin: 0 }
@@ -41,9 +45,9 @@ main.sewing { grid-template-areas: "title" "briefing" "scene" "scales" "packing"
       ". scene ." minmax(0, 1fr)
       "title scene scales" "briefing scene packing" "controls scene packing"
       ". scene packing" minmax(0, 2fr)
-      / 19rem minmax(0, 100dvh) 17.5rem;
+      / 19rem minmax(var(--least-scene), 100dvh) 17.5rem;
     gap: 0.7rem;
-    justify-content: center;
+    justify-content: safe center;
     padding: 0 1.5rem;
   }
 

@@ -1,4 +1,4 @@
-// Every control can be reached, whatever the window. test/large_font.mjs tries a larger font.
+// Every control can be reached. test/large_font.mjs tries a larger font, and many more windows.
 import test_tabs { BoundingBox, BrowserTab, css, wait }
 import ./playing { blue, gold, notch, open_game, score, try_copy, tug }
 import ./workshop { rename }
@@ -45,20 +45,6 @@ test "in a short window, the buttons of play and of the workshop can be scrolled
   expect_within_reach(maker, css(".controls button"), width, height)
   for button in ["Undo", "Redo", "Flip", "Share", "Close", "Try it"] { maker.click(button) }
   expect maker.texts(css(".briefing h2")) == ["Your bag Supper"]
-}
-
-// The smallest of these have the room, in letters, that a phone has with a large font.
-test "in any window, every control is in view or can be scrolled to, and so is a bag to play with" {
-  set_time_limit(5m)
-  tab = won_copy()
-  for button in ["Workshop", "Add zipper"][..each(0..=2)] { tab.click(button) }
-  for width in [260, 390, 667, 1100] {
-    for height in [240, 320, 440, 560] {
-      expect_within_reach(tab, css("button, input, textarea, .scene"), width, height)
-      scene = tab.bounding_box(css(".scene"))
-      expect scene.width >= 96.0 and scene.height >= 96.0
-    }
-  }
 }
 
 test "a window with room for everything doesn't scroll" {

@@ -2,7 +2,7 @@
 .toolbox button { display: grid; gap: 0; place-items: center; height: auto; min-width: 0; min-height: 2.75rem; padding: 0; border: 1px solid transparent; background: none; box-shadow: none; color: var(--cream) }
 .toolbox button:hover { background: rgb(255 255 255 / 0.1) }
 .toolbox button[aria-pressed="true"] { border-color: var(--gold); background: rgb(255 195 92 / 0.2) }
-.toolbox svg { width: 2.1rem; height: 2.1rem }
+.toolbox svg { width: 2.1rem; max-width: 100%; height: 2.1rem }
 .toolbox span { display: none; font-size: 0.72rem }
 
 .tape, .teeth, .ring, .seam, .thread { fill: none }

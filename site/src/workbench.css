@@ -8,7 +8,7 @@ textarea { grid-column: 1 / -1; height: 2.7rem; min-height: 0; padding-block: 0.
 #standing { padding-inline: 0.3rem; color: var(--gold); font-weight: 700 }
 #standing.draft { color: var(--mist) }
 
-.scene { grid-area: scene; position: relative; height: 100% }
+.scene { grid-area: scene; position: relative; height: 100%; contain: layout }
 
 .refusal {
   position: absolute;
@@ -30,7 +30,7 @@ textarea { grid-column: 1 / -1; height: 2.7rem; min-height: 0; padding-block: 0.
 /* Its height is fixed, so that the bag doesn't move under a finger that has just chosen something. */
 .details { grid-area: packing; display: grid; gap: 0.25rem; align-content: center; height: 6.4rem; padding: 0.3rem 0.6rem }
 
-.controls { grid-area: controls; z-index: 1; display: flex; gap: 0.4rem }
+.controls { grid-area: controls; z-index: 1; display: flex; flex-wrap: wrap; gap: 0.4rem }
 /* Five buttons only fit a phone with their words under their pictures. */
 .controls :global(button) { flex: 1; flex-direction: column; gap: 0.1rem; min-height: 2.75rem; padding: 0 0.4rem; line-height: 1.1 }
 .controls button.redo { flex: 0 0 2.75rem }
