@@ -40,6 +40,8 @@ pub live marked_tug: Tug? = match @hint {
   else => none
 }
 
+tested claim if @puzzle.is_draft() { @hint is none and @marked_tug is none }
+
 fn first_attempt() -> Attempt {
   number = progress.first_unraided else 0
   Attempt(:stock(number), puzzles[number])

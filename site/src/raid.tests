@@ -1,7 +1,8 @@
 // What becomes of a raid when its bag loses its par.
 import test_tabs { BrowserTab, css }
-import ./playing { blue, gold, open_game, score, try_copy, tug }
+import ./playing { blue, choose_bag, gold, open_game, score, try_copy, tug }
 import ./puzzles { puzzles }
+import ./workshop { rename }
 
 with test_tabs
 
@@ -47,4 +48,62 @@ test "a bag that has become a draft starts fresh, and can be won again" {
   expect score(tab) == ["0", "–", "0/5"] and tab.is_disabled("Undo")
   win(tab)
   expect score(tab) == ["2", "2", "5/5"]
+}
+
+// Each of these follows a win.
+const ways_to_leave_a_raid: List<List<Text>> = [
+  [],
+  ["Undo"],
+  ["Undo", "Hint"],
+  ["Play again"],
+  ["Play again", "Hint"],
+  ["Play again", "Undo"],
+]
+
+type Loss = edited_back | undone | in_another_tab
+
+test "however a raid was left and its par was lost, the draft has no hint and no earlier win" {
+  set_time_limit(5m)
+  tab = open_game()
+  try_copy(tab, "Midnight Snack")
+  tab.click("Workshop")
+  rename(tab, "Supper")
+  edit_and_edit_back(tab)
+  tab.click("Try it")
+  win(tab)
+  for button in ways_to_leave_a_raid[each(0..ways_to_leave_a_raid.size)] { tab.click(button) }
+  match each(Loss.all) {
+    :edited_back => {
+      tab.click("Workshop")
+      edit_and_edit_back(tab)
+    }
+    :undone => for button in ["Workshop", "Undo", "Undo"] { tab.click(button) }
+    :in_another_tab => {
+      other = open_game()
+      for button in ["Bags", "Edit Supper"] { other.click(button) }
+      edit_and_edit_back(other)
+      expect_no_hint(tab)
+      expect not tab.has_text(css("main"), "A par takes")
+    }
+  }
+
+  choose_bag(tab, "Supper")
+  expect_no_hint(tab)
+  expect score(tab) == ["0", "–", "0/5"] and tab.is_disabled("Undo")
+}
+
+test "trying a bag again can be undone, if it has been a draft all along or has its par back" {
+  set_time_limit(120s)
+  tab = won_copy()
+  tab.click("Workshop")
+  edit_and_edit_back(tab)
+  if each(false, true) {
+    for button in ["Undo", "Undo", "Try it", "Undo"] { tab.click(button) }
+    expect score(tab) == ["2", "2", "5/5"]
+  } else {
+    tab.click("Try it")
+    tug(tab, blue, 1)
+    for button in ["Workshop", "Try it", "Undo"] { tab.click(button) }
+    expect score(tab) == ["1", "–", "1/5"]
+  }
 }
