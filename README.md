@@ -25,7 +25,7 @@ In the list of bags, choose "Sew a new bag", or copy any bag. Pick a zipper, a s
 
 **Sewing.** A bag starts empty, or as a copy of any bag, which plays exactly as its original does. It has up to three zippers and four stitched seams, each through two to five points inside the cloth, and they may cross. It has up to sixteen items, each wholly inside the cloth, and clear of the others and of every seam, open or shut. It always has one hem, whose ends move along the bottom. Every zipper, the hem too, has an opening of two to four links and a starting notch, and is longer than its opening. A name has 1 to 24 characters, and a tip up to 120. An edit that breaks a rule is refused, with the reason, and edits can be undone.
 
-**Trying.** "Try it" is refused if there's no marshmallow, or if anything falls out as the bag is hung. A draft has no par, hints, stars, record or link. A win in at most twelve tugs becomes its par and the route for its hints, and the maker's shorter win lowers the par. Any change to seams, openings or items, apart from a flip, makes it a draft again, and Undo brings back the par and the record. Changing the name or tip loses nothing.
+**Trying.** "Try it" is refused if there's no marshmallow, or if anything falls out as the bag is hung. A draft has no par, hints, stars, record or link. A win in at most twelve tugs becomes its par and the route for its hints, and the maker's shorter win lowers the par. Any change to seams, openings or items, apart from a flip, makes it a draft again, and Undo brings back the par and the record. Changing the name or tip loses nothing. When a bag that has become a draft is tried, its raid starts fresh, with nothing to undo.
 
 **Flipping.** "Flip", or F, mirrors the bag about its middle line: its seams, zippers, hem, starting openings and items. Each zipper keeps its color and the length of its opening. A zipper's notch 0 goes to the mirror image of where it was, but the hem's notches still count from the left. The name and tip stay. The maker's winning tugs are flipped too, and the par, record, hints and link go by those. A draft stays a draft. A flip is one edit. The sixteen and received bags have to be copied first.
 
@@ -59,7 +59,7 @@ These must always hold:
 - **The bag's bottom reaches eleven links each way** from the middle, which is the longest hem among the sixteen.
 - **An opening that no longer fits is pushed along,** by its zipper's end or by its own growth. The edit isn't refused.
 - **A zipper always shuts,** and what's in the way gives. An item with the teeth right through its center is pushed aside: to the right of an upright zipper, or to the left in a flipped bag. Very rarely a jammed row has nowhere to go, and two marshmallows stay squashed 7 units into each other. One case is Starfish after (0, 8) (3, 6) (2, 5) (1, 16) (1, 0), where each pair is a zipper and a notch. A made bag can be far more cramped. In random ones, with seven tangled seams and up to sixteen items, things are left sunk into a seam or into each other after a few tugs in a hundred.
-- **An unfinished raid is dropped,** without asking, by a reload or by playing another bag, from the list, the workshop or a link. Choosing the bag that's in play restarts it, which can be undone.
+- **An unfinished raid is dropped,** without asking, by a reload or by playing another bag, from the list, the workshop or a link. Choosing the bag that's in play restarts it, which can be undone unless the bag has become a draft.
 - **A pile that only trembles in place is stopped,** from 15 simulated seconds after the tug, though it might have slipped a little farther. The figures are under "Everything settles".
 - **Whatever still moves after five simulated minutes is stopped,** so that every tumble ends. That takes about 80 seconds to watch, and Undo works meanwhile. Of 2,500 cramped random bags, one had a jam that churned for that long. The slowest tumble that a search could find to end by itself took 72 simulated seconds.
 
@@ -107,7 +107,8 @@ Two gaps are shared by the rules below:
 
 **A hint is for the bag as it hangs now.**
 - Proved: a hint was worked out for the bag in play as it is now, and any tug that it names would be accepted.
-- Proved: no hint is worked out for a draft. But one from before the bag became a draft can still be shown (REVIEWS.md).
+- Proved: no hint is worked out for a draft.
+- Only tested: a hint from before the bag became a draft isn't shown.
 - Only tested: a hint begins a plan that wins, and so does the first tug that's shown to a new player.
 - The plan isn't always the shortest, and far from the known route there may be no hint. Off that route, a tug is passed over unless the marshmallows are out within 15 simulated seconds. The page waits while it looks. In the largest made bags, finding that there's none took about 2 seconds, and 19 in one that was picked for never coming to rest.
 

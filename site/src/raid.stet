@@ -17,8 +17,10 @@ const steps_to_look_still = 12
 pub var attempt = first_attempt()
 var history = undo.History<Attempt>.new()
 
+// Whether the bag has had a par at any time in this raid.
+var has_had_par = true
+
 pub live source = @attempt.source
-pub live hint = @attempt.hint
 pub live can_undo = @history.can_undo()
 pub live bag = @attempt.bag
 pub live outcome = outcome_of(@bag)
@@ -31,6 +33,9 @@ live hung = @attempt.puzzle
 live latest = keeping.puzzle_of(@source)
 pub live is_outdated = not (@latest is some(it) and it.is_made_like(@hung))
 pub live puzzle = if @latest is some(it) and not @is_outdated { it } else { @hung }
+
+// The bag may have become a draft since its hint was worked out.
+pub live hint = if @puzzle.is_draft() { none } else { @attempt.hint }
 
 // A new player is shown the first tug without having to ask.
 pub live marked_tug: Tug? = match @hint {
@@ -57,7 +62,8 @@ pub fn abandon() {
 // can't be mended in the workshop, so it opens all the same.
 pub fn open(source: Source) -> Snag? {
   chosen = keeping.puzzle_of(source) else return none
-  if source == @source and chosen.is_made_like(@hung) {
+  has_lost_par = @has_had_par and chosen.is_draft()
+  if source == @source and chosen.is_made_like(@hung) and not has_lost_par {
     restart()
     return none
   }
@@ -67,7 +73,15 @@ pub fn open(source: Source) -> Snag? {
   if is_made and snag_in(fresh.bag) is some(snag) { return snag }
   @attempt = fresh
   @history.clear()
+  @has_had_par = not chosen.is_draft()
   none
+}
+
+// A par can come from a win, from the workshop's Undo, or from another tab.
+task notice_par {
+  run while not @puzzle.is_draft()
+
+  @has_had_par = true
 }
 
 pub fn pull(tug: Tug) {

@@ -42,8 +42,11 @@ view Caught(kind: Kind) {
 }
 
 view Feast(tugs: Int, par: Int) {
+  // A win this short gave the bag a par, so if it's a draft now, another tab has edited it.
+  live has_lost_par = raid.puzzle.is_draft() and tugs <= highest_par
+
   <section class="panel verdict" role="alert">
-    if raid.is_outdated {
+    if raid.is_outdated or @has_lost_par {
       <h2>"Delicious!"</h2>
       <p>"This bag has since been changed or deleted, so the win isn't kept."</p>
     } else if raid.puzzle.is_draft() {
