@@ -6,18 +6,13 @@ Drag a zipper's ring, or tap its teeth, to move its opening. Nothing falls until
 
     stet run --watch    # serves the game, and prints its address
     stet test           # runs the tests, some of them in Chromium
+    stet test --scripts # also plays the built page with a large font
     stet prove          # proves the claims
     slow/plans.sh       # plays every plan of three tugs, in about eight minutes
     slow/long_pars.sh   # looks for wins that beat a par of five, in over half an hour
     stet release        # writes the site to site/dist
 
 It's written in Stet, whose pages are experimental, and needs Node 22.15 or later to build. It has only been tried in Chromium.
-
-## Open questions
-
-The ticket for Flip left this open. It says what the game does today.
-
-- **Should undoing a flip keep a par that was won after it?** It doesn't. As with any other edit, Undo and Redo bring the bag back with the par that it last had that way round. Flipping back in place of Undo does keep the newer par. After the Undo, only Redo brings it back.
 
 ## The workshop
 
@@ -50,10 +45,13 @@ These must always hold:
 - Every rule of play holds in made and received bags too.
 - Nothing made, received or deleted changes another bag, or another bag's record.
 - Flipping twice puts every seam, opening and item back exactly where it was.
-- The sixteen play as they did before there was Flip, and links and saved bags from then still open.
+- When a bag has settled, every item in it rests on something, and none is still on its way, apart from the limits below on trembling piles and endless motion.
+- The sixteen keep their pars and routes, and a flipped bag plays as an exact mirror image.
+- Saved bags from earlier versions of the game still open, and so do links whose plans still win.
 
 ## Settled questions, and their limits
 
+- **Undoing a flip brings back the par from before it,** as with any other edit. Flipping back in place of Undo keeps a newer par, and after the Undo, only Redo brings that back.
 - **Hints skip tugs that did nothing.** They go by a maker's win as they go by the route of any of the sixteen, so following them can beat a received bag's par.
 - **A maker's own link gives a separate, received bag,** which later edits leave alone. Links to the same bag with different names or plans are different bags too.
 - **The bag's bottom reaches eleven links each way** from the middle, which is the longest hem among the sixteen.
@@ -62,6 +60,19 @@ These must always hold:
 - **An unfinished raid is dropped,** without asking, by a reload or by playing another bag, from the list, the workshop or a link. Choosing the bag that's in play restarts it, which can be undone unless the bag has become a draft.
 - **A pile that only trembles in place is stopped,** from 15 simulated seconds after the tug, though it might have slipped a little farther. The figures are under "Everything settles".
 - **Whatever still moves after five simulated minutes is stopped,** so that every tumble ends. That takes about 80 seconds to watch, and Undo works meanwhile. Of 2,500 cramped random bags, one had a jam that churned for that long. The slowest tumble that a search could find to end by itself took 72 simulated seconds.
+
+## Known limits
+
+REVIEWS.md has the inputs for these.
+- A refused edit wipes another bag's Undo.
+- Undoing a flip and then flipping again loses a par that was won after the first flip.
+- Things can be left sunk into a seam, even in a small made bag.
+- An item that a zipper shuts on can be squeezed through a gap that's much too narrow.
+- Saved bags that can't be read are shown as none, with no message.
+- On a short phone, a tap that strays a few pixels moves an item, and so makes a draft.
+- Closing the help throws away an unfinished seam.
+- A tip that's too long is thrown away whole.
+- By touch, a visit's first drag is silent, and its clicks then come all at once.
 
 ## The rules, and what's proved
 
@@ -88,7 +99,7 @@ Two gaps are shared by the rules below:
 - Proved: a tug is refused until the bag has settled. That's when every item has stayed within half a unit of one spot for half a second. A marshmallow is 36 units wide.
 - Proved: a bag settles in only two other ways. From 15 simulated seconds on, it's stopped once no item has left its own box, at most 20 units each way, for five seconds. At five minutes, it's stopped whatever it's doing.
 - Only tested: an item's box is just the ground that it has already covered, with half a unit to spare, so that a slow roll isn't taken for a tremble.
-- Only tested, on made bags too: every item in a still bag is held up by something shut, a slider or another item.
+- Only tested, on made bags too: every item in a still bag is held up by something shut, a slider or another item. If something is sunk into a seam, the tests only ask that each item touches one of those.
 - Only tested: nothing is left sunk into anything else. The tests use random play, and every first or second tug that shuts a zipper on an item in a corner. slow/plans.sh tries every plan of three tugs. Longer play has one known exception in the sixteen, and made bags have more, even small ones. See "A zipper always shuts".
 - Only tested, and not quite always so: a settled bag is really at rest. A pile that trembles by less than the half unit counts as still, unless it's seen to creep a tenth of a unit in the half second. About two tugs in a million leave such a pile, which would have slipped by up to 15 units. One is Raccoon-Proof after (0, 5) (1, 6) (1, 7). In cramped random made bags, a few tugs in a thousand leave a pile that has to be stopped.
 
@@ -110,7 +121,7 @@ Two gaps are shared by the rules below:
 - Proved: no hint is worked out for a draft.
 - Only tested: a hint from before the bag became a draft isn't shown.
 - Only tested: a hint begins a plan that wins, and so does the first tug that's shown to a new player.
-- The plan isn't always the shortest, and far from the known route there may be no hint. Off that route, a tug is passed over unless the marshmallows are out within 15 simulated seconds. The page waits while it looks. In the largest made bags, finding that there's none took about 2 seconds, and 19 in one that was picked for never coming to rest.
+- The plan isn't always the shortest, and far from the known route there may be no hint. Off that route, a tug is passed over unless the marshmallows are out within 15 simulated seconds. The page waits while it looks. In the largest made bags, finding that there's none took about 2 seconds, and 19 in one that was picked for trembling without end. A bag that churns for the full five minutes adds over a second for each tug that's played out, and a par of twelve has up to 78 of those.
 
 **In the sixteen, par can be met, and a par of up to four can't be beaten.**
 - Only tested: the tests win every bag at par, and try every shorter plan for pars of up to three. slow/plans.sh does that for pars of four, and a test asks for it to be run again if any route or first tug starts to play differently.
@@ -120,7 +131,8 @@ Two gaps are shared by the rules below:
 - Proved: the check passes just when the par is 1 to 12, the bag has a marshmallow, nothing falls out as it's hung, every tug is accepted, and the win comes on the last.
 - Proved: a link is made, or a readable one accepted, just when the bag passes that check and the one for sewing. No other bag is added as received.
 - Only tested: the check for sewing matches the rules under "Sewing", a link reads back as the bag that was written, and a plan that won in play wins again when it's checked.
-- The slowest bags that a search could find took about 2 seconds to check, in Chromium on a server.
+- The slowest bags that a search could find took about 2 seconds to check, in Chromium on a server. A bag that churns for the full five minutes is slower: one took 1.3 seconds just to hang, and each tug can take as long again.
+- A link from an earlier version is judged by today's physics. That differs only where a tumble lasts 15 seconds, an item is caught at a loose end, even briefly, or an item's center is right on a seam. A plan that meets one of those may no longer win. In 60,000 random tumbles of the sixteen, nothing differed.
 
 **A flipped bag is the same puzzle in a mirror.** Each flip plays the flipped route, by the same check as for a link.
 - Proved: the bag keeps its par, unchanged, if that check passes, and is otherwise a draft. It keeps its name and tip.
@@ -132,7 +144,7 @@ Two gaps are shared by the rules below:
 **Nothing made, received or deleted changes another bag, or its record.**
 - Proved: copying, receiving, editing, flipping, undoing, winning and deleting each leave every other saved bag as it was. No two saved bags share an id.
 - Proved: a bag that's received again isn't added again, and a received bag's par and contents never change.
-- Proved: a refused edit changes no saved bag. It can still wipe another bag's Undo (REVIEWS.md).
+- Proved: a refused edit changes no saved bag. It can still wipe another bag's Undo.
 - Proved: a new name or tip keeps the par, and any other edit but a flip makes a draft.
 - Proved: a win counts only for the bag that was played, sewn and packed as it was then. A maker's win becomes the par just if it's the shortest yet and at most twelve tugs. Bringing an earlier win back by Undo doesn't count as winning.
 - Proved: a bag is deleted only after a yes.
