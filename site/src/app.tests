@@ -1,6 +1,7 @@
 import test_tabs { BrowserTab, css, wait }
 import ./playing {
-  blue, choose_bag, gold, hold_at, let_settle, marshmallows_inside, notch, open_game, tug,
+  blue, choose_bag, drawn_at, gold, hold_at, let_settle, marshmallows_inside, notch, open_game, tug,
+  win,
 }
 import ./puzzles { puzzles }
 import ./vector { Vector }
@@ -107,17 +108,7 @@ test "the raccoon reaches up while things tumble, and eats what falls" {
   expect tab.name_of(css(".raccoon")) == "The raccoon is delighted"
 }
 
-// Reads the x and y from a transform such as "translate(1.0 2.0) rotate(3.0)".
-fn drawn_at(tab: BrowserTab, selector: Str) -> Text {
-  transform = tab.attribute(css(selector), "transform") else panic("it has no transform")
-  transform.cut(')').0.replace("translate(", "")
-}
-
-fn ring_at(tab: BrowserTab, zipper: Int) -> Vector {
-  place = drawn_at(tab, "#ring-{zipper} .pull").split(' ').list()
-  [x, y] = place.filter_map(it => it.to_float()) else panic("it isn't two numbers")
-  Vector(x, y)
-}
+fn ring_at(tab: BrowserTab, zipper: Int) -> Vector { drawn_at(tab, css("#ring-{zipper} .pull")) }
 
 test "the right arrow moves an opening right, on a zipper that was sewn from right to left" {
   tab = open_game()
@@ -157,8 +148,8 @@ test "the two sliders are drawn the same distance apart, wherever the opening is
   choose_bag(tab, "Ballast")  // Its gold zipper is level, and starts at (-225, 340).
   for to in 0..=5 {
     hold_at(tab, gold, to)
-    expect drawn_at(tab, "#zipper-0 .cord + .slider") == "{-225 + 25 * to}.0 340.0"
-    expect drawn_at(tab, "#zipper-0 .slider + .slider") == "{-175 + 25 * to}.0 340.0"
+    expect drawn_at(tab, css("#zipper-0 .cord + .slider")) == Vector(F64(-225 + 25 * to), 340)
+    expect drawn_at(tab, css("#zipper-0 .slider + .slider")) == Vector(F64(-175 + 25 * to), 340)
   }
 }
 
@@ -167,12 +158,11 @@ test "an item is drawn where it lies" {
   choose_bag(tab, "Ballast")
 
   // The shelf is at y = 340, and a marshmallow's center is its radius and half a seam above that.
-  last_in_row = ".packed-marshmallow:has(+ .packed-melon)"
-  (x, y) = drawn_at(tab, last_in_row).cut(' ')
-  expect y == "319.0"
+  last_in_row = drawn_at(tab, css(".packed-marshmallow:has(+ .packed-melon)"))
+  expect last_in_row.y == 319.0
 
   // Three more lie between it and the right side, which is at x = 242.5.
-  expect (x.to_float() else panic("not a number")).is_near(242.5 - 21.0 - 3.0 * 36.0, 0.5)
+  expect last_in_row.x.is_near(242.5 - 21.0 - 3.0 * 36.0, 0.5)
 }
 
 test "rings are drawn above every item and seam" {
@@ -206,6 +196,6 @@ test "every bag can be won at par in the page" {
   puzzle = puzzles[each(0..puzzles.size)]
   tab = open_game()
   choose_bag(tab, puzzle.name)
-  for (zipper, to) in puzzle.route { tug(tab, css("#zipper-{zipper}"), to) }
+  win(tab, puzzle.route)
   expect tab.is_visible("A perfect heist!") and marshmallows_inside(tab) == 0
 }

@@ -1,5 +1,7 @@
 import test_tabs { css }
-import ./playing { blue, gold, hold_at, let_settle, open_game, own_bags, score, try_copy, tug }
+import ./playing {
+  blue, gold, hold_at, let_settle, open_game, own_bags, score, try_copy, tug, win_in_two,
+}
 
 with test_tabs
 
@@ -12,8 +14,7 @@ test "a copy has no par or hint until it's won, and its record is its own" {
     and tab.is_disabled("Hint")
     and tab.count(css(".hint")) == 0
   expect own_bags(tab) == ["Midnight Snack Draft"]
-  tug(tab, gold, 8)
-  tug(tab, blue, 1)
+  win_in_two(tab)
   expect score(tab) == ["2", "2", "5/5"] and not tab.is_visible("Next bag")
 
   // The hint comes from a win that this raid hadn't yet seen, at the point that Undo goes back to.

@@ -1,5 +1,5 @@
 import test_tabs { css, role }
-import ./playing { blue, choose_bag, gold, hold_at, let_settle, open_game, score, tug }
+import ./playing { blue, choose_bag, gold, hold_at, let_settle, open_game, score, tug, win_in_two }
 import ./puzzles { puzzles }
 
 with test_tabs
@@ -7,8 +7,7 @@ with test_tabs
 test "the list of bags keeps the best result, and not the latest" {
   set_time_limit(120s)
   tab = open_game()
-  tug(tab, gold, 8)
-  tug(tab, blue, 1)
+  win_in_two(tab)
   tab.click("Play again")
   for to in [0, 1, 0, 8] { tug(tab, gold, to) }
   tug(tab, blue, 1)

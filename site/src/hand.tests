@@ -1,21 +1,11 @@
 import test_tabs { BrowserTab, css, wait }
 import ./playing {
-  blue, copy_bag, gold, hold_at, notch, open_game, own_bags, score, take_link, tug,
+  blue, copy_bag, drawn_at, gold, hold_at, notch, open_game, own_bags, refusals, rename, score,
+  standing, take_link, tug, won_copy,
 }
-import ./workshop { refusals, standing }
+import ./vector { Vector }
 
 with test_tabs
-
-fn won_supper() -> BrowserTab {
-  tab = open_game()
-  copy_bag(tab, "Midnight Snack")
-  tab.type("Name", "Supper")
-  tab.click("Try it")
-  tug(tab, gold, 8)
-  tug(tab, blue, 1)
-  tab.click("Workshop")
-  tab
-}
 
 fn swipe(tab: BrowserTab, from: (F64, F64), to: (F64, F64)) {
   tab.finger_down(css(".table"), from.0, from.1)
@@ -23,13 +13,11 @@ fn swipe(tab: BrowserTab, from: (F64, F64), to: (F64, F64)) {
   tab.finger_up()
 }
 
-fn place(tab: BrowserTab, target: Str) -> Text? {
-  tab.attribute(target, "transform").map(it => it.cut(')').0.replace("translate(", ""))
-}
-
 test "removing the pot makes a draft, which Undo takes back, and an old link still has the pot" {
   set_time_limit(120s)
-  tab = won_supper()
+  tab = won_copy()
+  tab.click("Workshop")
+  rename(tab, "Supper")
   link = take_link(tab)
   tab.focus("Pot")
   tab.click("Remove")
@@ -94,14 +82,14 @@ test "the keys carry an item over a seam, and it's one edit" {
   expect tab.count(css(".misplaced")) == 1
   tab.press("enter")
   expect refusals(tab) == ["An item and a seam can't touch, even where the seam is open."]
-  expect place(tab, "Pot") == "-80.0 235.0" and tab.is_disabled("Undo")
+  expect drawn_at(tab, "Pot") == Vector(-80, 235) and tab.is_disabled("Undo")
   for _ in 0..16 { tab.press("down") }
   for key in ["shift+left", "enter"] { tab.press(key) }
-  expect place(tab, "Pot") == "-81.0 395.0" and refusals(tab).is_empty()
+  expect drawn_at(tab, "Pot") == Vector(-81, 395) and refusals(tab).is_empty()
   for key in ["left", each("escape", "tab")] { tab.press(key) }
-  expect place(tab, "Pot") == "-81.0 395.0"
+  expect drawn_at(tab, "Pot") == Vector(-81, 395)
   tab.press("z")
-  expect place(tab, "Pot") == "-80.0 235.0" and tab.is_disabled("Undo")
+  expect drawn_at(tab, "Pot") == Vector(-80, 235) and tab.is_disabled("Undo")
 }
 
 test "a seam's opening and points are changed from its controls, which Enter leads to" {
@@ -109,12 +97,12 @@ test "a seam's opening and points are changed from its controls, which Enter lea
   copy_bag(tab, "Midnight Snack")
   tab.press_in("Gold zipper", "enter")
   for key in ["tab", "enter"] { tab.press(key) }
-  expect place(tab, "Gold zipper, point 3") == "0.0 320.0"
+  expect drawn_at(tab, "Gold zipper, point 3") == Vector(0, 320)
   tab.press("enter")
   expect refusals(tab) == ["A seam goes through two to five points."]
   tab.focus("Gold zipper, point 3")
   tab.click("Remove this point")
-  expect place(tab, "Gold zipper, point 3") == "90.0 320.0"
+  expect drawn_at(tab, "Gold zipper, point 3") == Vector(90, 320)
 
   // The zipper has twenty links, so a longer opening has to go back from notch 17 to 16.
   tab.click("An opening of 4 links")
@@ -132,7 +120,8 @@ test "a seam's opening and points are changed from its controls, which Enter lea
 
 test "a finger moves an item, a point, a ring and the hem's end, and a tap changes nothing" {
   set_time_limit(120s)
-  tab = won_supper()
+  tab = won_copy()
+  tab.click("Workshop")
   tab.resize(390, 800)
   swipe(tab, (-80, 235), (-76, 231))
   expect tab.texts(css("#details h3")) == ["Pot"] and standing(tab) == "Par 2"
@@ -145,7 +134,8 @@ test "a finger moves an item, a point, a ring and the hem's end, and a tap chang
   swipe(tab, (222, 200), (222, 260))
   swipe(tab, (-148, 517), (-212, 481))
   swipe(tab, (130, 546), (0, 564))
-  expect place(tab, "Pot") == "-80.0 155.0" and place(tab, "Gold zipper, point 4") == "222.0 260.0"
+  expect drawn_at(tab, "Pot") == Vector(-80, 155)
+    and drawn_at(tab, "Gold zipper, point 4") == Vector(222, 260)
   expect tab.texts(css("#notch")) == ["8"] and standing(tab) == "Draft"
   for _ in 0..4 { tab.tap("Undo") }
   expect standing(tab) == "Par 2"

@@ -1,7 +1,6 @@
 // Every control can be reached. test/large_font.mjs tries a larger font, and many more windows.
 import test_tabs { BoundingBox, BrowserTab, css, wait }
-import ./playing { blue, gold, notch, open_game, score, try_copy, tug }
-import ./workshop { rename }
+import ./playing { blue, gold, notch, open_game, rename, score, tug, won_copy }
 
 with test_tabs
 
@@ -19,15 +18,6 @@ fn expect_within_reach(tab: BrowserTab, target: Str, width: Int, height: Int) {
   for box in after_scrolling(tab, 1.0, target) {
     expect box.x + box.width <= F64(width) + 0.5 and box.y + box.height <= F64(height) + 0.5
   }
-}
-
-// Leaves a copy of Midnight Snack with its win on show.
-fn won_copy() -> BrowserTab {
-  tab = open_game()
-  try_copy(tab, "Midnight Snack")
-  tug(tab, gold, 8)
-  tug(tab, blue, 1)
-  tab
 }
 
 test "in a short window, the buttons of play and of the workshop can be scrolled to and clicked" {

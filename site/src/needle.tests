@@ -1,15 +1,14 @@
 import test_tabs { BrowserTab, css, open_blank_tab, wait }
-import ./playing { blue, copy_bag, gold, let_settle, open_game, tug }
-import ./workshop { refusals }
+import ./playing {
+  blue, copy_bag, drawn_at, gold, let_settle, open_game, refusals, sew_new_bag, tug,
+}
 
 with test_tabs
 
 // Takes the needle from one spot to another by the arrow keys, and presses Enter there.
 fn prick_at(tab: BrowserTab, x: Int, y: Int) {
-  place = (tab.attribute(css("#needle"), "transform") else "").cut(')').0.replace("translate(", "")
-  [at_x, at_y] =
-    place.split(' ').list().filter_map(it => it.to_float()) else panic("it has no place")
-  (right, down) = ((x - at_x.to_int_clamped()) / 10, (y - at_y.to_int_clamped()) / 10)
+  from = drawn_at(tab, css("#needle"))
+  (right, down) = ((x - from.x.to_int_clamped()) / 10, (y - from.y.to_int_clamped()) / 10)
   for _ in 0..right.abs() {
     tab.press(if right > 0 { "right" } else { "left" })
   }
@@ -129,7 +128,8 @@ test "something that's put in a bad place is refused, with the reason, and nothi
 test "a stroke sews a straight seam, and a fifth point or another tool finishes one" {
   set_time_limit(120s)
   tab = open_game()
-  for button in ["Bags", "Sew a new bag", "Add zipper"] { tab.click(button) }
+  sew_new_bag(tab)
+  tab.click("Add zipper")
   tab.point_at(css(".table"), -150, 200)
   tab.pointer_down()
   tab.point_at(css(".table"), 150, 220)

@@ -1,8 +1,9 @@
-// Steps and questions that the page tests share.
+// The steps and questions that the page tests share, in play and in the workshop.
 import json
 import test_tabs { BrowserTab, becomes_true, css, open_blank_tab, role }
 import ./puzzle { Puzzle }
 import ./shelf { Origin, OwnBag }
+import ./vector { Vector }
 
 pub const gold = "The gold zipper"
 pub const blue = "The blue zipper"
@@ -52,6 +53,23 @@ pub fn tug(tab: BrowserTab, zipper: Str, to: Int) {
   let_settle(tab)
 }
 
+// Makes these tugs, which have to earn a star.
+pub fn win(tab: BrowserTab, plan: [(Int, Int)]) {
+  for (zipper, to) in plan { tug(tab, css("#zipper-{zipper}"), to) }
+  expect tab.count(css(".verdict .earned")) > 0
+}
+
+// Wins Midnight Snack, or a copy of it.
+pub fn win_in_two(tab: BrowserTab) { win(tab, [(0, 8), (1, 1)]) }
+
+// Reads the x and y from a transform such as "translate(1.0 2.0) rotate(3.0)".
+pub fn drawn_at(tab: BrowserTab, target: Str) -> Vector {
+  transform = tab.attribute(target, "transform") else panic("it has no transform")
+  numbers = transform.cut(')').0.replace("translate(", "").split(' ').list()
+  [x, y] = numbers.filter_map(it => it.to_float()) else panic("it isn't two numbers")
+  Vector(x, y)
+}
+
 pub fn marshmallows_inside(tab: BrowserTab) -> Int { tab.count(css(".packed-marshmallow")) }
 
 // The tugs, the par and the marshmallows eaten.
@@ -80,6 +98,34 @@ pub fn try_copy(tab: BrowserTab, name: Str) {
   copy_bag(tab, name)
   tab.click("Try it")
 }
+
+// Opens a new game, and leaves a copy in play with its win on show.
+pub fn won_copy(name: Str = "Midnight Snack", plan: [(Int, Int)] = [(0, 8), (1, 1)]) -> BrowserTab {
+  tab = open_game()
+  try_copy(tab, name)
+  win(tab, plan)
+  tab
+}
+
+pub fn sew_new_bag(tab: BrowserTab) {
+  tab.click("Bags")
+  tab.click("Sew a new bag")
+}
+
+pub fn edit_bag(tab: BrowserTab, name: Str) {
+  tab.click("Bags")
+  tab.click("Edit {name}")
+}
+
+pub fn rename(tab: BrowserTab, name: Str) {
+  tab.type("Name", name)
+  tab.press("enter")
+}
+
+// What the workshop says of its bag, as in "Draft" or "Par 2".
+pub fn standing(tab: BrowserTab) -> Text { tab.texts(css("#standing"))[0] }
+
+pub fn refusals(tab: BrowserTab) -> List<Text> { tab.texts(css(".refusal")) }
 
 // The part of the link that follows the site's name.
 pub fn take_link(tab: BrowserTab) -> Text {

@@ -1,8 +1,9 @@
 // What becomes of a raid when its bag loses its par.
 import test_tabs { BrowserTab, css }
-import ./playing { blue, choose_bag, gold, open_game, score, try_copy, tug }
+import ./playing {
+  blue, choose_bag, edit_bag, open_game, rename, score, try_copy, tug, win_in_two, won_copy,
+}
 import ./puzzles { puzzles }
-import ./workshop { rename }
 
 with test_tabs
 
@@ -10,18 +11,6 @@ with test_tabs
 fn edit_and_edit_back(tab: BrowserTab) {
   tab.focus("Gold zipper")
   for button in ["Start a notch earlier", "Start a notch later"] { tab.click(button) }
-}
-
-fn win(tab: BrowserTab) {
-  tug(tab, gold, 8)
-  tug(tab, blue, 1)
-}
-
-fn won_copy() -> BrowserTab {
-  tab = open_game()
-  try_copy(tab, "Midnight Snack")
-  win(tab)
-  tab
 }
 
 fn expect_no_hint(tab: BrowserTab) {
@@ -46,7 +35,7 @@ test "a bag that has become a draft starts fresh, and can be won again" {
   edit_and_edit_back(tab)
   tab.click("Try it")
   expect score(tab) == ["0", "–", "0/5"] and tab.is_disabled("Undo")
-  win(tab)
+  win_in_two(tab)
   expect score(tab) == ["2", "2", "5/5"]
 }
 
@@ -70,7 +59,7 @@ test "however a raid was left and its par was lost, the draft has no hint and no
   rename(tab, "Supper")
   edit_and_edit_back(tab)
   tab.click("Try it")
-  win(tab)
+  win_in_two(tab)
   for button in ways_to_leave_a_raid[each(0..ways_to_leave_a_raid.size)] { tab.click(button) }
   match each(Loss.all) {
     :edited_back => {
@@ -80,7 +69,7 @@ test "however a raid was left and its par was lost, the draft has no hint and no
     :undone => for button in ["Workshop", "Undo", "Undo"] { tab.click(button) }
     :in_another_tab => {
       other = open_game()
-      for button in ["Bags", "Edit Supper"] { other.click(button) }
+      edit_bag(other, "Supper")
       edit_and_edit_back(other)
       expect_no_hint(tab)
       expect not tab.has_text(css("main"), "A par takes")

@@ -3,18 +3,13 @@ import ./item { Kind }
 import ./jumbles { slow_cup, slow_spill }
 import ./parcel { forged }
 import ./playing {
-  blue, choose_bag, gold, notch, open_game, open_saved, own_bags, score, take_link, try_copy, tug,
+  blue, gold, notch, open_game, open_saved, own_bags, score, take_link, try_copy, tug, win_in_two,
 }
 import ./puzzles { puzzles }
 
 with test_tabs
 
 const supper = Puzzle { ..puzzles[0], name: "Supper", route: [(0, 16), (0, 8), (1, 1)] }
-
-fn win_in_two(tab: BrowserTab) {
-  tug(tab, gold, 8)
-  tug(tab, blue, 1)
-}
 
 test "a bag that has been won has a link, which opens it in a browser with nothing saved" {
   set_time_limit(120s)

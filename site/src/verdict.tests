@@ -1,6 +1,6 @@
 import json
 import test_tabs { css, open_blank_tab, wait }
-import ./playing { blue, gold, choose_bag, hold_at, let_settle, notch, open_game, score, tug }
+import ./playing { blue, choose_bag, gold, hold_at, let_settle, notch, open_game, score, tug, win }
 
 with test_tabs
 
@@ -92,7 +92,7 @@ test "the last bag leads back to one that was skipped, or else ends the game" {
   tab = open_game()
   tab.store(:local, "records", `{"fewest_tugs":` + json.encode(saved) + "}")
   choose_bag(tab, "Raccoon-Proof")
-  for (zipper, to) in puzzles[15].route { tug(tab, css("#zipper-{zipper}"), to) }
+  win(tab, puzzles[15].route)
   expect score(tab) == ["5", "5", "9/9"]
   expect tab.is_visible("You've raided every bag, for 33 of 48 stars.") != is_one_skipped
   if is_one_skipped {

@@ -1,30 +1,11 @@
 // Flipping a bag, as the maker sees it.
 import test_tabs { BrowserTab, css }
 import ./playing {
-  blue, copy_bag, gold, notch, open_game, own_bags, score, take_link, try_copy, tug,
+  blue, copy_bag, drawn_at, edit_bag, gold, notch, open_game, own_bags, refusals, rename, score,
+  sew_new_bag, standing, take_link, try_copy, tug, win, win_in_two, won_copy,
 }
-import ./workshop { refusals, rename, standing }
 
 with test_tabs
-
-fn win(tab: BrowserTab, route: [(Int, Int)]) {
-  for (zipper, to) in route { tug(tab, css("#zipper-{zipper}"), to) }
-  expect tab.count(css(".verdict .earned")) > 0
-}
-
-// Leaves a copy in the workshop, with a par.
-fn won_copy(name: Str, route: [(Int, Int)]) -> BrowserTab {
-  tab = open_game()
-  try_copy(tab, name)
-  win(tab, route)
-  tab.click("Workshop")
-  tab
-}
-
-fn x_of(tab: BrowserTab, target: Str) -> F64 {
-  transform = tab.attribute(target, "transform") else panic("it has no transform")
-  transform.replace("translate(", "").cut(' ').0.to_float() else panic("it isn't a number")
-}
 
 fn starting_notch(tab: BrowserTab, zipper: Str) -> Text {
   tab.focus(zipper)
@@ -33,10 +14,11 @@ fn starting_notch(tab: BrowserTab, zipper: Str) -> Text {
 
 test "a flipped bag keeps its par and its record, and its hints lead to the flipped win" {
   set_time_limit(120s)
-  tab = won_copy("Midnight Snack", [(0, 8), (1, 1)])
+  tab = won_copy()
+  tab.click("Workshop")
   tip = tab.value("Tip")
   tab.click("Flip")
-  expect x_of(tab, "Pot") == 80.0 and x_of(tab, "Gold zipper, ring") < -100.0
+  expect drawn_at(tab, "Pot").x == 80.0 and drawn_at(tab, "Gold zipper, ring").x < -100.0
   expect starting_notch(tab, "Gold zipper") == "17" and starting_notch(tab, "Hem") == "0"
   expect own_bags(tab) == ["Midnight Snack Par 2 · best 2"] and tab.value("Tip") == tip
   expect refusals(tab).is_empty()
@@ -50,29 +32,30 @@ test "a flipped bag keeps its par and its record, and its hints lead to the flip
 
   expect tab.is_visible("A perfect heist!")
   tab.reload()
-  tab.click("Bags")
-  tab.click("Edit Midnight Snack")
-  expect x_of(tab, "Pot") == 80.0 and standing(tab) == "Par 2"
+  edit_bag(tab, "Midnight Snack")
+  expect drawn_at(tab, "Pot").x == 80.0 and standing(tab) == "Par 2"
 }
 
 test "Undo and Redo work on a flip, and another change still makes a draft" {
   set_time_limit(120s)
-  tab = won_copy("Midnight Snack", [(0, 8), (1, 1)])
+  tab = won_copy()
+  tab.click("Workshop")
   tab.click("Flip")
   tab.click("Undo")
-  expect x_of(tab, "Pot") == -80.0 and standing(tab) == "Par 2" and tab.is_disabled("Undo")
+  expect drawn_at(tab, "Pot").x == -80.0 and standing(tab) == "Par 2" and tab.is_disabled("Undo")
   tab.click("Try it")
-  win(tab, [(0, 8), (1, 1)])
+  win_in_two(tab)
   tab.click("Workshop")
   tab.click("Redo")
-  expect x_of(tab, "Pot") == 80.0 and standing(tab) == "Par 2"
+  expect drawn_at(tab, "Pot").x == 80.0 and standing(tab) == "Par 2"
   tab.press_in("Pot", "delete")
   expect standing(tab) == "Draft"
 }
 
 test "a shorter win lowers a flipped bag's par, which goes with the next flip but not with Undo" {
   set_time_limit(120s)
-  tab = won_copy("Midnight Snack", [(0, 16), (0, 8), (1, 1)])
+  tab = won_copy(plan: [(0, 16), (0, 8), (1, 1)])
+  tab.click("Workshop")
   tab.click("Flip")
   expect standing(tab) == "Par 3"
   tab.click("Try it")
@@ -81,18 +64,20 @@ test "a shorter win lowers a flipped bag's par, which goes with the next flip bu
   expect standing(tab) == "Par 2"
   for (key, x, par) in [("z", -80.0, 3), ("y", 80.0, 2), ("f", -80.0, 2)] {
     tab.press(key)
-    expect x_of(tab, "Pot") == x and standing(tab) == "Par {par}"
+    expect drawn_at(tab, "Pot").x == x and standing(tab) == "Par {par}"
   }
 }
 
 test "a bag's links from before and after a flip are two bags, each won its own way" {
   set_time_limit(120s)
-  maker = won_copy("Ballast", [(1, 13), (1, 5)])
+  maker = won_copy(name: "Ballast", plan: [(1, 13), (1, 5)])
+  maker.click("Workshop")
   first = take_link(maker)
-  (left, right) = (x_of(maker, "Hem, left end"), x_of(maker, "Hem, right end"))
+  (left, right) = (drawn_at(maker, "Hem, left end").x, drawn_at(maker, "Hem, right end").x)
   maker.click("Flip")
   second = take_link(maker)
-  expect x_of(maker, "Hem, left end") == -right and x_of(maker, "Hem, right end") == -left
+  expect drawn_at(maker, "Hem, left end").x == -right
+    and drawn_at(maker, "Hem, right end").x == -left
   expect starting_notch(maker, "Hem") == "14"
   friend = open_game(first, browser: "friend")
   friend.visit(second)
@@ -107,7 +92,8 @@ test "a bag's links from before and after a flip are two bags, each won its own 
 
 test "a flipped bag whose win needs an exact mirror is shared, and copied, with that win" {
   set_time_limit(120s)
-  maker = won_copy("The Braid", [(1, 9), (3, 1), (0, 11), (1, 4)])
+  maker = won_copy(name: "The Braid", plan: [(1, 9), (3, 1), (0, 11), (1, 4)])
+  maker.click("Workshop")
   maker.click("Flip")
   rename(maker, "Diarb")
   friend = open_game(take_link(maker), browser: "friend")
@@ -121,7 +107,7 @@ test "a flipped draft is still a draft, and the bag that it was copied from neve
   copy_bag(tab, "Switchback")
   as_copied = tab.stored(:local, "shelf")
   tab.click("Flip")
-  expect x_of(tab, "Kettle") == 30.0 and x_of(tab, "Pot") == 185.0
+  expect drawn_at(tab, "Kettle").x == 30.0 and drawn_at(tab, "Pot").x == 185.0
   expect starting_notch(tab, "Hem") == "3" and refusals(tab).is_empty()
   expect standing(tab) == "Draft" and tab.is_disabled("Share")
   tab.click("Try it")
@@ -129,16 +115,14 @@ test "a flipped draft is still a draft, and the bag that it was copied from neve
   tab.click("Bags")
   tab.click(css(".bags:not(.own) [aria-label='Switchback']"))
   expect notch(tab, "The pink zipper") == 5 and tab.count("Flip") == 0
-  tab.click("Bags")
-  tab.click("Edit Switchback")
+  edit_bag(tab, "Switchback")
   tab.click("Flip")
   expect starting_notch(tab, "Hem") == "5" and tab.stored(:local, "shelf") == as_copied
 }
 
 test "F flips an empty bag, and the help lists it, but it flips nothing in a field or in play" {
   tab = open_game()
-  tab.click("Bags")
-  tab.click("Sew a new bag")
+  sew_new_bag(tab)
   tab.press("f")
   expect starting_notch(tab, "Hem") == "13"
   tab.type("Name", "")
@@ -156,8 +140,7 @@ test "F flips an empty bag, and the help lists it, but it flips nothing in a fie
 test "Flip can be tapped on a phone" {
   tab = open_game()
   tab.resize(390, 800)
-  tab.click("Bags")
-  tab.click("Sew a new bag")
+  sew_new_bag(tab)
   tab.tap("Flip")
   expect starting_notch(tab, "Hem") == "13" and tab.bounding_box("Flip").width >= 44.0
   for box in tab.bounding_boxes(css(".panel, button")) {
@@ -167,7 +150,8 @@ test "Flip can be tapped on a phone" {
 }
 
 test "a flip whose tugs don't win makes a draft and says so, and Undo brings the par back" {
-  tab = won_copy("Half and Half", [(0, 9)])
+  tab = won_copy(name: "Half and Half", plan: [(0, 9)])
+  tab.click("Workshop")
   saved = tab.stored(:local, "shelf") else panic("nothing was saved")
   tab.store(:local, "shelf", saved.replace("[[0,9]]", "[[0,1]]"))
   tab.click("Flip")
@@ -183,8 +167,7 @@ test "a win in one tab isn't kept for a bag that another has flipped, or undone 
   copy_bag(player, "Half and Half")
   rename(player, "Mine")
   player.click("Try it")
-  maker.click("Bags")
-  maker.click("Edit Mine")
+  edit_bag(maker, "Mine")
   maker.click("Flip")
   tug(player, gold, 9)
   expect score(player)[2] == "4/4" and standing(maker) == "Draft"

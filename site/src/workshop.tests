@@ -1,15 +1,10 @@
 import test_tabs { BrowserTab, css }
-import ./playing { blue, choose_bag, copy_bag, gold, open_game, own_bags, score, tug }
+import ./playing {
+  blue, choose_bag, copy_bag, edit_bag, gold, open_game, own_bags, refusals, rename, score,
+  sew_new_bag, standing, tug, win_in_two,
+}
 
 with test_tabs
-
-pub fn standing(tab: BrowserTab) -> Text { tab.texts(css("#standing"))[0] }
-pub fn refusals(tab: BrowserTab) -> List<Text> { tab.texts(css(".refusal")) }
-
-pub fn rename(tab: BrowserTab, name: Str) {
-  tab.type("Name", name)
-  tab.press("enter")
-}
 
 test "a copy gets its par from the maker's win, which a shorter one lowers" {
   set_time_limit(120s)
@@ -23,8 +18,7 @@ test "a copy gets its par from the maker's win, which a shorter one lowers" {
   tug(tab, blue, 1)
   expect score(tab) == ["3", "3", "5/5"]
   tab.click("Play again")
-  tug(tab, gold, 8)
-  tug(tab, blue, 1)
+  win_in_two(tab)
   tab.click("Workshop")
   expect standing(tab) == "Par 2" and not tab.is_disabled("Share")
 
@@ -59,8 +53,7 @@ test "a name or a tip that breaks a rule is refused, with the reason" {
 
 test "an empty bag is kept as a draft, and can't be tried from the workshop or the list" {
   tab = open_game()
-  tab.click("Bags")
-  tab.click("Sew a new bag")
+  sew_new_bag(tab)
   tab.click("Try it")
   expect refusals(tab) == ["The bag needs a marshmallow."]
   tab.reload()
@@ -87,8 +80,7 @@ test "Undo never reaches into another bag, or over another tab's edit" {
   rename(first, "Shared")
   copy_bag(second, "Fishhook")
   expect not first.is_disabled("Undo")
-  second.click("Bags")
-  second.click("Edit Shared")
+  edit_bag(second, "Shared")
   rename(second, "Theirs")
   first.press_in("Try it", "z")
   expect first.is_disabled("Undo") and first.value("Name") == "Theirs"
