@@ -6,7 +6,7 @@ Drag a zipper's ring, or tap its teeth, to move its opening. Nothing falls until
 
     stet run --watch    # serves the game, and prints its address
     stet test           # runs the tests, some of them in Chromium
-    stet test --scripts # also plays the built page with a large font
+    stet test --scripts # also tries the built page in many windows and two fonts
     stet prove          # proves the claims
     slow/plans.sh       # plays every plan of three tugs, in about eight minutes
     slow/long_pars.sh   # looks for wins that beat a par of five, in over half an hour

@@ -172,18 +172,6 @@ test "rings are drawn above every item and seam" {
   expect tab.count(css(".handle ~ :not(.handle)")) == 0
 }
 
-test "the game fits the window, and no panel covers the scene" {
-  tab = open_game()
-  for (width, height) in [(360, 640), (844, 390), (820, 1180), (1024, 700), (1920, 1080)] {
-    tab.resize(width, height)
-    expect not tab.overflows_horizontally(css("html, .panel, .controls"))
-    for box in tab.bounding_boxes(css(".panel, .controls, .menu")) {
-      expect not box.overlaps(tab.bounding_box(css(".scene")))
-      expect box.y + box.height <= F64(height) and box.x + box.width <= F64(width)
-    }
-  }
-}
-
 test "clicking about at random breaks nothing" {
   set_time_limit(120s)
   tab = open_game()

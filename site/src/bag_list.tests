@@ -2,6 +2,7 @@ import test_tabs { css }
 import ./playing {
   blue, gold, hold_at, let_settle, open_game, own_bags, score, try_copy, tug, win_in_two,
 }
+import ./puzzles { puzzles }
 
 with test_tabs
 
@@ -88,4 +89,18 @@ test "a shelf that can't be read leaves the sixteen and their records" {
   expect own_bags(tab) == ["Seesaw Draft"] and tab.stored(:local, "shelf.unread") == "marshmallow"
   tab.click("Bags")
   expect tab.is_visible("You have 3 of 48 stars.")
+}
+
+test "the list of bags keeps the best result, and not the latest" {
+  set_time_limit(120s)
+  tab = open_game()
+  win_in_two(tab)
+  tab.click("Play again")
+  for to in [0, 1, 0, 8] { tug(tab, gold, to) }
+  tug(tab, blue, 1)
+  expect tab.count(css(".verdict .earned")) == 1
+  tab.click("Bags")
+  expect tab.texts(css(".choice small"))[..3] == ["Par 2 · best 2", "Par 3", "Par 1"]
+  expect tab.count(css(".choice .earned")) == 3
+  expect tab.texts(css(".total")) == ["You have 3 of {3 * puzzles.size} stars."]
 }

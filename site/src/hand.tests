@@ -153,23 +153,6 @@ test "a raid that ends after its bag has been changed gives the new bag no par" 
   expect standing(tab) == "Draft"
 }
 
-test "the workshop fits the window, and no panel covers the bag" {
-  set_time_limit(120s)
-  tab = open_game()
-  copy_bag(tab, "Raccoon-Proof")
-  tab.focus("Gold zipper, point 1")
-  for (width, height) in [
-    (390, 800), (360, 640), (844, 390), (820, 1180), (1024, 700), (1100, 600), (1280, 800),
-  ] {
-    tab.resize(width, height)
-    expect not tab.overflows_horizontally(css("html, .panel, .controls"))
-    for box in tab.bounding_boxes(css(".panel, button")) {
-      expect not box.overlaps(tab.bounding_box(css(".scene")))
-      expect box.y >= 0.0 and box.y + box.height <= F64(height) and box.x + box.width <= F64(width)
-    }
-  }
-}
-
 test "clicking about at random in the workshop breaks nothing" {
   set_time_limit(120s)
   tab = open_game()

@@ -1,6 +1,10 @@
-// Every control can be reached. test/large_font.mjs tries a larger font, and many more windows.
+// The page fits its window, and every control can be reached. test/window_sizes.mjs tries many more
+// windows, and a larger font.
 import test_tabs { BoundingBox, BrowserTab, css, wait }
-import ./playing { blue, gold, notch, open_game, rename, score, tug, won_copy }
+import ./playing {
+  blue, choose_bag, copy_bag, gold, notch, open_game, rename, score, sew_new_bag, starting_notch,
+  tug, won_copy,
+}
 
 with test_tabs
 
@@ -57,4 +61,63 @@ test "dragging a ring by touch never scrolls the page" {
   expect tab.bounding_box(css("main")) == page and notch(tab, blue) == 1
   tab.finger_move(css(".stage"), 2, 300)
   expect tab.bounding_box(css("main")) == page
+}
+
+test "the game fits the window, and no panel covers the scene" {
+  tab = open_game()
+  for (width, height) in [(360, 640), (844, 390), (820, 1180), (1024, 700), (1920, 1080)] {
+    tab.resize(width, height)
+    expect not tab.overflows_horizontally(css("html, .panel, .controls"))
+    for box in tab.bounding_boxes(css(".panel, .controls, .menu")) {
+      expect not box.overlaps(tab.bounding_box(css(".scene")))
+      expect box.y + box.height <= F64(height) and box.x + box.width <= F64(width)
+    }
+  }
+}
+
+test "the workshop fits the window, and no panel covers the bag" {
+  set_time_limit(120s)
+  tab = open_game()
+  copy_bag(tab, "Raccoon-Proof")
+  tab.focus("Gold zipper, point 1")
+  for (width, height) in [
+    (390, 800), (360, 640), (844, 390), (820, 1180), (1024, 700), (1100, 600), (1280, 800),
+  ] {
+    tab.resize(width, height)
+    expect not tab.overflows_horizontally(css("html, .panel, .controls"))
+    for box in tab.bounding_boxes(css(".panel, button")) {
+      expect not box.overlaps(tab.bounding_box(css(".scene")))
+      expect box.y >= 0.0 and box.y + box.height <= F64(height) and box.x + box.width <= F64(width)
+    }
+  }
+}
+
+test "the card covers none of the bag, and all of it is on the screen" {
+  set_time_limit(120s)
+  tab = open_game()
+  choose_bag(tab, "Half and Half")
+  tug(tab, gold, each(9, 11))  // One wins, and the other drops a pot.
+  wait(1s)
+  for (width, height) in [
+    (390, 800), (360, 640), (844, 390), (820, 1180), (1024, 700), (1280, 800),
+  ] {
+    tab.resize(width, height)
+    card = tab.bounding_box(css(".verdict"))
+    expect not card.overlaps(tab.bounding_box(css(".scene")))
+    expect not card.overlaps(tab.bounding_box(css(".bag")))
+    expect card.y >= 0.0 and card.y + card.height <= F64(height)
+    expect not tab.overflows_horizontally(css("html, .verdict"))
+  }
+}
+
+test "Flip can be tapped on a phone" {
+  tab = open_game()
+  tab.resize(390, 800)
+  sew_new_bag(tab)
+  tab.tap("Flip")
+  expect starting_notch(tab, "Hem") == "13" and tab.bounding_box("Flip").width >= 44.0
+  for box in tab.bounding_boxes(css(".panel, button")) {
+    expect not box.overlaps(tab.bounding_box(css(".scene")))
+    expect box.x >= 0.0 and box.x + box.width <= 390.0 and box.y + box.height <= 800.0
+  }
 }

@@ -1,5 +1,5 @@
 import test_tabs { css }
-import ./playing { blue, gold, hold_at, open_game, score, tug }
+import ./playing { blue, choose_bag, gold, hold_at, open_game, score, tug }
 
 with test_tabs
 
@@ -30,12 +30,13 @@ test "the packing list says what's too wide for the opening that's held" {
     == ["Marshmallow 50 g · get them all", "Pot 700 g · too wide for this"]
 }
 
-test "a window with no room for the packing list has a button that shows it" {
+test "dropping the melon swings the bag the other way" {
   tab = open_game()
-  expect tab.is_visible(css(".packing")) and not tab.is_visible("Packing list")
-  (width, height) = each((390, 800), (844, 390))
-  tab.resize(width, height)
-  tab.click("Packing list")
-  expect tab.texts(css("dialog li"))
-    == ["Marshmallow 50 g · get them all", "Pot 700 g · noisy, keep it in"]
+  choose_bag(tab, "Ballast")
+  expect tab.texts(css(".scales p")) == ["Left 700 g", "Right 1,400 g"]
+  expect tab.attribute(css(".bag"), "transform") == "rotate(10.73)"
+  tug(tab, blue, 13)
+  expect tab.texts(css(".scales p")) == ["Left 900 g", "Right 0 g"]
+  expect tab.attribute(css(".bag"), "transform") == "rotate(-11.15)"
+  expect tab.count(css(".dropped")) == 1 and tab.count(css(".verdict, .clang")) == 0
 }

@@ -134,3 +134,9 @@ pub fn take_link(tab: BrowserTab) -> Text {
   tab.click("Close")
   "/#" + (link.cut_text("/#").1 else panic("the link has no fragment"))
 }
+
+// Chooses a zipper in the workshop, and reads its notch from its controls.
+pub fn starting_notch(tab: BrowserTab, zipper: Str) -> Text {
+  tab.focus(zipper)
+  tab.texts(css("#notch"))[0]
+}

@@ -1,7 +1,8 @@
-// What becomes of a raid when its bag loses its par.
-import test_tabs { BrowserTab, css }
+// What becomes of a raid when a bag is chosen, or when its own bag changes.
+import test_tabs { BrowserTab, css, role }
 import ./playing {
-  blue, choose_bag, edit_bag, open_game, rename, score, try_copy, tug, win_in_two, won_copy,
+  blue, choose_bag, edit_bag, hold_at, let_settle, open_game, rename, score, try_copy, tug,
+  win_in_two, won_copy,
 }
 import ./puzzles { puzzles }
 
@@ -95,4 +96,24 @@ test "trying a bag again can be undone, if it has been a draft all along or has 
     for button in ["Workshop", "Try it", "Undo"] { tab.click(button) }
     expect score(tab) == ["1", "–", "1/5"]
   }
+}
+
+test "another bag can be chosen while things are tumbling" {
+  tab = open_game()
+  hold_at(tab, blue, 1)
+  tab.press("enter")
+  choose_bag(tab, "Half and Half")
+  let_settle(tab)
+  expect score(tab) == ["0", "1", "0/4"] and tab.count(role(:dialog)) == 0
+  expect tab.texts(css(".scales p")) == ["Left 1,200 g", "Right 1,200 g"]
+  expect tab.attribute(css(".bag"), "transform") == "rotate(0.00)"
+}
+
+test "choosing the bag that's in play starts it over, and that can be undone" {
+  tab = open_game()
+  tug(tab, blue, 1)
+  choose_bag(tab, "Midnight Snack")
+  expect score(tab) == ["0", "2", "0/5"] and not tab.is_disabled("Undo")
+  tab.click("Undo")
+  expect score(tab) == ["1", "2", "1/5"]
 }

@@ -1,5 +1,5 @@
 import json
-import test_tabs { css, open_blank_tab, wait }
+import test_tabs { css, open_blank_tab }
 import ./playing { blue, choose_bag, gold, hold_at, let_settle, notch, open_game, score, tug, win }
 
 with test_tabs
@@ -98,23 +98,5 @@ test "the last bag leads back to one that was skipped, or else ends the game" {
   if is_one_skipped {
     tab.click("Next bag")
     expect tab.texts(css(".briefing h2")) == ["Bag 4 Ballast"]
-  }
-}
-
-test "the card covers none of the bag, and all of it is on the screen" {
-  set_time_limit(120s)
-  tab = open_game()
-  choose_bag(tab, "Half and Half")
-  tug(tab, gold, each(9, 11))  // One wins, and the other drops a pot.
-  wait(1s)
-  for (width, height) in [
-    (390, 800), (360, 640), (844, 390), (820, 1180), (1024, 700), (1280, 800),
-  ] {
-    tab.resize(width, height)
-    card = tab.bounding_box(css(".verdict"))
-    expect not card.overlaps(tab.bounding_box(css(".scene")))
-    expect not card.overlaps(tab.bounding_box(css(".bag")))
-    expect card.y >= 0.0 and card.y + card.height <= F64(height)
-    expect not tab.overflows_horizontally(css("html, .verdict"))
   }
 }

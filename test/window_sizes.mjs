@@ -1,6 +1,7 @@
 #!/usr/bin/env node
-// Plays the built page by mouse alone, with the browser's default font at 24, and checks that no
-// window puts a control out of reach. A page test can't set the font, so this talks to Chromium.
+// Checks that no size of window puts a control out of reach, at the usual font of 16 and at 24. It
+// also plays the built page by mouse alone, at the larger font. A page test can't set the font, and
+// doesn't scroll a cramped window all the way, so this talks to Chromium itself.
 import assert from 'node:assert/strict'
 import { spawn } from 'node:child_process'
 import { once } from 'node:events'
@@ -22,7 +23,7 @@ const server = createServer((request, response) => {
 })
 await once(server.listen(0, '127.0.0.1'), 'listening')
 
-const profile = mkdtempSync(join(tmpdir(), 'large-font-'))
+const profile = mkdtempSync(join(tmpdir(), 'window-sizes-'))
 const flags = ['--headless', '--remote-debugging-pipe', `--user-data-dir=${profile}`]
 if (process.env.STET_NO_BROWSER_SANDBOX) flags.push('--no-sandbox')
 const chromium = spawn(process.env.CHROME_PATH ?? process.env.CHROME ?? 'chromium', flags, {

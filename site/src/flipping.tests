@@ -2,15 +2,10 @@
 import test_tabs { BrowserTab, css }
 import ./playing {
   blue, copy_bag, drawn_at, edit_bag, gold, notch, open_game, own_bags, refusals, rename, score,
-  sew_new_bag, standing, take_link, try_copy, tug, win, win_in_two, won_copy,
+  sew_new_bag, standing, starting_notch, take_link, try_copy, tug, win, win_in_two, won_copy,
 }
 
 with test_tabs
-
-fn starting_notch(tab: BrowserTab, zipper: Str) -> Text {
-  tab.focus(zipper)
-  tab.texts(css("#notch"))[0]
-}
 
 test "a flipped bag keeps its par and its record, and its hints lead to the flipped win" {
   set_time_limit(120s)
@@ -135,18 +130,6 @@ test "F flips an empty bag, and the help lists it, but it flips nothing in a fie
   saved = tab.stored(:local, "shelf")
   tab.press("f")
   expect notch(tab, blue) == 5 and tab.stored(:local, "shelf") == saved
-}
-
-test "Flip can be tapped on a phone" {
-  tab = open_game()
-  tab.resize(390, 800)
-  sew_new_bag(tab)
-  tab.tap("Flip")
-  expect starting_notch(tab, "Hem") == "13" and tab.bounding_box("Flip").width >= 44.0
-  for box in tab.bounding_boxes(css(".panel, button")) {
-    expect not box.overlaps(tab.bounding_box(css(".scene")))
-    expect box.x >= 0.0 and box.x + box.width <= 390.0 and box.y + box.height <= 800.0
-  }
 }
 
 test "a flip whose tugs don't win makes a draft and says so, and Undo brings the par back" {
