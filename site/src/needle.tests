@@ -1,7 +1,9 @@
 import test_tabs { BrowserTab, css, open_blank_tab, wait }
 import ./playing {
-  blue, copy_bag, drawn_at, gold, let_settle, open_game, refusals, sew_new_bag, tug,
+  blue, copy_bag, drawn_at, gold, let_settle, marshmallows_inside, open_game, refusals, sew_new_bag,
+  tug,
 }
+import ./vector { Vector }
 
 with test_tabs
 
@@ -144,4 +146,32 @@ test "a stroke sews a straight seam, and a fifth point or another tool finishes 
     tab.press(key)
     expect tab.count(css(".pull")) == (if key == "escape" { 3 } else { 4 })
   }
+}
+
+test "Undo takes away a seam's pins and puts the tool down, before it takes back any edit" {
+  tab = open_game()
+  sew_new_bag(tab)
+  tab.click("Add marshmallow")
+  prick_at(tab, 0, 300)
+  tab.click("Add zipper")
+  for (x, y) in [(-100, 400), (0, 420), (100, 400)] { prick_at(tab, x, y) }
+  expect tab.count(css(".pin")) == 3
+  tab.click("Undo")
+  expect tab.count(css(".pin, #needle")) == 0 and tab.count(css(".pull")) == 1
+  expect drawn_at(tab, "Marshmallow") == Vector(0, 300)
+  tab.click("Undo")
+  expect marshmallows_inside(tab) == 0 and tab.is_disabled("Undo")
+}
+
+test "picking the tool that's in hand puts it down, and sews a seam that's pinned out" {
+  tab = open_game()
+  sew_new_bag(tab)
+  tab.click("Add zipper")
+  for x in [-100, 100] { prick_at(tab, x, 400) }
+  tab.click("Add zipper")
+  expect tab.count(css(".pull")) == 2 and tab.count(css("#needle")) == 0
+  tab.click("Add apple")
+  expect tab.count(css("#needle")) == 1
+  tab.click("Add apple")
+  expect tab.count(css("#needle, .packed-apple")) == 0
 }

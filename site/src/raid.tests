@@ -117,3 +117,65 @@ test "choosing the bag that's in play starts it over, and that can be undone" {
   tab.click("Undo")
   expect score(tab) == ["1", "2", "1/5"]
 }
+
+test "deleting the bag that's in play starts the first of the sixteen that hasn't been won" {
+  tab = open_game()
+  win_in_two(tab)
+  try_copy(tab, "Seesaw")
+  tug(tab, blue, 1)
+  for button in ["Bags", "Delete Seesaw", css(".confirm .danger"), "Close"] { tab.click(button) }
+  expect tab.texts(css(".briefing h2")) == ["Bag 2 Mind the Kettle"]
+  expect score(tab)[0] == "0" and tab.is_disabled("Undo")
+}
+
+test "a win that's on show isn't kept, once another tab has made its bag a draft" {
+  tab = won_copy()
+  other = open_game()
+  edit_bag(other, "Midnight Snack")
+  edit_and_edit_back(other)
+  expect tab.texts(css(".briefing h2")) == ["Draft Midnight Snack"]
+  expect score(tab) == ["2", "–", "5/5"]
+  expect tab.texts(css(".verdict h2, .verdict p"))
+    == ["Delicious!", "This bag has since been changed or deleted, so the win isn't kept."]
+}
+
+test "a bag whose par comes back by Undo has hints again, even one that was asked for before" {
+  tab = won_copy()
+  was_asked_before = each(false, true)
+  if was_asked_before {
+    for button in ["Play again", "Hint"] { tab.click(button) }
+  }
+
+  tab.click("Workshop")
+  edit_and_edit_back(tab)
+  for button in ["Undo", "Undo", "Try it"] { tab.click(button) }
+  if not was_asked_before { tab.click("Hint") }
+  expect tab.texts(css(".briefing h2")) == ["Your bag Midnight Snack"] and score(tab)[1] == "2"
+  expect tab.texts(css(".tip")) == ["Slide the gold opening 9 notches, to the white mark."]
+}
+
+test "a bag that's sewn differently in another tab goes on as it was at the last hint or restart" {
+  set_time_limit(120s)
+  tab = won_copy()
+  (button, par) = each(("Undo", "–"), ("Hint", "2"), ("Restart", "2"))
+  tab.click("Undo")
+  tab.click(button)
+  other = open_game()
+  edit_bag(other, "Midnight Snack")
+  other.press_in("Pot", "delete")
+  expect score(tab)[1] == par and tab.count(css(".packed-pot")) == 1
+  expect tab.count(css(".hint")) == (if button == "Hint" { 1 } else { 0 })
+}
+
+test "a draft starts fresh if it has had a par during its raid, even only in another tab" {
+  (tab, other) = (open_game(), open_game())
+  try_copy(tab, "Midnight Snack")
+  other.click("Bags")
+  other.click(css(".own .choice"))
+  tug(tab, blue, 1)
+  win_in_two(other)
+  other.click("Workshop")
+  edit_and_edit_back(other)
+  for button in ["Workshop", "Try it"] { tab.click(button) }
+  expect score(tab) == ["0", "–", "0/5"] and tab.is_disabled("Undo")
+}

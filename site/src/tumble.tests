@@ -286,3 +286,21 @@ test "an upright zipper that shuts on a marshmallow pushes it aside, the other w
   expect twin.items[0].position == Vector(-place.x, place.y)
   expect every_tug(bag).any(tug => after_tug(bag, tug) is some(end) and outcome_of(end) == :feast)
 }
+
+fn rounded(place: Vector) -> Vector { Vector(place.x.round(), place.y.round()) }
+
+test "an upright zipper that was sewn upward also pushes a marshmallow to the right" {
+  start = new_bag([:zipped(2, 6, [(0, 500), (0, 300)])], [(:marshmallow, 0, 200)]).hang()
+  bag = after_tug(start, Tug { zipper: 0, notch: 0 }) else panic("the tug was refused")
+  expect rounded(bag.items[0].position) == Vector(20, 517)
+}
+
+test "an apple that has been lifted off an opening rests on its sliders wherever they go" {
+  contents = [(Kind.apple, 0, 150), (Kind.marshmallow, 60, 490)]
+  var bag = new_bag([:zipped(2, 0, [(-15, 250), (150, 250)])], contents).hang()
+  expect rounded(bag.items[0].position) == Vector(10, 230)
+  for (notch, place) in [(4, Vector(110, 230)), (0, Vector(77, 500))] {
+    bag = after_tug(bag, Tug { zipper: 0, notch }) else panic("the tug was refused")
+    expect rounded(bag.items[0].position) == place
+  }
+}

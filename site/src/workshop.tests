@@ -1,7 +1,7 @@
 import test_tabs { BrowserTab, css }
 import ./playing {
   blue, choose_bag, copy_bag, edit_bag, gold, open_game, own_bags, refusals, rename, score,
-  sew_new_bag, standing, tug, win_in_two,
+  sew_new_bag, standing, tug, win_in_two, won_copy,
 }
 
 with test_tabs
@@ -49,6 +49,17 @@ test "a name or a tip that breaks a rule is refused, with the reason" {
   expect tab.value("Tip").starts_with("A gap beside the pot") and tab.is_disabled("Undo")
   rename(tab, "x".repeat(24))
   expect refusals(tab).is_empty() and own_bags(tab) == ["{"x".repeat(24)} Draft"]
+}
+
+test "spaces at a name's ends are dropped, and adding only those is no edit" {
+  tab = won_copy()
+  tab.click("Workshop")
+  rename(tab, "  Supper  ")
+  expect tab.value("Name") == "Supper" and standing(tab) == "Par 2"
+  tab.click("Undo")
+  rename(tab, " Midnight Snack ")
+  expect tab.value("Name") == "Midnight Snack"
+  expect tab.is_disabled("Undo") and not tab.is_disabled("Redo")
 }
 
 test "an empty bag is kept as a draft, and can't be tried from the workshop or the list" {
