@@ -36,7 +36,7 @@ pub fn every_tug(bag: Bag) -> List<Tug> {
 fn soon_empties(start: Bag, tug: Tug) -> Bool {
   var bag = copy start
   if not bag.tug(tug) { return false }
-  while not bag.is_settled and bag.steps_since_tug < steps_for_a_guess { bag.step() }
+  while not bag.is_settled and bag.settling.steps < steps_for_a_guess { bag.step() }
   bag.items.all(item => item.kind != :marshmallow or item.has_fallen)
 }
 

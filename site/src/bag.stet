@@ -1,10 +1,10 @@
 // The hanging bag. All of the game's rules meet here, and nothing else can change a Bag.
 import ./balance { weigh }
-import ./haunt { Haunt }
 import ./item { Item }
 import ./link { Link }
 import ./pattern { outline }
 import ./seams { Seams, keeps_to_gaps }
+import ./settling { Settling, is_fair_count, longest_settling }
 import ./tumble { Motion, propose_motions, step_seconds, steps_a_second }
 import ./vector { Vector }
 
@@ -16,24 +16,8 @@ const cloth_reach = 550.0
 const is_cloth_within_reach: Bool = outline.all(joint => joint.length() < cloth_reach)
 claim is_cloth_within_reach and cloth_reach < drop_depth
 
-// The bag has settled once its swing has died away, and no item has strayed for this many steps.
-const calm_steps_to_settle = 60
-const calm_distance = 0.5
+// The swing has died away once it's this near its lean, and slow.
 const calm_swing = 4000
-
-// The last of the swing is cut short this early in the calm, since that can set something rolling.
-const calm_steps_to_hang_still = 12
-
-// An item that has drifted this far by the end of the calm, and is still going, is creeping.
-const creep_distance = 0.1
-
-// A wedged pile can tremble without end. It has this long to calm down, and is then stopped as soon
-// as every item has kept to its haunt for a while.
-const steps_to_calm_down = 15 * steps_a_second
-const trembling_steps_to_settle = 5 * steps_a_second
-
-// A jam can also churn for ever. Whatever still moves after this long is stopped.
-const longest_settling = 300 * steps_a_second
 
 pub data Tug { zipper: Int, notch: Int }
 
@@ -49,18 +33,11 @@ pub type Bag {
   pinched: List<Int> = [],
   // The numbers of the items that have been caught on an opening's loose end.
   hooked: List<Int> = [],
-  // Where the items were when they last stirred, which was `calm_steps` ago.
-  stirred: List<Item>,
-  pub readonly calm_steps: Int = 0,
-  // Every item has kept to its haunt for the last `trembling_steps`.
-  haunts: List<Haunt>,
-  trembling_steps: Int = 0,
-  pub readonly steps_since_tug: Int = 0,
+  pub readonly settling: Settling,
 }
   claim if @is_settled { @tilt == weigh(@items, is_flipped: @seams.is_flipped).lean() }
-  claim @is_settled == is_tumble_over(@steps_since_tug, @calm_steps, @trembling_steps)
-  claim 0 <= @calm_steps <= @steps_since_tug and @stirred.size == @items.size
-  claim 0 <= @trembling_steps <= @steps_since_tug and @haunts.size == @items.size
+  claim @is_settled == @settling.is_over() and @settling.item_count() == @items.size
+  claim @settling.steps <= 300 * steps_a_second
 
   // The physics never bumps into a wall that has since been opened, or misses one that has shut.
   claim identical(@walls, @seams.walls())
@@ -69,14 +46,6 @@ pub type Bag {
   claim every item in @items {
     if item.has_fallen { is_beyond_cloth(item.position) }
   }
-
-  // These say what the constants above have to come to. Short of five minutes, a bag only settles
-  // after half a second of calm, or five seconds of trembling that end fifteen or more after a tug.
-  claim if @is_settled and @steps_since_tug != 300 * steps_a_second {
-    2 * @calm_steps >= steps_a_second
-      or (@trembling_steps >= 5 * steps_a_second and @steps_since_tug >= 15 * steps_a_second)
-  }
-  claim if not @is_settled { @steps_since_tug < 300 * steps_a_second }
 
   // Nothing is added, lost or swapped, and what's out stays out.
   claim every method { keeps_contents(old @items, @items) }
@@ -101,10 +70,10 @@ spec fn keeps_contents(before: [Item], after: [Item]) -> Bool {
 pub fn Bag.new(take seams: Seams, take items: List<Item>) -> Bag {
   proved require every item in items { not item.has_fallen }
   claim identical(result.seams, seams) and identical(result.items, items)
-  claim result.steps_since_tug == 0
+  claim result.settling.steps == 0
 
   tilt = weigh(items, is_flipped: seams.is_flipped).lean()
-  Bag { walls: seams.walls(), tilt, stirred: items, haunts: haunts_of(items), seams, items }
+  Bag { walls: seams.walls(), tilt, settling: Settling(items), seams, items }
 }
 
 // The way that things fall, in the bag's own frame.
@@ -128,7 +97,7 @@ pub fn Bag.can_tug(self, tug: Tug) -> Bool {
 pub fn Bag.tug(edit self, tug: Tug) -> Bool {
   claim result == old @can_tug(tug)
   claim if result { old @is_settled and not @is_settled } else { identical(self, old self) }
-  claim if result { @steps_since_tug == 0 }
+  claim if result { @settling.steps == 0 }
   claim identical(@items, old @items) and identical(@seams.stitches, old @seams.stitches)
   claim @seams.zippers.size == old @seams.zippers.size
   claim @seams.is_flipped == old @seams.is_flipped
@@ -149,33 +118,16 @@ pub fn Bag.tug(edit self, tug: Tug) -> Bool {
 
   @walls = walls
   @is_settled = false
-  @calm_steps = 0
-  @haunts = haunts_of(@items)
-  @trembling_steps = 0
-  @steps_since_tug = 0
+  @settling.start_over(@items)
   true
 }
 
 pub fn Bag.step(edit self) {
   claim identical(@seams, old @seams)
   claim if old @is_settled { identical(self, old self) }
-  claim if not old @is_settled { @steps_since_tug == old @steps_since_tug + 1 }
+  claim if not old @is_settled { is_fair_count(old @settling, @settling, @items) }
   claim @items.size == old @items.size
   claim every i in 0..@items.size { falls_at_drop_depth((old @items)[i], @items[i], old @down()) }
-
-  // A step only counts as calm if every item is still where it was when the count began.
-  claim if @calm_steps > 0 and not old @is_settled {
-    @calm_steps == old @calm_steps + 1
-      and identical(@stirred, old @stirred)
-      and every i, item in @items { item.position.distance_to(@stirred[i].position) <= 0.5 }
-  }
-
-  // It only counts as trembling if no item has got anywhere new since that count began.
-  claim if @trembling_steps > 0 and not old @is_settled {
-    @trembling_steps == old @trembling_steps + 1
-      and identical(@haunts, old @haunts)
-      and every i, item in @items { @haunts[i].holds(item.position) }
-  }
 
   if @is_settled { return }
   @pinched = @pinched.filter(i => @items[i].is_cut_by(@walls))
@@ -196,28 +148,10 @@ pub fn Bag.step(edit self) {
   @tilt += @swing / steps_a_second
 
   has_swung = (lean - @tilt).abs() < calm_swing and @swing.abs() < 4 * calm_swing
-  is_creeping = @calm_steps + 1 == calm_steps_to_settle and is_any_creeping(@items, @stirred)
-  if has_swung and are_still(@items, @stirred) and not is_creeping {
-    @calm_steps += 1
-  } else {
-    @calm_steps = 0
-    @stirred = @items
-  }
-
-  if keep_to_haunts(@items, @haunts) {
-    @trembling_steps += 1
-  } else {
-    @trembling_steps = 0
-    for i, edit haunt in @haunts { haunt = haunt.following(@items[i].position) }
-  }
-
-  @steps_since_tug += 1
-  @is_settled = is_tumble_over(@steps_since_tug, @calm_steps, @trembling_steps)
-
-  // On a gentle slope, a moving item crawls on and on, though a still one would stick. So all are
-  // stopped, and the rest of the calm shows whether any starts again.
-  if @is_settled or @calm_steps == calm_steps_to_hang_still { @items = @items.map(stopped) }
-  if @is_settled or @calm_steps >= calm_steps_to_hang_still {
+  @settling.watch(@items, not has_swung)
+  @is_settled = @settling.is_over()
+  if @settling.halts_items() { @items = @items.map(stopped) }
+  if @settling.halts_swing() {
     @tilt = weigh(@items, is_flipped: @seams.is_flipped).lean()
     @swing = 0
   }
@@ -228,7 +162,7 @@ pub fn Bag.settle(edit self) {
   claim @is_settled
 
   for steps in 0..longest_settling {
-    invariant @is_settled or @steps_since_tug >= steps
+    invariant @is_settled or @settling.steps >= steps
     invariant keeps_contents(old @items, @items) and identical(@seams, old @seams)
     invariant not old @is_settled or identical(self, old self)
 
@@ -260,52 +194,12 @@ fn is_hooked(before: Item, wanted: Motion, after: Item, walls: [Link]) -> Bool {
   was_refused and before.velocity == still and not before.is_cut_by(walls)
 }
 
-fn is_tumble_over(steps: Int, calm_steps: Int, trembling_steps: Int) -> Bool {
-  calm_steps >= calm_steps_to_settle
-    or (steps >= steps_to_calm_down and trembling_steps >= trembling_steps_to_settle)
-    or steps >= longest_settling
-}
-
 fn stopped(item: Item) -> Item {
   if item.has_fallen { item } else { Item { ..item, velocity: Vector {} } }
 }
 
 // A damped spring, which overshoots a little.
 fn next_swing(swing: Int, to_go: Int) -> Int { swing + (36 * to_go - 7 * swing) / steps_a_second }
-
-fn are_still(items: [Item], before: [Item]) -> Bool {
-  require before.size == items.size
-  claim result == every i, item in items { item.position.distance_to(before[i].position) <= 0.5 }
-
-  for i, item in items {
-    is_still = item.position.distance_to(before[i].position) <= calm_distance
-    if not is_still { return false }
-  }
-
-  true
-}
-
-fn haunts_of(items: [Item]) -> List<Haunt> { items.map(item => Haunt.around(item.position)) }
-
-fn keep_to_haunts(items: [Item], haunts: [Haunt]) -> Bool {
-  require haunts.size == items.size
-  claim result == every i, item in items { haunts[i].holds(item.position) }
-
-  for i, item in items {
-    if not haunts[i].holds(item.position) { return false }
-  }
-
-  true
-}
-
-fn is_any_creeping(items: [Item], before: [Item]) -> Bool {
-  for i, item in items {
-    drift = item.position - before[i].position
-    if drift.length() > creep_distance and drift.dot(item.velocity) > 0.0 { return true }
-  }
-
-  false
-}
 
 // An item stays what it is, and either stays where it is or moves by the rule of gaps. It only
 // falls by moving beyond the cloth, and once it has fallen it never changes.

@@ -64,7 +64,7 @@ test "a bag that can't come to rest is stopped after five minutes" {
   far_above = Item { kind: :apple, position: Vector(0, -300_000) }
   var bag = Bag(Seams { stitches: [], zippers: [] }, [far_above])
   bag.settle()
-  expect bag.is_settled and bag.steps_since_tug == 5 * 60 * 120
+  expect bag.is_settled and bag.settling.steps == 5 * 60 * 120
 }
 
 test "a bag isn't settled until each kind of item has lain still for half a second" {

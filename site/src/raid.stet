@@ -121,8 +121,8 @@ fn celebrate(win: Attempt) {
 
 // A long tumble is dull to wait for, and so is a bag that already looks still, so both are hurried.
 fn pace() -> F64 {
-  if @bag.calm_steps >= steps_to_look_still { return fastest_pace }
-  (F64(@bag.steps_since_tug) * step_seconds / 2.0).clamp(1.0, fastest_pace)
+  if @bag.settling.calm_steps() >= steps_to_look_still { return fastest_pace }
+  (F64(@bag.settling.steps) * step_seconds / 2.0).clamp(1.0, fastest_pace)
 }
 
 task tumble_until_settled {

@@ -3,13 +3,12 @@
 import random
 import ./advice { every_tug }
 import ./bag { Bag, Tug }
-import ./item { Item, Kind }
+import ./item { Kind }
 import ./jumbles { jumble, new_bag }
 import ./pattern { Piece, links_of }
 import ./puzzle { Puzzle, after_tug }
 import ./sewing { fault_in }
-import ./tumble { seam_radius, steps_a_second }
-import ./vector { Vector }
+import ./tumble { seam_radius }
 
 // The farthest that any item ranged in these frames, across or down.
 fn widest_range(frames: [List<Item>]) -> F64 {
@@ -163,5 +162,5 @@ test "a pile that only trembles is still stopped after fifteen seconds" {
 
   var bag = Bag(puzzle.seams(), puzzle.items())
   expect_to_come_to_rest(edit bag)
-  expect bag.steps_since_tug == 15 * steps_a_second
+  expect bag.settling.steps == 15 * steps_a_second
 }

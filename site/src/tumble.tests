@@ -30,7 +30,7 @@ fn expect_to_stay_put(bag: Bag) {
 }
 
 fn expect_at_rest(bag: Bag) {
-  expect bag.steps_since_tug < 15 * steps_a_second
+  expect bag.settling.steps < 15 * steps_a_second
   expect_to_stay_put(bag)
 }
 
