@@ -1,11 +1,13 @@
 // The hanging bag. All of the game's rules meet here, and nothing else can change a Bag.
 import ./balance { weigh }
-import ./item { Item }
+import ./item { Item, Motion }
 import ./link { Link }
 import ./pattern { outline }
 import ./seams { Seams, keeps_to_gaps }
 import ./settling { Settling, is_fair_count, longest_settling }
-import ./tumble { Motion, propose_motions, step_seconds, steps_a_second }
+import ./stuck { Stuck }
+import ./swing { Swing }
+import ./tumble { propose_motions, step_seconds, steps_a_second }
 import ./vector { Vector }
 
 // An item that gets this far below the knot has fallen to the raccoon.
@@ -16,26 +18,20 @@ const cloth_reach = 550.0
 const is_cloth_within_reach: Bool = outline.all(joint => joint.length() < cloth_reach)
 claim is_cloth_within_reach and cloth_reach < drop_depth
 
-// The swing has died away once it's this near its lean, and slow.
-const calm_swing = 4000
-
 pub data Tug { zipper: Int, notch: Int }
 
 pub type Bag {
   pub readonly seams: Seams,
   pub readonly items: List<Item>,
-  // The slope of the floor in millionths, which swings toward the lean that the weights call for.
-  pub readonly tilt: Int,
-  pub readonly is_settled: Bool = false,
-  swing: Int = 0,
-  walls: List<Link>,
-  // The numbers of the items that a zipper has shut on, until they're clear of every wall again.
-  pinched: List<Int> = [],
-  // The numbers of the items that have been caught on an opening's loose end.
-  hooked: List<Int> = [],
+  pub readonly swing: Swing,
   pub readonly settling: Settling,
+  pub readonly is_settled: Bool = false,
+  walls: List<Link>,
+  stuck: Stuck = Stuck(),
 }
-  claim if @is_settled { @tilt == weigh(@items, is_flipped: @seams.is_flipped).lean() }
+  claim if @is_settled {
+    @swing.tilt == weigh(@items, is_flipped: @seams.is_flipped).lean()
+  }
   claim @is_settled == @settling.is_over() and @settling.item_count() == @items.size
   claim @settling.steps <= 300 * steps_a_second
 
@@ -72,13 +68,13 @@ pub fn Bag.new(take seams: Seams, take items: List<Item>) -> Bag {
   claim identical(result.seams, seams) and identical(result.items, items)
   claim result.settling.steps == 0
 
-  tilt = weigh(items, is_flipped: seams.is_flipped).lean()
-  Bag { walls: seams.walls(), tilt, settling: Settling(items), seams, items }
+  swing = hanging_still(items, seams)
+  Bag { walls: seams.walls(), swing, settling: Settling(items), seams, items }
 }
 
 // The way that things fall, in the bag's own frame.
 pub fn Bag.down(self) -> Vector {
-  slant = Vector(F64(@tilt) / 1_000_000.0, 1.0)
+  slant = Vector(F64(@swing.tilt) / 1_000_000.0, 1.0)
   slant / slant.length()
 }
 
@@ -111,11 +107,7 @@ pub fn Bag.tug(edit self, tug: Tug) -> Bool {
   if not @can_tug(tug) { return false }
   @seams.zippers[tug.zipper].slide_to(tug.notch)
   walls = @seams.walls()
-  just_shut = walls.filter(wall => not @walls.has(wall))
-  for i, item in @items {
-    if item.is_cut_by(just_shut) { @pinched.push(i) }
-  }
-
+  @stuck.note_pinches(@items, walls.filter(wall => not @walls.has(wall)))
   @walls = walls
   @is_settled = false
   @settling.start_over(@items)
@@ -130,31 +122,23 @@ pub fn Bag.step(edit self) {
   claim every i in 0..@items.size { falls_at_drop_depth((old @items)[i], @items[i], old @down()) }
 
   if @is_settled { return }
-  @pinched = @pinched.filter(i => @items[i].is_cut_by(@walls))
-  motions = if @seams.is_flipped {
-    propose_in_mirror(@items, @seams, @down(), @pinched, @hooked)
-  } else {
-    propose_motions(@items, @walls, @seams.zippers, @down(), @pinched, @hooked)
-  }
-
-  next = move_all(@items, motions, @seams, @down())
-  for i, item in @items {
-    if is_hooked(item, motions[i], next[i], @walls) and not @hooked.has(i) { @hooked.push(i) }
-  }
-
-  @items = next
+  @move_items()
   lean = weigh(@items, is_flipped: @seams.is_flipped).lean()
-  @swing = next_swing(@swing, lean - @tilt)
-  @tilt += @swing / steps_a_second
-
-  has_swung = (lean - @tilt).abs() < calm_swing and @swing.abs() < 4 * calm_swing
-  @settling.watch(@items, not has_swung)
+  @swing.step_toward(lean)
+  @settling.watch(@items, not @swing.has_died_at(lean))
   @is_settled = @settling.is_over()
   if @settling.halts_items() { @items = @items.map(stopped) }
-  if @settling.halts_swing() {
-    @tilt = weigh(@items, is_flipped: @seams.is_flipped).lean()
-    @swing = 0
-  }
+  if @settling.halts_swing() { @swing = hanging_still(@items, @seams) }
+}
+
+fn Bag.move_items(edit self) {
+  proved require not @is_settled
+
+  @stuck.release_pinches(@items, @walls)
+  motions = propose_motions(@items, @seams, @walls, @down(), @stuck)
+  next = move_all(@items, motions, @seams, @down())
+  @stuck.note_hooks(@items, motions, next, @walls)
+  @items = next
 }
 
 // Runs the bag ahead without showing it.
@@ -171,35 +155,13 @@ pub fn Bag.settle(edit self) {
   }
 }
 
-// The physics takes the walls in order, so it isn't quite even-handed, and a tumble can turn that
-// into a lost win. So a flipped bag's motions are worked out for the bag that it mirrors.
-fn propose_in_mirror(
-  items: [Item],
-  seams: Seams,
-  down: Vector,
-  pinched: [Int],
-  hooked: [Int],
-) -> List<Motion> {
-  unflipped = seams.flipped()
-  images = items.map(item => item.mirrored())
-  propose_motions(images, unflipped.walls(), unflipped.zippers, down.mirrored(), pinched, hooked)
-    .map(motion => Motion { velocity: motion.velocity.mirrored(), spin: -motion.spin })
-}
-
-// Whether the seams kept an item from setting off, though nothing shut is in its way. That happens
-// when it's too wide for an opening, and has dropped into it past a loose end.
-fn is_hooked(before: Item, wanted: Motion, after: Item, walls: [Link]) -> Bool {
-  still = Vector {}
-  was_refused = wanted.velocity != still and after.velocity == still
-  was_refused and before.velocity == still and not before.is_cut_by(walls)
+fn hanging_still(items: [Item], seams: Seams) -> Swing {
+  Swing { tilt: weigh(items, is_flipped: seams.is_flipped).lean() }
 }
 
 fn stopped(item: Item) -> Item {
   if item.has_fallen { item } else { Item { ..item, velocity: Vector {} } }
 }
-
-// A damped spring, which overshoots a little.
-fn next_swing(swing: Int, to_go: Int) -> Int { swing + (36 * to_go - 7 * swing) / steps_a_second }
 
 // An item stays what it is, and either stays where it is or moves by the rule of gaps. It only
 // falls by moving beyond the cloth, and once it has fallen it never changes.

@@ -57,7 +57,7 @@ test "a pot plugs a gap that it can't pass" {
 
 test "things fall toward the side that's heavier" {
   bag = Bag(Seams { stitches: [], zippers: [] }, [Item { kind: :pot, position: Vector(100, 200) }])
-  expect bag.tilt > 0 and bag.down().x > 0.0
+  expect bag.swing.tilt > 0 and bag.down().x > 0.0
 }
 
 test "a bag that can't come to rest is stopped after five minutes" {

@@ -26,6 +26,9 @@ pub data Item {
   has_fallen: Bool = false,
 }
 
+// How the physics wants an item to move for one step.
+pub data Motion { velocity: Vector, spin: F64 }
+
 pub fn Item.radius(self) -> F64 { F64(@kind.width) / 2.0 }
 
 pub fn Item.mirrored(self) -> Item {
@@ -41,3 +44,5 @@ pub fn Item.mirrored(self) -> Item {
 pub fn Item.is_cut_by(self, links: [Link]) -> Bool {
   links.any(link => link.distance_to(@position) < @radius())
 }
+
+pub fn Motion.mirrored(self) -> Motion { Motion { velocity: @velocity.mirrored(), spin: -@spin } }

@@ -67,7 +67,7 @@ fn expect_mirrored_play(puzzle: Puzzle) {
     while not bag.is_settled {
       bag.step()
       twin.step()
-      expect twin.tilt == -bag.tilt and twin.is_settled == bag.is_settled
+      expect twin.swing.tilt == -bag.swing.tilt and twin.is_settled == bag.is_settled
       for i, item in bag.items {
         expect twin.items[i].position == Vector(-item.position.x, item.position.y)
         expect twin.items[i].angle == -item.angle and twin.items[i].has_fallen == item.has_fallen

@@ -1,7 +1,9 @@
 // The physics, which works out how fast each item wants to go. It uses a fixed step and only the
 // arithmetic that every browser rounds alike, so the same tugs always have the same result.
-import ./item { Item }
+import ./item { Item, Motion }
 import ./link { Link, link_length }
+import ./seams { Seams }
+import ./stuck { Stuck }
 import ./vector { Vector }
 import ./zipper { Zipper }
 
@@ -35,18 +37,31 @@ const slowest_roll = 0.5
 // overlap.
 data Contact { item: Int, other: Int?, normal: Vector, gap: F64, impulse: F64 = 0.0 }
 
-pub data Motion { velocity: Vector, spin: F64 }
-
-// Returns how each item should move for the next step. `down` is a unit vector. `pinched` has the
-// numbers of the items that a zipper has shut on, which have to be squeezed out somehow.
-// `hooked` has those that an opening has caught, which have to be lifted off it.
+// Returns how each item should move for the next step. `walls` has the seams' shut links, and
+// `down` is a unit vector.
 pub fn propose_motions(
+  items: [Item],
+  seams: Seams,
+  walls: [Link],
+  down: Vector,
+  stuck: Stuck,
+) -> List<Motion> {
+  if not seams.is_flipped { return solve(items, walls, seams.zippers, down, stuck) }
+
+  // The solver takes the walls in order, so it isn't quite even-handed, and a tumble can turn that
+  // into a lost win. So a flipped bag's motions are worked out for the bag that it mirrors.
+  unflipped = seams.flipped()
+  images = items.map(item => item.mirrored())
+  solve(images, unflipped.walls(), unflipped.zippers, down.mirrored(), stuck)
+    .map(motion => motion.mirrored())
+}
+
+fn solve(
   items: [Item],
   walls: [Link],
   zippers: [Zipper],
   down: Vector,
-  pinched: [Int],
-  hooked: [Int],
+  stuck: Stuck,
 ) -> List<Motion> {
   pull = down * (gravity * step_seconds)
   var motions = items.map(item => {
@@ -54,7 +69,7 @@ pub fn propose_motions(
   })
 
   gives = gives_of(items, zippers)
-  var contacts = find_contacts(items, walls, zippers, hooked)
+  var contacts = find_contacts(items, walls, zippers, stuck)
   for _ in 0..solver_rounds {
     for edit contact in contacts { push_apart(edit contact, gives, edit motions) }
   }
@@ -69,7 +84,7 @@ pub fn propose_motions(
   // A pile can shove harder than two seams push back, which would force an item between them.
   for contact in contacts {
     i = contact.item
-    if contact.other is not none or pinched.has(i) { continue }
+    if contact.other is not none or stuck.is_pinched(i) { continue }
     stride = motions[i].velocity * step_seconds
     could_sink = contact.gap + seam_radius < stride.length()
     if could_sink and is_too_tight(items[i], stride, walls) { motions[i].velocity = Vector {} }
@@ -95,7 +110,7 @@ fn is_too_tight(item: Item, stride: Vector, walls: [Link]) -> Bool {
   false
 }
 
-fn find_contacts(items: [Item], walls: [Link], zippers: [Zipper], hooked: [Int]) -> List<Contact> {
+fn find_contacts(items: [Item], walls: [Link], zippers: [Zipper], stuck: Stuck) -> List<Contact> {
   var contacts = List<Contact>()
   for i, item in items {
     if item.has_fallen { continue }
@@ -104,7 +119,7 @@ fn find_contacts(items: [Item], walls: [Link], zippers: [Zipper], hooked: [Int])
 
     // Things brush past the slider at a loose end, as the plans in people's links may need them to.
     // But once an item has been hooked there, sliders are solid for it, so it has them to rest on.
-    if hooked.has(i) {
+    if stuck.is_hooked(i) {
       for slider in zippers.flat_map(zipper => zipper.sliders()) {
         add_contact(edit contacts, i, none, item.position - slider, item.radius() + seam_radius)
       }

@@ -8,7 +8,6 @@ import ./link { joints_along, links_between }
 import ./pattern { sew }
 import ./puzzle { Puzzle, after_tug, outcome_of }
 import ./puzzles { puzzles }
-import ./seams { Seams }
 
 fn expect_no_overlaps(bag: Bag) {
   inside = bag.items.filter(item => not item.has_fallen)
