@@ -1,5 +1,5 @@
 // The hanging bag. All of the game's rules meet here, and nothing else can change a Bag.
-import ./balance { weigh }
+import ./balance { Balance, weigh }
 import ./item { Item, Motion }
 import ./link { Link }
 import ./pattern { outline }
@@ -29,9 +29,7 @@ pub type Bag {
   walls: List<Link>,
   stuck: Stuck = Stuck(),
 }
-  claim if @is_settled {
-    @swing.tilt == weigh(@items, is_flipped: @seams.is_flipped).lean()
-  }
+  claim if @is_settled { @swing.tilt == weigh(@items, @seams).lean() }
   claim @is_settled == @settling.is_over() and @settling.item_count() == @items.size
   claim @settling.steps <= 300 * steps_a_second
 
@@ -71,6 +69,8 @@ pub fn Bag.new(take seams: Seams, take items: List<Item>) -> Bag {
   swing = hanging_still(items, seams)
   Bag { walls: seams.walls(), swing, settling: Settling(items), seams, items }
 }
+
+pub fn Bag.balance(self) -> Balance { weigh(@items, @seams) }
 
 // The way that things fall, in the bag's own frame.
 pub fn Bag.down(self) -> Vector {
@@ -123,7 +123,7 @@ pub fn Bag.step(edit self) {
 
   if @is_settled { return }
   @move_items()
-  lean = weigh(@items, is_flipped: @seams.is_flipped).lean()
+  lean = @balance().lean()
   @swing.step_toward(lean)
   @settling.watch(@items, not @swing.has_died_at(lean))
   @is_settled = @settling.is_over()
@@ -156,7 +156,7 @@ pub fn Bag.settle(edit self) {
 }
 
 fn hanging_still(items: [Item], seams: Seams) -> Swing {
-  Swing { tilt: weigh(items, is_flipped: seams.is_flipped).lean() }
+  Swing { tilt: weigh(items, seams).lean() }
 }
 
 fn stopped(item: Item) -> Item {

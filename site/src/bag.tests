@@ -11,7 +11,7 @@ fn bowl(span: Size, kinds: [Kind]) -> Bag {
     Item { kind: kinds[i], position: Vector(F64(5 * i), F64(350 - 90 * i)) }
   })
 
-  var bag = Bag(Seams { stitches: [], zippers: [zipper] }, items)
+  var bag = Bag(Seams([], [zipper]), items)
   bag.settle()
   bag
 }
@@ -56,13 +56,13 @@ test "a pot plugs a gap that it can't pass" {
 }
 
 test "things fall toward the side that's heavier" {
-  bag = Bag(Seams { stitches: [], zippers: [] }, [Item { kind: :pot, position: Vector(100, 200) }])
+  bag = Bag(Seams([], []), [Item { kind: :pot, position: Vector(100, 200) }])
   expect bag.swing.tilt > 0 and bag.down().x > 0.0
 }
 
 test "a bag that can't come to rest is stopped after five minutes" {
   far_above = Item { kind: :apple, position: Vector(0, -300_000) }
-  var bag = Bag(Seams { stitches: [], zippers: [] }, [far_above])
+  var bag = Bag(Seams([], []), [far_above])
   bag.settle()
   expect bag.is_settled and bag.settling.steps == 5 * 60 * 120
 }
@@ -71,7 +71,7 @@ test "a bag isn't settled until each kind of item has lain still for half a seco
   // The item falls down the middle onto a level floor, so there's no swing to keep the bag going.
   floor = links_between(joints_along([Vector(-50, 500), Vector(50, 500)]))
   item = Item { kind: each(Kind.all), position: Vector(0, 0) }
-  var bag = Bag(Seams { stitches: floor, zippers: [] }, [item]), depths = List<F64>()
+  var bag = Bag(Seams(floor, []), [item]), depths = List<F64>()
   while not bag.is_settled {
     bag.step()
     depths.push(bag.items[0].position.y)

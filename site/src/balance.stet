@@ -1,5 +1,6 @@
 // Weighs the two sides of the bag, and works out how far that makes it lean.
 import ./item { Item }
+import ./seams { Seams }
 
 // A lean is the slope of the bag's floor, in millionths. It's positive when the right side is
 // lower.
@@ -12,7 +13,7 @@ pub data Balance { left: Int, right: Int }
 
 // An item that lies across the middle is shared between the sides, by how much of its width is on
 // each. Half a gram is rounded to the right, or in a flipped bag to the left.
-fn grams_on_right(item: Item, is_flipped: Bool) -> Int {
+fn grams_on_right(item: Item, seams: Seams) -> Int {
   claim 0 <= result <= grams_inside(item)
   claim if item.position.x >= F64(item.kind.width) / 2.0 { result == grams_inside(item) }
   claim if item.position.x <= -(F64(item.kind.width) / 2.0) { result == 0 }
@@ -21,7 +22,11 @@ fn grams_on_right(item: Item, is_flipped: Bool) -> Int {
   if item.position.x >= item.radius() { return grams }
   if item.position.x <= -item.radius() { return 0 }
   offset = item.position.x / F64(item.kind.width)
-  if is_flipped { grams - share_of(grams, 0.5 - offset) } else { share_of(grams, 0.5 + offset) }
+  if seams.is_flipped {
+    grams - share_of(grams, 0.5 - offset)
+  } else {
+    share_of(grams, 0.5 + offset)
+  }
 }
 
 fn share_of(grams: Int, share: F64) -> Int { (F64(grams) * share).round().to_int_clamped(0, grams) }
@@ -32,11 +37,11 @@ fn grams_inside(item: Item) -> Int {
   if item.has_fallen { 0 } else { Int(item.kind.grams) }
 }
 
-pub fn weigh(items: [Item], is_flipped: Bool = false) -> Balance {
+pub fn weigh(items: [Item], seams: Seams) -> Balance {
   claim result.left + result.right == items.sum(grams_inside)
-  claim result.right == items.sum(item => grams_on_right(item, is_flipped))
+  claim result.right == items.sum(item => grams_on_right(item, seams))
 
-  right = items.sum(item => grams_on_right(item, is_flipped))
+  right = items.sum(item => grams_on_right(item, seams))
   Balance { left: items.sum(grams_inside) - right, right }
 }
 

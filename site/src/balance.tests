@@ -1,15 +1,19 @@
 import ./item { Kind }
 import ./vector { Vector }
 
+const unflipped = Seams([], [])
+
 fn at(kind: Kind, x: F64) -> Item { Item { kind, position: Vector(x, 300) } }
 
-expect weigh([]) == Balance { left: 0, right: 0 }
-expect weigh([at(:melon, 0)]) == Balance { left: 600, right: 600 }
-expect weigh([at(:melon, 20.5)]) == Balance { left: 300, right: 900 }
-expect weigh([Item { ..at(:pot, 100), has_fallen: true }]) == Balance { left: 0, right: 0 }
+expect weigh([], unflipped) == Balance { left: 0, right: 0 }
+expect weigh([at(:melon, 0)], unflipped) == Balance { left: 600, right: 600 }
+expect weigh([at(:melon, 20.5)], unflipped) == Balance { left: 300, right: 900 }
+
+expect weigh([Item { ..at(:pot, 100), has_fallen: true }], unflipped)
+  == Balance { left: 0, right: 0 }
 
 test "the heavier side wins, however far out the lighter things are" {
-  balance = weigh([at(:cup, -20), at(:marshmallow, 220)])
+  balance = weigh([at(:cup, -20), at(:marshmallow, 220)], unflipped)
   expect balance == Balance { left: 100, right: 50 }
   expect balance.lean() == -57_500
 }

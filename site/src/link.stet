@@ -19,11 +19,10 @@ pub fn Link.distance_to(self, point: Vector) -> F64 { @nearest_to(point).distanc
 pub fn Link.mirrored(self) -> Link { Link { from: @from.mirrored(), to: @to.mirrored() } }
 
 // A point that's exactly on the line counts as being on one side of it. So a path through the joint
-// between two links crosses one of them, and can't slip between. In a flipped bag it's the other
-// side.
-fn Link.separates(self, a: Vector, b: Vector, is_flipped: Bool) -> Bool {
+// between two links crosses one of them, and can't slip between. In a mirror it's the other side.
+fn Link.separates(self, a: Vector, b: Vector, is_in_mirror: Bool) -> Bool {
   along = @heading()
-  side = if is_flipped { -1.0 } else { 1.0 }
+  side = if is_in_mirror { -1.0 } else { 1.0 }
   (side * along.cross(a - @from) > 0.0) != (side * along.cross(b - @from) > 0.0)
 }
 
@@ -43,8 +42,12 @@ pub fn Link.side_toward(self, point: Vector) -> Vector {
   }
 }
 
-pub fn Link.crosses(self, other: Link, is_flipped: Bool = false) -> Bool {
-  @separates(other.from, other.to, is_flipped) and other.separates(@from, @to, is_flipped)
+pub fn Link.crosses(self, other: Link) -> Bool { @crosses_as_seen(other, false) }
+
+// This is for `Seams`, which sees a flipped bag in a mirror. That only changes the answer if an end
+// is exactly on the other's line.
+pub fn Link.crosses_as_seen(self, other: Link, is_in_mirror: Bool) -> Bool {
+  @separates(other.from, other.to, is_in_mirror) and other.separates(@from, @to, is_in_mirror)
 }
 
 pub fn links_between(joints: [Vector]) -> List<Link> {

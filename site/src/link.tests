@@ -12,10 +12,20 @@ test "a path through a chain crosses exactly one link, even at a joint" {
   chain = links_between(joints_along([Vector(0, 0), Vector(100, 0)]))
   x = F64(each(1..100))
   expect chain.size == 4
-  expect chain.count(link => link.crosses(Link { from: Vector(x, -1), to: Vector(x, 1) })) == 1
-  expect chain.count(
-    link => link.crosses(Link { from: Vector(x, -1), to: Vector(x, 1) }, is_flipped: true)
-  ) == 1
+  path = Link { from: Vector(x, -1), to: Vector(x, 1) }
+  expect chain.count(link => link.crosses(path)) == 1
+  expect chain.count(link => link.crosses_as_seen(path, true)) == 1
+}
+
+// The grid is so coarse that many of these only touch.
+test "two links cross in the mirror just if their mirror images cross" {
+  grid = List.filled_by(9, i => Vector(F64(i % 3), F64(i / 3)))
+  links = grid.flat_map(from => grid.map(to => Link { from, to }))
+  for a in links {
+    for b in links {
+      expect a.crosses_as_seen(b, true) == a.mirrored().crosses(b.mirrored())
+    }
+  }
 }
 
 test "a point on a link can leave by the side that it counts as on, and only by that" {

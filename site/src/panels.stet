@@ -1,7 +1,6 @@
 // The words and figures around the picture.
 import ./art/item_art { ItemArt }
 import ./art/zipper_art { tape_of }
-import ./balance { weigh }
 import ./camera { tilt_degrees }
 import ./item { Kind }
 import ./keeping
@@ -53,7 +52,7 @@ fn tip() -> Text {
 }
 
 pub view Scales() {
-  live weights = weigh(raid.bag.items, is_flipped: raid.bag.seams.is_flipped)
+  live weights = raid.bag.balance()
 
   <section class="panel scales" aria-label="The weight on each side">
     <p class.heavier={@weights.left > @weights.right}>

@@ -26,19 +26,10 @@ pub const cloth_edge = links_between(outline + [Vector(10, 30), Vector(-10, 30),
 
 const longest_tack = 42.0
 
-// A flipped bag is sewn the way round that it was, and then mirrored. Otherwise a tack that's as
-// near to both sides would go to the same side as before.
-pub fn sew(pattern: [Piece], is_flipped: Bool = false) -> Seams {
-  if is_flipped {
-    sew_plain(pattern.map(piece => piece.flipped())).flipped()
-  } else {
-    sew_plain(pattern)
-  }
-}
-
-fn sew_plain(pattern: [Piece]) -> Seams {
+// For a bag's seams, ask `Puzzle.seams`, which knows whether it's flipped.
+pub fn sew_unflipped(pattern: [Piece]) -> Seams {
   chains = pattern.map(links_of)
-  var seams = Seams { stitches: stitched_outline(pattern), zippers: [] }
+  var seams = Seams(stitched_outline(pattern), [])
   for i, piece in pattern {
     match piece {
       :stitched(_) => seams.stitches.extend(chains[i])

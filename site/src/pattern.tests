@@ -7,11 +7,11 @@ fn is_blocked(seams: Seams, from: Vector, to: Vector) -> Bool {
 test "a bag with no hem is shut all the way round" {
   angle = F64(each(0..360)).to_radians()
   middle = Vector(0, 300)
-  expect is_blocked(sew([]), middle, middle + Vector(angle.cos(), angle.sin()) * 500.0)
+  expect is_blocked(sew_unflipped([]), middle, middle + Vector(angle.cos(), angle.sin()) * 500.0)
 }
 
 test "a hem takes the place of the outline's stitches" {
-  seams = sew(sample)
+  seams = sew_unflipped(sample)
   expect seams.zippers.map(zipper => zipper.links.size) == [18, 8]
   expect not is_blocked(seams, Vector(-60, 500), Vector(-60, 600))
   expect is_blocked(seams, Vector(60, 500), Vector(60, 600))
@@ -19,10 +19,10 @@ test "a hem takes the place of the outline's stitches" {
 
 test "a seam that stops short is tacked to the side of the bag" {
   x = each(-230.0, 230.0)
-  expect is_blocked(sew(sample), Vector(x, 290), Vector(x, 310))
+  expect is_blocked(sew_unflipped(sample), Vector(x, 290), Vector(x, 310))
 }
 
-expect sew(sample).walls().all(wall => wall.from.distance_to(wall.to) < 25.001)
+expect sew_unflipped(sample).walls().all(wall => wall.from.distance_to(wall.to) < 25.001)
 
 // Otherwise a flip could take a seam's point off the cloth.
 test "a point is in the cloth just if its mirror image is, even on the edge" {

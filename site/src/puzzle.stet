@@ -2,7 +2,7 @@
 import json { Json }
 import ./bag { Bag, Tug }
 import ./item { Item, Kind }
-import ./pattern { Piece, sew }
+import ./pattern { Piece, sew_unflipped }
 import ./seams { Seams }
 import ./vector { Vector }
 
@@ -66,7 +66,12 @@ pub proof fn flips_back(puzzle: Puzzle) {
   }
 }
 
-pub fn Puzzle.seams(self) -> Seams { sew(@pattern, is_flipped: @is_flipped) }
+// A flipped bag is sewn the way round that it was, and then flipped. Otherwise a tack that's as
+// near to both sides would go to the same side as before.
+pub fn Puzzle.seams(self) -> Seams {
+  if not @is_flipped { return sew_unflipped(@pattern) }
+  sew_unflipped(@pattern.map(piece => piece.flipped())).flipped()
+}
 
 pub fn Puzzle.items(self) -> List<Item> {
   @contents.map(((kind, x, y)) => Item { kind, position: Vector(F64(x), F64(y)) })

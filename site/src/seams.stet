@@ -3,9 +3,20 @@ import ./link { Link, link_length }
 import ./vector { Vector }
 import ./zipper { Zipper }
 
-pub data Seams { stitches: List<Link>, zippers: List<Zipper>, is_flipped: Bool = false }
+// Whatever has to favor one side is given the seams, and favors the other side if they're flipped.
+pub type Seams {
+  pub stitches: List<Link>,
+  pub zippers: List<Zipper>,
+  pub readonly is_flipped: Bool,
+}
 
-// The last zipper is the hem, whose notches still count from the left.
+pub fn Seams.new(take stitches: List<Link>, take zippers: List<Zipper>) -> Seams {
+  Seams { stitches, zippers, is_flipped: false }
+}
+
+// In this program, `mirrored` only reflects a shape about the middle line. `flipped` is the
+// workshop's Flip, which does two things more. It has the hem's notches still count from the left,
+// and it has a bag break its ties the other way. The last zipper is the hem.
 pub fn Seams.flipped(self) -> Seams {
   var zippers = @zippers.map(zipper => zipper.mirrored())
   if zippers.pop() is some(hem) { zippers.push(hem.reversed()) }
@@ -44,13 +55,13 @@ fn Seams.has_room(self, width: Int, center: Vector) -> Bool {
 // crosses an open one only if the opening is as long as the item is wide, and nothing that's shut
 // is then inside the item.
 pub spec fn keeps_to_gaps(seams: Seams, width: Int, path: Link) -> Bool {
-  (every link in seams.stitches { not link.crosses(path, is_flipped: seams.is_flipped) })
+  (every link in seams.stitches { not link.crosses_as_seen(path, seams.is_flipped) })
     and every zipper in seams.zippers { keeps_to_opening(seams, zipper, width, path) }
 }
 
 spec fn keeps_to_opening(seams: Seams, zipper: Zipper, width: Int, path: Link) -> Bool {
   every i in 0..zipper.links.size {
-    if zipper.links[i].crosses(path, is_flipped: seams.is_flipped) {
+    if zipper.links[i].crosses_as_seen(path, seams.is_flipped) {
       zipper.is_open(i) and width <= zipper.span * link_length and is_clear(seams, width, path.to)
     }
   }
@@ -68,7 +79,7 @@ spec fn is_clear(seams: Seams, width: Int, center: Vector) -> Bool {
 pub fn Seams.allow(self, width: Int, path: Link) -> Bool {
   claim result == keeps_to_gaps(self, width, path)
 
-  not @stitches.any(link => link.crosses(path, is_flipped: @is_flipped))
+  not @stitches.any(link => @crosses(link, path))
     and @zippers.all(zipper => @let_past(zipper, width, path))
 }
 
@@ -76,10 +87,12 @@ fn Seams.let_past(self, zipper: Zipper, width: Int, path: Link) -> Bool {
   claim result == keeps_to_opening(self, zipper, width, path)
 
   for i, link in zipper.links {
-    if not link.crosses(path, is_flipped: @is_flipped) { continue }
+    if not @crosses(link, path) { continue }
     fits = zipper.is_open(i) and width <= zipper.opening_length() and @has_room(width, path.to)
     if not fits { return false }
   }
 
   true
 }
+
+fn Seams.crosses(self, link: Link, path: Link) -> Bool { link.crosses_as_seen(path, @is_flipped) }

@@ -3,7 +3,7 @@ import ./link { joints_along, links_between }
 // A level floor that's open from x = 50 to x = 150.
 fn floor(stitches: [Link]) -> Seams {
   links = links_between(joints_along([Vector(0, 0), Vector(250, 0)]))
-  Seams { stitches, zippers: [Zipper.of(links, 4, 2) else panic("it fits")] }
+  Seams(stitches, [Zipper.of(links, 4, 2) else panic("it fits")])
 }
 
 fn drop_at(x: F64) -> Link { Link { from: Vector(x, -1), to: Vector(x, 1) } }

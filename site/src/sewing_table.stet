@@ -10,7 +10,8 @@ import ./hand
 import ./handles { handles_of, id_of, knob_radius, name_of, place_of }
 import ./link { joints_along, links_between }
 import ./needle
-import ./pattern { Piece, links_of, point, sew }
+import ./pattern { Piece, links_of, point }
+import ./puzzle { Puzzle }
 import ./sewing { fault_in, fault_in_pattern }
 import ./vector { Vector }
 import ./workshop
@@ -47,8 +48,7 @@ pub view SewingTable() {
     workshop.puzzle.pattern
   }
 
-  live is_flipped = workshop.puzzle.is_flipped
-  live seams = sew(@pattern, is_flipped: @is_flipped)
+  live seams = Puzzle { ..workshop.puzzle, pattern: @pattern }.seams()
 
   <svg
     id="table"

@@ -5,7 +5,6 @@ import ./bag { Bag, Tug }
 import ./item { Kind }
 import ./jumbles { jumble, new_bag }
 import ./link { joints_along, links_between }
-import ./pattern { sew }
 import ./puzzle { Puzzle, after_tug, outcome_of }
 import ./puzzles { puzzles }
 
@@ -48,7 +47,7 @@ test "however gentle the slope, what has settled on it stays put" {
     items.push(Item { kind, position, velocity: Vector(-side * push, 0) })
   }
 
-  var bag = Bag(Seams { stitches: valley, zippers: [] }, items)
+  var bag = Bag(Seams(valley, []), items)
   bag.settle()
   expect_to_stay_put(bag)
 }
@@ -156,14 +155,14 @@ test "the weight of a pile doesn't force a cup through a gap of 20, as a made ba
     route: [],
   }
 
-  var bag = Bag(sew(puzzle.pattern), puzzle.items())
+  var bag = Bag(puzzle.seams(), puzzle.items())
   expect_no_tight_passes(edit bag)
 }
 
 test "in a made bag too, nothing gets through a gap that's narrower than it is" {
   set_time_limit(120s)
   puzzle = jumble(each(0..24))
-  var bag = Bag(sew(puzzle.pattern), puzzle.items()), rng = random.new(3)
+  var bag = Bag(puzzle.seams(), puzzle.items()), rng = random.new(3)
   for _ in 0..5 {
     expect_no_tight_passes(edit bag)
     tugs = every_tug(bag)
