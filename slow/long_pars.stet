@@ -3,9 +3,10 @@
 // on. That can miss a win which depends on just where things lie.
 import parallel
 import ../site/src/advice { every_tug }
-import ../site/src/bag { Bag, Tug }
+import ../site/src/bag { Bag }
 import ../site/src/puzzle { Puzzle, after_tug, outcome_of }
 import ../site/src/puzzles { puzzles }
+import ../site/src/tugs { Tug }
 
 const longest_exact_par = 4
 

@@ -2,9 +2,10 @@
 // none beats par, so a par of up to four is the least, and that none leaves anything sunk.
 import parallel
 import ../site/src/advice { every_tug }
-import ../site/src/bag { Bag, Tug }
+import ../site/src/bag { Bag }
 import ../site/src/puzzle { after_tug, outcome_of }
 import ../site/src/puzzles { puzzles }
+import ../site/src/tugs { Tug }
 
 const longest_plan = 3
 

@@ -1,7 +1,8 @@
 // Finds a hint. A full search would keep the player waiting, so this only tries a few likely plans,
 // and plays each one out before it recommends it.
-import ./bag { Bag, Tug }
+import ./bag { Bag }
 import ./puzzle { outcome_of }
+import ./tugs { Tug }
 import ./tumble { steps_a_second }
 
 // In a bag that never comes to rest, playing out every single tug in full would take minutes.
@@ -27,7 +28,7 @@ pub fn advise(bag: Bag, route: [Tug]) -> Advice {
 pub fn every_tug(bag: Bag) -> List<Tug> {
   var tugs = List<Tug>()
   for i, zipper in bag.seams.zippers {
-    for notch in 0..=zipper.last_notch() { tugs.push(Tug { zipper: i, notch }) }
+    for notch in 0..=zipper.last_notch() { tugs.push(Tug(i, notch)) }
   }
 
   tugs.filter(tug => bag.can_tug(tug))

@@ -8,7 +8,7 @@ test "following the hints wins every bag at par" {
   var bag = puzzle.hang()
   for _ in 0..puzzle.par() {
     expect outcome_of(bag) == :undecided
-    :make(tug) = advise(bag, puzzle.solution()) else panic("there was no hint")
+    :make(tug) = advise(bag, puzzle.route) else panic("there was no hint")
     bag = after_tug(bag, tug) else panic("the tug was refused")
   }
 
@@ -19,7 +19,7 @@ test "off the known route, a hint still finds a tug that wins" {
   // With no route to go by, the first bag has no hint until it's one tug from a win.
   start = puzzles[0].hang()
   expect advise(start, []) == :go_back
-  bag = after_tug(start, Tug { zipper: 0, notch: 9 }) else panic("the tug was refused")
+  bag = after_tug(start, Tug(0, 9)) else panic("the tug was refused")
   :make(tug) = advise(bag, []) else panic("there was no hint")
   expect after_tug(bag, tug) is some(end) and outcome_of(end) == :feast
 }
@@ -31,7 +31,7 @@ test "after any first tug, hints either say to go back or lead all the way to a 
   for first in every_tug(start) {
     var bag = after_tug(start, first) else panic("the tug was refused")
     var followed = 0
-    while outcome_of(bag) == :undecided and advise(bag, puzzle.solution()) is :make(tug) {
+    while outcome_of(bag) == :undecided and advise(bag, puzzle.route) is :make(tug) {
       bag = after_tug(bag, tug) else panic("the tug was refused")
       followed += 1
       expect followed <= puzzle.par()
@@ -43,6 +43,6 @@ test "after any first tug, hints either say to go back or lead all the way to a 
 
 test "a hint isn't fooled by a cup that's slow to fall out" {
   start = slow_cup(180).hang()
-  expect soon_empties(start, Tug { zipper: 1, notch: 5 })
-  expect advise(start, [Tug { zipper: 1, notch: 5 }]) != :make(Tug { zipper: 1, notch: 5 })
+  expect soon_empties(start, Tug(1, 5))
+  expect advise(start, [Tug(1, 5)]) != :make(Tug(1, 5))
 }

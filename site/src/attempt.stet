@@ -1,10 +1,11 @@
 // One go at a puzzle: the bag, the tugs that it has had, where things have landed, and any hint.
 import ./advice { Advice, advise }
-import ./bag { Bag, Tug }
+import ./bag { Bag }
 import ./camera { bag_to_scene }
 import ./item { Kind }
 import ./puzzle { Puzzle, outcome_of }
 import ./puzzles { puzzles }
+import ./tugs { Tug }
 
 // `x` is in the scene.
 pub data Landing { key item: Int, kind: Kind, x: F64 }
@@ -17,8 +18,7 @@ pub type Attempt {
   pub readonly puzzle: Puzzle,
   pub readonly bag: Bag,
   pub readonly tugs: Int = 0,
-  // The tugs so far, in the form of a route.
-  pub readonly plan: List<(Int, Int)> = [],
+  pub readonly plan: List<Tug> = [],
   pub readonly landings: List<Landing> = [],
   pub readonly hint: Advice? = none,
 }
@@ -58,11 +58,11 @@ pub fn Attempt.tug(edit self, tug: Tug) -> Bool {
   claim result == (outcome_of(old @bag) == :undecided and (old @bag).can_tug(tug))
   claim if result { @tugs == old @tugs + 1 } else { identical(self, old self) }
   claim if result { identical(some(@bag), tugged(old @bag, tug)) }
-  claim if result { @plan == old @plan + [(tug.zipper, tug.notch)] }
+  claim if result { @plan == old @plan + [tug] }
 
   if not @is_ready() or not @bag.tug(tug) { return false }
   @tugs += 1
-  @plan.push((tug.zipper, tug.notch))
+  @plan.push(tug)
   @hint = none
   true
 }
@@ -97,7 +97,7 @@ pub fn Attempt.ask_for_hint(edit self, latest: Puzzle) {
 
 pub fn Attempt.drop_hint(edit self) { @hint = none }
 
-fn advice_for(puzzle: Puzzle, bag: Bag) -> Advice { advise(bag, puzzle.solution()) }
+fn advice_for(puzzle: Puzzle, bag: Bag) -> Advice { advise(bag, puzzle.route) }
 
 // The raccoon waits under the lowest zipper's opening, which every pattern lists last.
 pub fn Attempt.waiting_place(self) -> F64 {

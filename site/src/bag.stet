@@ -7,6 +7,7 @@ import ./seams { Seams, keeps_to_gaps }
 import ./settling { Settling, is_fair_count, longest_settling }
 import ./stuck { Stuck }
 import ./swing { Swing }
+import ./tugs { Tug }
 import ./tumble { propose_motions, step_seconds, steps_a_second }
 import ./vector { Vector }
 
@@ -17,8 +18,6 @@ pub const drop_depth = 630.0
 const cloth_reach = 550.0
 const is_cloth_within_reach: Bool = outline.all(joint => joint.length() < cloth_reach)
 claim is_cloth_within_reach and cloth_reach < drop_depth
-
-pub data Tug { zipper: Int, notch: Int }
 
 pub type Bag {
   pub readonly seams: Seams,

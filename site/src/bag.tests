@@ -21,7 +21,7 @@ test "an item falls through an opening only if it's wide enough" {
   span = each(2..=4)
   var bag = bowl(span, [kind])
   expect bag.is_settled and not bag.items[0].has_fallen
-  expect bag.tug(Tug { zipper: 0, notch: 6 - span / 2 })
+  expect bag.tug(Tug(0, 6 - span / 2))
   bag.settle()
   expect bag.is_settled
   expect bag.items[0].has_fallen == (Int(kind.width) <= span * 25)
@@ -29,28 +29,28 @@ test "an item falls through an opening only if it's wide enough" {
 
 test "a tug is refused until everything has settled" {
   var bag = bowl(2, [:pot])
-  expect bag.tug(Tug { zipper: 0, notch: 5 })
+  expect bag.tug(Tug(0, 5))
   while not bag.is_settled {
-    expect not bag.tug(Tug { zipper: 0, notch: 0 })
+    expect not bag.tug(Tug(0, 0))
     bag.step()
   }
 
-  expect bag.tug(Tug { zipper: 0, notch: 0 })
+  expect bag.tug(Tug(0, 0))
 }
 
 test "a tug that goes nowhere, or off the zipper, is refused" {
   var bag = bowl(2, [:pot])
   (zipper, notch) = each((0, 0), (0, -1), (0, 11), (1, 3), (-1, 3))
-  expect not bag.tug(Tug { zipper, notch })
+  expect not bag.tug(Tug(zipper, notch))
 }
 
 test "a pot plugs a gap that it can't pass" {
   var bag = bowl(2, [:pot])
   rested_at = bag.items[0].position
-  expect bag.tug(Tug { zipper: 0, notch: 5 })
+  expect bag.tug(Tug(0, 5))
   bag.settle()
   expect bag.items[0].position.y > rested_at.y + 1.0
-  expect bag.tug(Tug { zipper: 0, notch: 0 })
+  expect bag.tug(Tug(0, 0))
   bag.settle()
   expect bag.items[0].position.distance_to(rested_at) < 1.0
 }

@@ -4,6 +4,7 @@ import ./playing {
   blue, copy_bag, drawn_at, edit_bag, gold, notch, open_game, own_bags, refusals, rename, score,
   sew_new_bag, standing, starting_notch, take_link, try_copy, tug, win, win_in_two, won_copy,
 }
+import ./tugs { Tug }
 
 with test_tabs
 
@@ -49,12 +50,12 @@ test "Undo and Redo work on a flip, and another change still makes a draft" {
 
 test "a shorter win lowers a flipped bag's par, which goes with the next flip but not with Undo" {
   set_time_limit(120s)
-  tab = won_copy(plan: [(0, 16), (0, 8), (1, 1)])
+  tab = won_copy(plan: [Tug(0, 16), Tug(0, 8), Tug(1, 1)])
   tab.click("Workshop")
   tab.click("Flip")
   expect standing(tab) == "Par 3"
   tab.click("Try it")
-  win(tab, [(0, 8), (1, 9)])
+  win(tab, [Tug(0, 8), Tug(1, 9)])
   tab.click("Workshop")
   expect standing(tab) == "Par 2"
   for (key, x, par) in [("z", -80.0, 3), ("y", 80.0, 2), ("f", -80.0, 2)] {
@@ -65,7 +66,7 @@ test "a shorter win lowers a flipped bag's par, which goes with the next flip bu
 
 test "a bag's links from before and after a flip are two bags, each won its own way" {
   set_time_limit(120s)
-  maker = won_copy(name: "Ballast", plan: [(1, 13), (1, 5)])
+  maker = won_copy(name: "Ballast", plan: [Tug(1, 13), Tug(1, 5)])
   maker.click("Workshop")
   first = take_link(maker)
   (left, right) = (drawn_at(maker, "Hem, left end").x, drawn_at(maker, "Hem, right end").x)
@@ -77,9 +78,9 @@ test "a bag's links from before and after a flip are two bags, each won its own 
   friend = open_game(first, browser: "friend")
   friend.visit(second)
   expect own_bags(friend) == ["Ballast Par 2", "Ballast Par 2"]
-  win(friend, [(1, 1), (1, 9)])
+  win(friend, [Tug(1, 1), Tug(1, 9)])
   friend.visit(first)
-  win(friend, [(1, 13), (1, 5)])
+  win(friend, [Tug(1, 13), Tug(1, 5)])
   expect own_bags(friend) == ["Ballast Par 2 · best 2", "Ballast Par 2 · best 2"]
   maker.click("Flip")
   expect take_link(maker) == first
@@ -87,14 +88,14 @@ test "a bag's links from before and after a flip are two bags, each won its own 
 
 test "a flipped bag whose win needs an exact mirror is shared, and copied, with that win" {
   set_time_limit(120s)
-  maker = won_copy(name: "The Braid", plan: [(1, 9), (3, 1), (0, 11), (1, 4)])
+  maker = won_copy(name: "The Braid", plan: [Tug(1, 9), Tug(3, 1), Tug(0, 11), Tug(1, 4)])
   maker.click("Workshop")
   maker.click("Flip")
   rename(maker, "Diarb")
   friend = open_game(take_link(maker), browser: "friend")
   expect score(friend) == ["0", "4", "0/6"]
   try_copy(friend, "Diarb")
-  win(friend, [(1, 9), (3, 12), (0, 11), (1, 4)])
+  win(friend, [Tug(1, 9), Tug(3, 12), Tug(0, 11), Tug(1, 4)])
 }
 
 test "a flipped draft is still a draft, and the bag that it was copied from never changes" {
@@ -133,7 +134,7 @@ test "F flips an empty bag, and the help lists it, but it flips nothing in a fie
 }
 
 test "a flip whose tugs don't win makes a draft and says so, and Undo brings the par back" {
-  tab = won_copy(name: "Half and Half", plan: [(0, 9)])
+  tab = won_copy(name: "Half and Half", plan: [Tug(0, 9)])
   tab.click("Workshop")
   saved = tab.stored(:local, "shelf") else panic("nothing was saved")
   tab.store(:local, "shelf", saved.replace("[[0,9]]", "[[0,1]]"))

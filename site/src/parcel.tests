@@ -1,5 +1,6 @@
 import ./item { Kind }
 import ./puzzles { puzzles }
+import ./tugs { Tug }
 
 const supper = Puzzle { ..puzzles[0], name: "Supper" }
 
@@ -26,7 +27,7 @@ test "a link that's cut short anywhere is refused" {
 test "a link for Supper without its pot is refused, if its plan is still the old one" {
   without_pot = Puzzle { ..supper, contents: supper.contents[1..] }
   expect unwrap(forged(without_pot)) fails Refusal.false_par
-  expect unwrap(forged(Puzzle { ..without_pot, route: [(1, 5), (0, 10)] })).par() == 2
+  expect unwrap(forged(Puzzle { ..without_pot, route: [Tug(1, 5), Tug(0, 10)] })).par() == 2
 }
 
 test "a link that breaks a rule is refused" {
@@ -37,7 +38,10 @@ test "a link that breaks a rule is refused" {
     expect unwrap(forged(stray)) fails Refusal.faulty(:item_outside)
     long = Puzzle { ..supper, pattern: [:stitched([(0, 100), (0, far)])] + supper.pattern }
     expect unwrap(forged(long)) fails Refusal.faulty(:point_outside)
-    expect unwrap(forged(Puzzle { ..supper, route: [(far, 0), (0, far)] })) fails Refusal.false_par
+    expect unwrap(forged(Puzzle {
+      ..supper,
+      route: [Tug(far, 0), Tug(0, far)],
+    })) fails Refusal.false_par
   }
 }
 

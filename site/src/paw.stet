@@ -1,9 +1,9 @@
 // The zipper that the player is holding, by the pointer or by the keys. Nothing in the bag moves
 // until it's let go, so a tug counts once however much the player dithers.
 import ./art/zipper_art { halo_radius, ring_position }
-import ./bag { Tug }
 import ./raid
 import ./sound
+import ./tugs { Tug }
 import ./vector { Vector }
 import ./zipper { Zipper }
 
@@ -106,7 +106,7 @@ fn move_to(grip: Grip) {
 
 pub fn let_go() {
   zipper = @held else return
-  tug = Tug { zipper, notch: notch_of(zipper) }
+  tug = Tug(zipper, notch_of(zipper))
   @grip = none
   raid.pull(tug)
 }

@@ -3,6 +3,7 @@ import json
 import test_tabs { BrowserTab, becomes_true, css, open_blank_tab, role }
 import ./puzzle { Puzzle }
 import ./shelf { Origin, OwnBag }
+import ./tugs { Tug }
 import ./vector { Vector }
 
 pub const gold = "The gold zipper"
@@ -54,13 +55,13 @@ pub fn tug(tab: BrowserTab, zipper: Str, to: Int) {
 }
 
 // Makes these tugs, which have to earn a star.
-pub fn win(tab: BrowserTab, plan: [(Int, Int)]) {
-  for (zipper, to) in plan { tug(tab, css("#zipper-{zipper}"), to) }
+pub fn win(tab: BrowserTab, plan: [Tug]) {
+  for it in plan { tug(tab, css("#zipper-{it.zipper}"), it.notch) }
   expect tab.count(css(".verdict .earned")) > 0
 }
 
 // Wins Midnight Snack, or a copy of it.
-pub fn win_in_two(tab: BrowserTab) { win(tab, [(0, 8), (1, 1)]) }
+pub fn win_in_two(tab: BrowserTab) { win(tab, [Tug(0, 8), Tug(1, 1)]) }
 
 // Reads the x and y from a transform such as "translate(1.0 2.0) rotate(3.0)".
 pub fn drawn_at(tab: BrowserTab, target: Str) -> Vector {
@@ -100,7 +101,7 @@ pub fn try_copy(tab: BrowserTab, name: Str) {
 }
 
 // Opens a new game, and leaves a copy in play with its win on show.
-pub fn won_copy(name: Str = "Midnight Snack", plan: [(Int, Int)] = [(0, 8), (1, 1)]) -> BrowserTab {
+pub fn won_copy(name: Str = "Midnight Snack", plan: [Tug] = [Tug(0, 8), Tug(1, 1)]) -> BrowserTab {
   tab = open_game()
   try_copy(tab, name)
   win(tab, plan)

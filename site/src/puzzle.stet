@@ -1,9 +1,10 @@
 // A puzzle is a packed bag, and how a raid on it turns out.
 import json { Json }
-import ./bag { Bag, Tug }
+import ./bag { Bag }
 import ./item { Item, Kind }
 import ./pattern { Piece, sew_unflipped }
 import ./seams { Seams }
+import ./tugs { Tug }
 import ./vector { Vector }
 
 pub data Puzzle {
@@ -11,9 +12,8 @@ pub data Puzzle {
   tip: Text,
   pattern: List<Piece>,
   contents: List<(Kind, Int, Int)>,
-  // The shortest known way to win. Each tug is a zipper's number, and the notch to slide it to.
   // A draft has none.
-  route: List<(Int, Int)>,
+  route: List<Tug>,
   // Everything above is already as it's shown. This only has the physics break its ties the other
   // way, so that a flipped bag plays as an exact mirror image, and its route still wins.
   is_flipped: Bool = false,
@@ -27,7 +27,6 @@ pub Puzzle is Json {
 
 pub fn Puzzle.par(self) -> Int { @route.size }
 pub fn Puzzle.is_draft(self) -> Bool { @route.is_empty() }
-pub fn Puzzle.solution(self) -> List<Tug> { @route.map(((zipper, notch)) => Tug { zipper, notch }) }
 
 // Such bags play alike, whatever they're called.
 pub fn Puzzle.is_made_like(self, other: Puzzle) -> Bool {
@@ -50,12 +49,9 @@ pub fn Puzzle.flipped(self) -> Puzzle {
     ..self,
     pattern: @pattern.map(piece => piece.flipped()),
     contents: @contents.map(((kind, x, y)) => (kind, -x, y)),
-    route: @route.map(
-      ((zipper, notch)) => (
-        zipper,
-        if zipper == hem_number { hem.flipped_notch(notch) } else { notch },
-      )
-    ),
+    route: @route.map(tug => {
+      if tug.zipper == hem_number { Tug(hem_number, hem.flipped_notch(tug.notch)) } else { tug }
+    }),
     is_flipped: not @is_flipped,
   }
 }

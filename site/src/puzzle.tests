@@ -23,11 +23,11 @@ test "a flip mirrors seams, items and tugs, but the hem's notches still count fr
       (:marshmallow, -210, 315), (:marshmallow, -170, 315), (:marshmallow, -130, 315),
       (:marshmallow, -90, 315), (:melon, -100, 470), (:pot, 100, 185),
     ],
-    route: [(1, 1), (1, 9)],
+    route: [Tug(1, 1), Tug(1, 9)],
     is_flipped: true,
   }
 
-  expect puzzles[0].flipped().route == [(0, 8), (1, 9)]
+  expect puzzles[0].flipped().route == [Tug(0, 8), Tug(1, 9)]
 }
 
 test "a flipped bag keeps the rules for sewing, and a second flip puts it all back" {
@@ -75,7 +75,7 @@ fn expect_mirrored_play(puzzle: Puzzle) {
     }
 
     if turn < puzzle.par() {
-      expect bag.tug(puzzle.solution()[turn]) == twin.tug(flip.solution()[turn])
+      expect bag.tug(puzzle.route[turn]) == twin.tug(flip.route[turn])
     }
   }
 }
@@ -92,7 +92,7 @@ test "a flipped bag plays as an exact mirror image, whatever the tugs" {
   zippers = puzzle.seams().zippers
   for _ in 0..5 {
     zipper = rng.below(zippers.size)
-    puzzle.route.push((zipper, rng.below(zippers[zipper].last_notch() + 1)))
+    puzzle.route.push(Tug(zipper, rng.below(zippers[zipper].last_notch() + 1)))
   }
 
   expect_mirrored_play(puzzle)

@@ -1,5 +1,6 @@
 // The bags, in the order that they're played.
 import ./puzzle { Puzzle }
+import ./tugs { Tug }
 
 pub const puzzles: List<Puzzle> = [
   Puzzle {
@@ -10,7 +11,7 @@ pub const puzzles: List<Puzzle> = [
       (:pot, -80, 235), (:marshmallow, -10, 290), (:marshmallow, 30, 290), (:marshmallow, 70, 280),
       (:marshmallow, 10, 250), (:marshmallow, -70, 500),
     ],
-    route: [(0, 8), (1, 1)],
+    route: [Tug(0, 8), Tug(1, 1)],
   },
   Puzzle {
     name: "Mind the Kettle",
@@ -24,7 +25,7 @@ pub const puzzles: List<Puzzle> = [
       (:pot, -90, 260), (:marshmallow, -160, 265), (:marshmallow, -180, 225), (:kettle, 70, 270),
       (:marshmallow, 125, 290), (:marshmallow, 122, 248),
     ],
-    route: [(1, 0), (0, 13), (0, 4)],
+    route: [Tug(1, 0), Tug(0, 13), Tug(0, 4)],
   },
   Puzzle {
     name: "Half and Half",
@@ -39,7 +40,7 @@ pub const puzzles: List<Puzzle> = [
       (:kettle, -90, 490), (:marshmallow, -25, 510), (:marshmallow, -25, 470), (:pot, 105, 475),
       (:marshmallow, 25, 510), (:marshmallow, 25, 470), (:pot, -110, 220), (:kettle, 110, 240),
     ],
-    route: [(0, 9)],
+    route: [Tug(0, 9)],
   },
   Puzzle {
     name: "Ballast",
@@ -55,7 +56,7 @@ pub const puzzles: List<Puzzle> = [
       (:marshmallow, 210, 315), (:marshmallow, 170, 315), (:marshmallow, 130, 315),
       (:marshmallow, 90, 315), (:melon, 100, 470), (:pot, -100, 185),
     ],
-    route: [(1, 13), (1, 5)],
+    route: [Tug(1, 13), Tug(1, 5)],
   },
   Puzzle {
     name: "Switchback",
@@ -69,7 +70,7 @@ pub const puzzles: List<Puzzle> = [
       (:kettle, -30, 195), (:marshmallow, -25, 125), (:marshmallow, 150, 145),
       (:marshmallow, 110, 130), (:pot, -185, 300), (:apple, -50, 285), (:marshmallow, -20, 510),
     ],
-    route: [(2, 1), (1, 8), (0, 15)],
+    route: [Tug(2, 1), Tug(1, 8), Tug(0, 15)],
   },
   Puzzle {
     name: "Seesaw",
@@ -83,7 +84,7 @@ pub const puzzles: List<Puzzle> = [
       (:marshmallow, -60, 260), (:marshmallow, -175, 265), (:marshmallow, -125, 220),
       (:melon, 45, 440), (:pot, -80, 405),
     ],
-    route: [(1, 0), (0, 14), (1, 9)],
+    route: [Tug(1, 0), Tug(0, 14), Tug(1, 9)],
   },
   Puzzle {
     name: "Tight Squeeze",
@@ -98,7 +99,7 @@ pub const puzzles: List<Puzzle> = [
       (:marshmallow, -80, 295), (:marshmallow, -65, 200), (:marshmallow, -45, 270),
       (:apple, 135, 165),
     ],
-    route: [(0, 5), (1, 5), (1, 0)],
+    route: [Tug(0, 5), Tug(1, 5), Tug(1, 0)],
   },
   Puzzle {
     name: "Inside Pocket",
@@ -113,7 +114,7 @@ pub const puzzles: List<Puzzle> = [
       (:pot, -25, 270), (:marshmallow, -40, 160), (:marshmallow, 60, 290), (:kettle, -195, 290),
       (:marshmallow, -155, 365), (:cup, 170, 360), (:apple, -30, 465),
     ],
-    route: [(2, 1), (0, 8), (0, 10), (1, 1)],
+    route: [Tug(2, 1), Tug(0, 8), Tug(0, 10), Tug(1, 1)],
   },
   Puzzle {
     name: "Crossroads",
@@ -128,7 +129,7 @@ pub const puzzles: List<Puzzle> = [
       (:marshmallow, -180, 235), (:marshmallow, 170, 260), (:cup, 200, 370),
       (:marshmallow, 160, 300), (:apple, -40, 470),
     ],
-    route: [(0, 16), (1, 16), (0, 5), (2, 2)],
+    route: [Tug(0, 16), Tug(1, 16), Tug(0, 5), Tug(2, 2)],
   },
   Puzzle {
     name: "Fishhook",
@@ -144,7 +145,7 @@ pub const puzzles: List<Puzzle> = [
       (:marshmallow, 30, 140), (:marshmallow, -120, 290), (:cup, -50, 290),
       (:marshmallow, -95, 210), (:kettle, 135, 300),
     ],
-    route: [(1, 8), (1, 17), (0, 13), (2, 10)],
+    route: [Tug(1, 8), Tug(1, 17), Tug(0, 13), Tug(2, 10)],
   },
   Puzzle {
     name: "Rolling Hills",
@@ -160,7 +161,7 @@ pub const puzzles: List<Puzzle> = [
       (:marshmallow, -95, 170), (:kettle, 185, 145), (:marshmallow, 50, 135),
       (:marshmallow, 55, 190), (:melon, 45, 295),
     ],
-    route: [(1, 14), (1, 11), (0, 5), (0, 10)],
+    route: [Tug(1, 14), Tug(1, 11), Tug(0, 5), Tug(0, 10)],
   },
   Puzzle {
     name: "Side Door",
@@ -175,7 +176,7 @@ pub const puzzles: List<Puzzle> = [
       (:marshmallow, -100, 135), (:marshmallow, 180, 170), (:marshmallow, 30, 190),
       (:cup, 120, 185), (:marshmallow, 50, 110), (:kettle, -50, 495), (:apple, 50, 395),
     ],
-    route: [(2, 0), (1, 5), (0, 7), (1, 3), (2, 12)],
+    route: [Tug(2, 0), Tug(1, 5), Tug(0, 7), Tug(1, 3), Tug(2, 12)],
   },
   Puzzle {
     name: "Starfish",
@@ -191,7 +192,7 @@ pub const puzzles: List<Puzzle> = [
       (:marshmallow, -75, 265), (:marshmallow, -135, 225), (:marshmallow, 150, 245),
       (:cup, 125, 210), (:marshmallow, 130, 295), (:apple, -80, 385), (:cup, 90, 455),
     ],
-    route: [(0, 16), (0, 18), (1, 7), (1, 14), (3, 3)],
+    route: [Tug(0, 16), Tug(0, 18), Tug(1, 7), Tug(1, 14), Tug(3, 3)],
   },
   Puzzle {
     name: "Patchwork",
@@ -207,7 +208,7 @@ pub const puzzles: List<Puzzle> = [
       (:marshmallow, 125, 175), (:marshmallow, 125, 100), (:apple, -185, 320),
       (:marshmallow, 100, 320), (:cup, 150, 315), (:marshmallow, 190, 380), (:kettle, 20, 460),
     ],
-    route: [(2, 5), (1, 9), (0, 0), (1, 1), (3, 8)],
+    route: [Tug(2, 5), Tug(1, 9), Tug(0, 0), Tug(1, 1), Tug(3, 8)],
   },
   Puzzle {
     name: "The Braid",
@@ -223,7 +224,7 @@ pub const puzzles: List<Puzzle> = [
       (:kettle, -80, 275), (:marshmallow, -195, 255), (:marshmallow, 110, 315), (:cup, 170, 265),
       (:marshmallow, 70, 275), (:apple, -65, 435),
     ],
-    route: [(1, 9), (3, 1), (0, 11), (1, 4)],
+    route: [Tug(1, 9), Tug(3, 1), Tug(0, 11), Tug(1, 4)],
   },
   Puzzle {
     name: "Raccoon-Proof",
@@ -240,6 +241,6 @@ pub const puzzles: List<Puzzle> = [
       (:marshmallow, 135, 315), (:marshmallow, 115, 350), (:marshmallow, 90, 310),
       (:marshmallow, -65, 425), (:marshmallow, -55, 510),
     ],
-    route: [(0, 9), (1, 7), (1, 16), (3, 2), (2, 1)],
+    route: [Tug(0, 9), Tug(1, 7), Tug(1, 16), Tug(3, 2), Tug(2, 1)],
   },
 ]

@@ -1,6 +1,6 @@
 import random
 import ./advice { every_tug }
-import ./bag { Bag, Tug }
+import ./bag { Bag }
 import ./jumbles { jumble }
 import ./link { links_between }
 import ./pattern { outline }
@@ -25,7 +25,7 @@ test "each bag starts full and still, and its route wins on the last tug" {
   puzzle = puzzles[each(0..puzzles.size)]
   var bag = puzzle.hang()
   expect bag.is_settled and not bag.items.any(item => item.has_fallen)
-  for tug in puzzle.solution() {
+  for tug in puzzle.route {
     expect outcome_of(bag) == :undecided
     bag = after_tug(bag, tug) else panic("the tug was refused")
   }
@@ -44,8 +44,8 @@ test "a par of up to three can't be beaten" {
 test "Rolling Hills can be won in four tugs, so its par is no more than that" {
   puzzle = puzzles.first_where(it => it.name == "Rolling Hills") else panic("there's no such bag")
   var bag = puzzle.hang()
-  for (zipper, notch) in [(1, 14), (1, 11), (0, 5), (0, 10)] {
-    bag = after_tug(bag, Tug { zipper, notch }) else panic("the tug was refused")
+  for tug in [Tug(1, 14), Tug(1, 11), Tug(0, 5), Tug(0, 10)] {
+    bag = after_tug(bag, tug) else panic("the tug was refused")
   }
 
   expect outcome_of(bag) == :feast
@@ -59,7 +59,7 @@ test "the bags play as they did when the slow searches last checked their pars" 
   var fingerprint = 0
   for puzzle in puzzles {
     start = puzzle.hang()
-    for plan in [puzzle.solution()] + every_tug(start).map(tug => List.filled(1, tug)) {
+    for plan in [puzzle.route] + every_tug(start).map(tug => List.filled(1, tug)) {
       var bag = copy start
       for tug in plan { bag = after_tug(bag, tug) else panic("the tug was refused") }
       for place in bag.items.flat_map(item => [item.position.x, item.position.y]) {
@@ -73,13 +73,13 @@ test "the bags play as they did when the slow searches last checked their pars" 
 }
 
 test "dropping a pot loses the raid" {
-  bag = after_tug(puzzles[2].hang(), Tug { zipper: 0, notch: 11 }) else panic("it was refused")
+  bag = after_tug(puzzles[2].hang(), Tug(0, 11)) else panic("it was refused")
   expect outcome_of(bag) == :caught
 }
 
 test "marshmallows don't jam in an arch over a gap that they fit" {
-  dropped = after_tug(puzzles[0].hang(), Tug { zipper: 0, notch: each(8, 9) }) else panic("refused")
-  emptied = after_tug(dropped, Tug { zipper: 1, notch: each(1, 2) }) else panic("refused")
+  dropped = after_tug(puzzles[0].hang(), Tug(0, each(8, 9))) else panic("refused")
+  emptied = after_tug(dropped, Tug(1, each(1, 2))) else panic("refused")
   expect outcome_of(emptied) == :feast
 }
 
@@ -117,7 +117,7 @@ test "an item leaves only at the hem's opening, and isn't out until it has left"
   var exits = bag.items.count(item => item.has_fallen)
   for turn in 0..20 {
     tugs = every_tug(bag)
-    expect bag.tug(puzzle.solution().get(turn) else tugs[rng.below(tugs.size)])
+    expect bag.tug(puzzle.route.get(turn) else tugs[rng.below(tugs.size)])
     opening = copy bag.seams.zippers[bag.seams.zippers.size - 1].open_links()
     while not bag.is_settled {
       were_inside = bag.items.map(item => is_in_outline(item.position))

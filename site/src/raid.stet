@@ -1,7 +1,6 @@
 // The state of the raid that's being played.
 import extra/undo
 import ./attempt { Attempt, Source }
-import ./bag { Tug }
 import ./keeping
 import ./noises { noises_between }
 import ./progress
@@ -9,6 +8,7 @@ import ./puzzle { outcome_of }
 import ./puzzles { puzzles }
 import ./sound
 import ./trial { Snag, snag_in }
+import ./tugs { Tug }
 import ./tumble { step_seconds }
 
 const fastest_pace = 4.0
@@ -41,7 +41,7 @@ pub live hint = if @puzzle.is_draft() { none } else { @attempt.hint }
 pub live marked_tug: Tug? = match @hint {
   some(:make(tug)) => tug
   none if @source == :stock(0) and @attempt.tugs == 0 and progress.total_stars == 0 =>
-    @puzzle.solution()[0]
+    @puzzle.route[0]
   else => none
 }
 

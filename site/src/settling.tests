@@ -2,12 +2,13 @@
 // by where the items are seen to be, and not by the counts that the bag keeps.
 import random
 import ./advice { every_tug }
-import ./bag { Bag, Tug }
+import ./bag { Bag }
 import ./item { Kind }
 import ./jumbles { jumble, new_bag }
 import ./pattern { Piece, links_of }
 import ./puzzle { Puzzle, after_tug }
 import ./sewing { fault_in }
+import ./tugs { Tug }
 import ./tumble { seam_radius }
 
 // The farthest that any item ranged in these frames, across or down.

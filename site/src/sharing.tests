@@ -6,10 +6,11 @@ import ./playing {
   blue, gold, notch, open_game, open_saved, own_bags, score, take_link, try_copy, tug, win_in_two,
 }
 import ./puzzles { puzzles }
+import ./tugs { Tug }
 
 with test_tabs
 
-const supper = Puzzle { ..puzzles[0], name: "Supper", route: [(0, 16), (0, 8), (1, 1)] }
+const supper = Puzzle { ..puzzles[0], name: "Supper", route: [Tug(0, 16), Tug(0, 8), Tug(1, 1)] }
 
 test "a bag that has been won has a link, which opens it in a browser with nothing saved" {
   set_time_limit(120s)
@@ -117,7 +118,7 @@ test "a cup that's slow to fall out still wakes the camper, so there's no par an
   tab = open_saved(slow_cup(180))
   tug(tab, blue, 5)
   expect tab.texts(css(".verdict h2")) == ["Busted!"] and tab.is_disabled("Share")
-  tab.visit("/#" + forged(Puzzle { ..slow_cup(180), route: [(1, 5)] }))
+  tab.visit("/#" + forged(Puzzle { ..slow_cup(180), route: [Tug(1, 5)] }))
   expect tab.has_text(css(".toast"), "par can't be confirmed")
   expect own_bags(tab) == ["My bag Draft"]
 }
@@ -128,7 +129,10 @@ test "a saved bag that spills as it's hung still opens, and only a made one open
   (puzzle, spilled) = each((slow_cup(170), "1 tin cup"), (slow_spill(), "1 marshmallow"))
   is_made = each(true, false)
   reason = "As the bag is hung, {spilled} would fall out."
-  tab = open_saved(Puzzle { ..puzzle, route: [(1, 5)] }, if is_made { :made } else { :received(1) })
+  tab = open_saved(
+    Puzzle { ..puzzle, route: [Tug(1, 5)] },
+    if is_made { :made } else { :received(1) },
+  )
   if not is_made {
     expect tab.texts(css(".briefing h2")) == ["Received My bag"] and tab.count("Try it") == 0
     expect tab.texts(css(".verdict h2, .verdict p")) == ["This bag spills", reason]

@@ -1,20 +1,18 @@
-import ./bag { Tug }
 import ./puzzles { puzzles }
+import ./tugs { Tug }
 
-const short_win: List<(Int, Int)> = [(0, 8), (1, 1)]
+const short_win: List<Tug> = [Tug(0, 8), Tug(1, 1)]
 const without_pot = Puzzle { ..puzzles[0], contents: puzzles[0].contents[1..], route: [] }
 
 // Wins Midnight Snack after some tugs that do nothing.
-fn slow_win(tugs: Int) -> List<(Int, Int)> {
-  List.filled_by(tugs - 2, i => (1, 9 - i % 2)) + short_win
-}
+fn slow_win(tugs: Int) -> List<Tug> { List.filled_by(tugs - 2, i => Tug(1, 9 - i % 2)) + short_win }
 
 fn bag_in(shelf: Shelf, id: Int) -> OwnBag { shelf.get(id) else panic("there's no such bag") }
 
-fn played(shelf: Shelf, id: Int, plan: [(Int, Int)]) -> Attempt {
+fn played(shelf: Shelf, id: Int, plan: [Tug]) -> Attempt {
   var attempt = Attempt(:shelf(id), bag_in(shelf, id).puzzle)
-  for (zipper, notch) in plan {
-    expect attempt.tug(Tug { zipper, notch })
+  for tug in plan {
+    expect attempt.tug(tug)
     while not attempt.bag.is_settled { attempt.step() }
   }
 
@@ -26,7 +24,7 @@ fn count(edit shelf: Shelf, attempt: Attempt) {
   shelf.add_win(attempt)
 }
 
-fn win(edit shelf: Shelf, id: Int, plan: [(Int, Int)]) {
+fn win(edit shelf: Shelf, id: Int, plan: [Tug]) {
   attempt = played(shelf, id, plan)
   count(edit shelf, attempt)
 }

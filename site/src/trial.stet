@@ -1,7 +1,8 @@
 // Whether a made bag is fit to play, and whether its par is true.
-import ./bag { Bag, Tug }
+import ./bag { Bag }
 import ./item { Kind }
 import ./puzzle { Puzzle, after_tug, outcome_of }
+import ./tugs { Tug }
 
 // A longer win than this doesn't give a bag a par.
 pub const highest_par = 12
@@ -48,12 +49,12 @@ pub fn has_true_par(puzzle: Puzzle) -> Bool {
   claim result
     == (1 <= puzzle.par() <= 12
       and is_fit_to_play(puzzle.hang())
-      and wins_on_last_tug(puzzle.hang(), puzzle.solution()))
+      and wins_on_last_tug(puzzle.hang(), puzzle.route))
 
   if not 1 <= puzzle.par() <= highest_par { return false }
   var bag = puzzle.hang()
   if snag_in(bag) is not none { return false }
-  plan = puzzle.solution()
+  plan = puzzle.route
   for turn, tug in plan {
     invariant wins_on_last_tug(puzzle.hang(), plan) == wins_on_last_tug(bag, plan[turn..])
 

@@ -29,26 +29,26 @@ test "a bag can't be tried if it spills, however long that takes" {
   expect refusal(slow_spill()) == "As the bag is hung, 1 marshmallow would fall out."
 }
 
-fn is_true(route: [(Int, Int)]) -> Bool { has_true_par(Puzzle { ..puzzles[0], route }) }
+fn is_true(route: [Tug]) -> Bool { has_true_par(Puzzle { ..puzzles[0], route }) }
 
 test "a par is true only if every tug of its route is played, and the last one wins" {
-  expect is_true([(0, 8), (1, 1)]) and is_true([(0, 16), (0, 8), (1, 1)])
-  expect not is_true([]) and not is_true([(0, 8)])
-  expect not is_true([(0, 8), (1, 1), (1, 2)])  // It's already won.
-  for refused in [(0, 17), (0, 99), (0, -1), (2, 0), (-1, 0)] {
-    expect not is_true([refused, (0, 8), (1, 1)])
+  expect is_true([Tug(0, 8), Tug(1, 1)]) and is_true([Tug(0, 16), Tug(0, 8), Tug(1, 1)])
+  expect not is_true([]) and not is_true([Tug(0, 8)])
+  expect not is_true([Tug(0, 8), Tug(1, 1), Tug(1, 2)])  // It's already won.
+  for refused in [Tug(0, 17), Tug(0, 99), Tug(0, -1), Tug(2, 0), Tug(-1, 0)] {
+    expect not is_true([refused, Tug(0, 8), Tug(1, 1)])
   }
 }
 
 test "a par can be twelve, but not thirteen" {
-  dithering = List.filled_by(11, i => (1, 9 - i % 2))
-  expect is_true(dithering[..10] + [(0, 8), (1, 1)])
-  expect not is_true(dithering + [(0, 8), (1, 1)])
+  dithering = List.filled_by(11, i => Tug(1, 9 - i % 2))
+  expect is_true(dithering[..10] + [Tug(0, 8), Tug(1, 1)])
+  expect not is_true(dithering + [Tug(0, 8), Tug(1, 1)])
 }
 
 test "a flip keeps a par only if the flipped route wins" {
-  expect checked_flip(puzzles[0]).route == [(0, 8), (1, 9)]
+  expect checked_flip(puzzles[0]).route == [Tug(0, 8), Tug(1, 9)]
   draft = Puzzle { ..puzzles[0], route: [] }
   expect checked_flip(draft) == draft.flipped()
-  expect checked_flip(Puzzle { ..draft, route: [(0, 8)] }) == draft.flipped()
+  expect checked_flip(Puzzle { ..draft, route: [Tug(0, 8)] }) == draft.flipped()
 }

@@ -1,12 +1,13 @@
 // Checks the physics by what a player would see, mostly by playing the real bags.
 import random
 import ./advice { every_tug }
-import ./bag { Bag, Tug }
+import ./bag { Bag }
 import ./item { Kind }
 import ./jumbles { jumble, new_bag }
 import ./link { joints_along, links_between }
 import ./puzzle { Puzzle, after_tug, outcome_of }
 import ./puzzles { puzzles }
+import ./tugs { Tug }
 
 fn expect_no_overlaps(bag: Bag) {
   inside = bag.items.filter(item => not item.has_fallen)
@@ -89,7 +90,7 @@ test "nothing gets between any two shut places that are closer than it is wide" 
     tugs = every_tug(bag)
     were_shut = bag.seams.walls()
     expect bag.tug(
-      if turn < puzzle.par() { puzzle.solution()[turn] } else { tugs[rng.below(tugs.size)] }
+      if turn < puzzle.par() { puzzle.route[turn] } else { tugs[rng.below(tugs.size)] }
     )
     walls = bag.seams.walls()
 
@@ -170,17 +171,15 @@ test "in a made bag too, nothing gets through a gap that's narrower than it is" 
   }
 }
 
-fn after_tugs(name: Str, tugs: [(Int, Int)]) -> Bag {
+fn after_tugs(name: Str, tugs: [Tug]) -> Bag {
   var bag = (puzzles.first_where(it => it.name == name) else panic("there's no such bag")).hang()
-  for (zipper, notch) in tugs {
-    bag = after_tug(bag, Tug { zipper, notch }) else panic("the tug was refused")
-  }
+  for tug in tugs { bag = after_tug(bag, tug) else panic("the tug was refused") }
 
   bag
 }
 
 test "a marshmallow that's pinched where two zippers cross is squeezed back out" {
-  bag = after_tugs("Patchwork", [(2, 3), (2, each(0, 7))])
+  bag = after_tugs("Patchwork", [Tug(2, 3), Tug(2, each(0, 7))])
   expect_no_overlaps(bag)
   expect_at_rest(bag)
 }
@@ -217,13 +216,13 @@ test "a zipper that shuts on an item in a corner leaves nothing sunk" {
 
 // In each of these, something lies almost still for a while, and then rolls on.
 test "a bag doesn't settle while something is creeping, or is about to roll" {
-  cases: List<(Text, List<(Int, Int)>)> = [
-    ("Mind the Kettle", [(0, 1), (0, 14)]),
-    ("Inside Pocket", [(1, 2), (2, 3), (2, 2)]),
-    ("Starfish", [(3, 0), (3, 8)]),
-    ("Starfish", [(1, 6), (3, 5), (3, 4)]),
-    ("Raccoon-Proof", [(3, 7), (1, 17)]),
-    ("Raccoon-Proof", [(0, 9), (1, 17), (3, 6)]),
+  cases: List<(Text, List<Tug>)> = [
+    ("Mind the Kettle", [Tug(0, 1), Tug(0, 14)]),
+    ("Inside Pocket", [Tug(1, 2), Tug(2, 3), Tug(2, 2)]),
+    ("Starfish", [Tug(3, 0), Tug(3, 8)]),
+    ("Starfish", [Tug(1, 6), Tug(3, 5), Tug(3, 4)]),
+    ("Raccoon-Proof", [Tug(3, 7), Tug(1, 17)]),
+    ("Raccoon-Proof", [Tug(0, 9), Tug(1, 17), Tug(3, 6)]),
   ]
 
   (name, tugs) = cases[each(0..cases.size)]
@@ -231,9 +230,12 @@ test "a bag doesn't settle while something is creeping, or is about to roll" {
 }
 
 test "a marshmallow that crawls toward an opening isn't left to fall at the next tug" {
-  cases: List<(Text, List<(Int, Int)>)> = [
-    ("Midnight Snack", [(0, 6), (1, 8), (1, 10), (1, 9), (1, 0), (0, 9), (0, 8)]),
-    ("Fishhook", [(0, 13), (0, 14), (2, 9), (1, 13)]),
+  cases: List<(Text, List<Tug>)> = [
+    (
+      "Midnight Snack",
+      [Tug(0, 6), Tug(1, 8), Tug(1, 10), Tug(1, 9), Tug(1, 0), Tug(0, 9), Tug(0, 8)],
+    ),
+    ("Fishhook", [Tug(0, 13), Tug(0, 14), Tug(2, 9), Tug(1, 13)]),
   ]
 
   (name, tugs) = cases[each(0..cases.size)]
@@ -265,7 +267,7 @@ test "something that only brushes past a loose end isn't turned aside" {
 test "an apple that's lifted off a level opening rests on both sliders, through tugs of the hem" {
   var bag = new_bag([:zipped(2, 0, [(-15, 250), (150, 250)])], [(:apple, 0, 150)]).hang()
   for notch in [5, 9] {
-    bag = after_tug(bag, Tug { zipper: 1, notch }) else panic("the tug was refused")
+    bag = after_tug(bag, Tug(1, notch)) else panic("the tug was refused")
     apple = bag.items[0].position
     expect apple.y < 250.0
     for x in [-15.0, 35.0] {
@@ -276,7 +278,7 @@ test "an apple that's lifted off a level opening rests on both sliders, through 
 
 test "an upright zipper that shuts on a marshmallow pushes it aside, the other way if flipped" {
   puzzle = new_bag([:zipped(2, 0, [(0, 300), (0, 500)])], [(:marshmallow, 0, 200)])
-  shut = Tug { zipper: 0, notch: 6 }
+  shut = Tug(0, 6)
   bag = after_tug(puzzle.hang(), shut) else panic("the tug was refused")
   twin = after_tug(puzzle.flipped().hang(), shut) else panic("the tug was refused")
   place = bag.items[0].position
@@ -289,7 +291,7 @@ fn rounded(place: Vector) -> Vector { Vector(place.x.round(), place.y.round()) }
 
 test "an upright zipper that was sewn upward also pushes a marshmallow to the right" {
   start = new_bag([:zipped(2, 6, [(0, 500), (0, 300)])], [(:marshmallow, 0, 200)]).hang()
-  bag = after_tug(start, Tug { zipper: 0, notch: 0 }) else panic("the tug was refused")
+  bag = after_tug(start, Tug(0, 0)) else panic("the tug was refused")
   expect rounded(bag.items[0].position) == Vector(20, 517)
 }
 
@@ -298,7 +300,7 @@ test "an apple that has been lifted off an opening rests on its sliders wherever
   var bag = new_bag([:zipped(2, 0, [(-15, 250), (150, 250)])], contents).hang()
   expect rounded(bag.items[0].position) == Vector(10, 230)
   for (notch, place) in [(4, Vector(110, 230)), (0, Vector(77, 500))] {
-    bag = after_tug(bag, Tug { zipper: 0, notch }) else panic("the tug was refused")
+    bag = after_tug(bag, Tug(0, notch)) else panic("the tug was refused")
     expect rounded(bag.items[0].position) == place
   }
 }
