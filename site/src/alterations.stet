@@ -1,6 +1,6 @@
 // The changes that a maker can ask for. Each only proposes a bag, which the rules may then refuse.
 import ./item { Kind }
-import ./pattern { Piece, links_of }
+import ./pattern { Piece, hem_place, links_of }
 import ./puzzle { Puzzle }
 import ./sewing { hem_reach }
 
@@ -38,7 +38,7 @@ pub fn with_new(take puzzle: Puzzle, tool: Tool, spots: [(Int, Int)]) -> (Puzzle
     return (puzzle, :item(puzzle.contents.size - 1))
   }
 
-  before_hem = puzzle.pattern.size - 1
+  before_hem = hem_place(puzzle.pattern)
   puzzle.pattern.insert(
     before_hem,
     if tool == :zipper { :zipped(2, 0, spots) } else { :stitched(spots) },

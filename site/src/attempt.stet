@@ -99,8 +99,8 @@ pub fn Attempt.drop_hint(edit self) { @hint = none }
 
 fn advice_for(puzzle: Puzzle, bag: Bag) -> Advice { advise(bag, puzzle.route) }
 
-// The raccoon waits under the lowest zipper's opening, which every pattern lists last.
+// The raccoon waits under the hem's opening.
 pub fn Attempt.waiting_place(self) -> F64 {
-  hem = @bag.seams.zippers.last() else return 0.0
+  hem = @bag.seams.zippers[@bag.seams.hem_number else return 0.0]
   bag_to_scene(@bag, hem.opening_middle()).x.clamp(-230.0, 230.0)
 }

@@ -95,7 +95,7 @@ pub fn Bag.tug(edit self, tug: Tug) -> Bool {
   claim if result { @settling.steps == 0 }
   claim identical(@items, old @items) and identical(@seams.stitches, old @seams.stitches)
   claim @seams.zippers.size == old @seams.zippers.size
-  claim @seams.is_flipped == old @seams.is_flipped
+  claim @seams.is_flipped == old @seams.is_flipped and @seams.hem_number == old @seams.hem_number
   claim every i, before in old @seams.zippers {
     identical(@seams.zippers[i].links, before.links)
       and @seams.zippers[i].span == before.span

@@ -3,13 +3,14 @@ import icons { Icon }
 import ./alterations { Handle, with_extra_corner, with_opening }
 import ./hand
 import ./handles { name_of, zipper_of }
+import ./pattern { hem_place }
 import ./workshop
 import ./zipper { Zipper }
 
 pub view Inspector(handle: Handle) {
   // A point or a ring stands for its whole seam.
   live whole = handle.piece().map(piece => Handle.seam(piece)) else handle
-  live is_hem = handle.piece() == workshop.puzzle.pattern.size - 1
+  live is_hem = handle.piece() == hem_place(workshop.puzzle.pattern)
 
   <div class="heading">
     <h3>{name_of(workshop.puzzle, @whole)}</h3>

@@ -26,6 +26,19 @@ pub const cloth_edge = links_between(outline + [Vector(10, 30), Vector(-10, 30),
 
 const longest_tack = 42.0
 
+// A pattern has one hem, which comes last. Zippers are numbered in the pattern's order, so the hem
+// also has the highest number. Colors and tugs go by those numbers, and people's links and saved
+// bags hold such tugs, so the order can't change. Only these three functions know it.
+pub fn has_hem_in_place(pattern: [Piece]) -> Bool {
+  pattern.last() is some(:hem(_, _, _, _)) and pattern.count(it => it is :hem(_, _, _, _)) == 1
+}
+
+// Where the hem is among the pieces. A new piece goes in here, just before it.
+pub fn hem_place(pattern: [Piece]) -> Int { pattern.size - 1 }
+
+// The hem's number as a zipper.
+pub fn hem_number(pattern: [Piece]) -> Int { pattern.count(piece => piece is :zipped(_, _, _)) }
+
 // For a bag's seams, ask `Puzzle.seams`, which knows whether it's flipped.
 pub fn sew_unflipped(pattern: [Piece]) -> Seams {
   chains = pattern.map(links_of)
@@ -38,7 +51,9 @@ pub fn sew_unflipped(pattern: [Piece]) -> Seams {
       }
     }
 
-    if piece is not :hem(_, _, _, _) {
+    if piece is :hem(_, _, _, _) {
+      seams.hem_number = seams.zippers.size - 1
+    } else {
       others = (chains[..i] + chains[i + 1..]).flat_map(chain => chain) + links_between(outline)
       seams.stitches.extend(tacks(chains[i], others))
     }

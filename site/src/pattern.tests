@@ -13,6 +13,7 @@ test "a bag with no hem is shut all the way round" {
 test "a hem takes the place of the outline's stitches" {
   seams = sew_unflipped(sample)
   expect seams.zippers.map(zipper => zipper.links.size) == [18, 8]
+  expect seams.hem_number == 1 and hem_number(sample) == 1
   expect not is_blocked(seams, Vector(-60, 500), Vector(-60, 600))
   expect is_blocked(seams, Vector(60, 500), Vector(60, 600))
 }

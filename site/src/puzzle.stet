@@ -2,7 +2,7 @@
 import json { Json }
 import ./bag { Bag }
 import ./item { Item, Kind }
-import ./pattern { Piece, sew_unflipped }
+import ./pattern { Piece, hem_number, hem_place, sew_unflipped }
 import ./seams { Seams }
 import ./tugs { Tug }
 import ./vector { Vector }
@@ -27,6 +27,7 @@ pub Puzzle is Json {
 
 pub fn Puzzle.par(self) -> Int { @route.size }
 pub fn Puzzle.is_draft(self) -> Bool { @route.is_empty() }
+pub fn Puzzle.as_draft(self) -> Puzzle { Puzzle { ..self, route: [] } }
 
 // Such bags play alike, whatever they're called.
 pub fn Puzzle.is_made_like(self, other: Puzzle) -> Bool {
@@ -42,15 +43,13 @@ pub fn Puzzle.flipped(self) -> Puzzle {
   // So a flip is always saved, even if the bag looks the same both ways round.
   claim not result.is_made_like(self)
 
-  // The hem comes last, so its number is the count of the other zippers.
-  hem = @pattern[@pattern.size - 1]
-  hem_number = @pattern.count(piece => piece is :zipped(_, _, _))
+  (hem, number) = (@pattern[hem_place(@pattern)], hem_number(@pattern))
   Puzzle {
     ..self,
     pattern: @pattern.map(piece => piece.flipped()),
     contents: @contents.map(((kind, x, y)) => (kind, -x, y)),
     route: @route.map(tug => {
-      if tug.zipper == hem_number { Tug(hem_number, hem.flipped_notch(tug.notch)) } else { tug }
+      if tug.zipper == number { Tug(number, hem.flipped_notch(tug.notch)) } else { tug }
     }),
     is_flipped: not @is_flipped,
   }

@@ -18,7 +18,7 @@ fn can_win_within(bag: Bag, tugs: Int) -> Bool {
 
 expect Set.of(puzzles.map(puzzle => puzzle.name)).size == puzzles.size
 
-// The raccoon counts on this, to know where to wait.
+// `has_hem_in_place` says what counts on this.
 expect puzzles.all(puzzle => puzzle.pattern.last() is some(:hem(_, _, _, _)))
 
 test "each bag starts full and still, and its route wins on the last tug" {

@@ -7,6 +7,8 @@ import ./zipper { Zipper }
 pub type Seams {
   pub stitches: List<Link>,
   pub zippers: List<Zipper>,
+  // Which of the zippers is the hem.
+  pub hem_number: Int? = none,
   pub readonly is_flipped: Bool,
 }
 
@@ -16,11 +18,12 @@ pub fn Seams.new(take stitches: List<Link>, take zippers: List<Zipper>) -> Seams
 
 // In this program, `mirrored` only reflects a shape about the middle line. `flipped` is the
 // workshop's Flip, which does two things more. It has the hem's notches still count from the left,
-// and it has a bag break its ties the other way. The last zipper is the hem.
+// and it has a bag break its ties the other way.
 pub fn Seams.flipped(self) -> Seams {
   var zippers = @zippers.map(zipper => zipper.mirrored())
-  if zippers.pop() is some(hem) { zippers.push(hem.reversed()) }
-  Seams { stitches: @stitches.map(link => link.mirrored()), zippers, is_flipped: not @is_flipped }
+  if @hem_number is some(hem) { zippers[hem] = zippers[hem].reversed() }
+  stitches = @stitches.map(link => link.mirrored())
+  Seams { stitches, zippers, hem_number: @hem_number, is_flipped: not @is_flipped }
 }
 
 // Every link that's shut, whether it's stitched or zipped.

@@ -2,7 +2,7 @@
 // opened.
 import ./item { Item }
 import ./link { Link }
-import ./pattern { Piece, cloth_edge, is_in_cloth, links_of, point }
+import ./pattern { Piece, cloth_edge, has_hem_in_place, is_in_cloth, links_of, point }
 import ./puzzle { Puzzle }
 import ./tumble { seam_radius }
 
@@ -45,13 +45,7 @@ pub fn fault_in(puzzle: Puzzle) -> Fault? {
 pub fn fault_in_pattern(pattern: [Piece]) -> Fault? {
   if pattern.count(piece => piece is :zipped(_, _, _)) > 3 { return :too_many_zippers }
   if pattern.count(piece => piece is :stitched(_)) > 4 { return :too_many_seams }
-
-  // The raccoon waits under the last zipper, so that has to be the hem.
-  is_hem_last = pattern.last() is some(:hem(_, _, _, _))
-  if not is_hem_last or pattern.count(piece => piece is :hem(_, _, _, _)) != 1 {
-    return :not_one_hem
-  }
-
+  if not has_hem_in_place(pattern) { return :not_one_hem }
   for piece in pattern {
     if fault_in_piece(piece) is some(fault) { return fault }
   }

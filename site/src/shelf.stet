@@ -47,7 +47,7 @@ pub fn Shelf.add_copy(edit self, original: Puzzle) -> Int {
   claim @bags == old @bags + [OwnBag { id: result, puzzle: draft, origin: :made }]
   claim every bag in old @bags { bag.id != result }
 
-  @add(Puzzle { ..original, route: [] }, :made)
+  @add(original.as_draft(), :made)
 }
 
 // Returns the bag's id, which is the same each time that it's received.
@@ -81,7 +81,7 @@ pub fn Shelf.revise(edit self, id: Int, form: Puzzle) -> Fault? {
   }
 
   if fault_in(form) is some(fault) { return fault }
-  @restore(id, Puzzle { ..form, route: [] })
+  @restore(id, form.as_draft())
   none
 }
 

@@ -75,5 +75,5 @@ pub fn checked_flip(puzzle: Puzzle) -> Puzzle {
   claim result.is_draft() or (result.par() == puzzle.par() and has_true_par(result))
 
   flip = puzzle.flipped()
-  if has_true_par(flip) { flip } else { Puzzle { ..flip, route: [] } }
+  if has_true_par(flip) { flip } else { flip.as_draft() }
 }

@@ -34,7 +34,7 @@ pub live is_open = @id is not none
 pub live puzzle = @on_bench else empty_bag
 
 live is_history_fresh =
-  @left_as is some((owner, form)) and owner == @id and form == as_draft(@puzzle)
+  @left_as is some((owner, form)) and owner == @id and form == @puzzle.as_draft()
 
 pub live can_undo = @is_history_fresh and @history.can_undo()
 pub live can_redo = @is_history_fresh and @history.can_redo()
@@ -50,8 +50,6 @@ pub live refusal: Text? = if @is_typing and fault_in(@as_typed) is some(fault) {
   @complaint
 }
 
-fn as_draft(form: Puzzle) -> Puzzle { Puzzle { ..form, route: [] } }
-
 pub fn open(own_id: Int) {
   @bench = own_id
   @complaint = none
@@ -66,7 +64,7 @@ pub fn revise(form: Puzzle) -> Bool {
   own_id = @id else return false
   before = @puzzle
   @complaint = none
-  if as_draft(form) == as_draft(before) { return true }
+  if form.as_draft() == before.as_draft() { return true }
   if not @is_history_fresh { @history.clear() }
   if keeping.revise(own_id, form) is some(fault) {
     refuse(fault.reason)
@@ -74,7 +72,7 @@ pub fn revise(form: Puzzle) -> Bool {
   }
 
   @history.record(before)
-  @left_as = (own_id, as_draft(form))
+  @left_as = (own_id, form.as_draft())
   true
 }
 
@@ -108,7 +106,7 @@ pub fn do_again() {
 fn restore(form: Puzzle) {
   own_id = @id else return
   keeping.restore(own_id, form)
-  @left_as = (own_id, as_draft(form))
+  @left_as = (own_id, form.as_draft())
   @complaint = none
 }
 
