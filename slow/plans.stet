@@ -11,6 +11,7 @@ const longest_plan = 3
 
 data Findings { plans: Int = 0, wins: List<List<Tug>> = [], sunk: List<List<Tug>> = [] }
 
+// Whether any item is sunk into a seam, or into another item.
 fn is_anything_sunk(bag: Bag) -> Bool {
   inside = bag.items.filter(item => not item.has_fallen)
   walls = bag.seams.walls()

@@ -1,6 +1,6 @@
-import ./jumbles { slow_cup }
 import ./puzzle { after_tug }
 import ./puzzles { puzzles }
+import ./samples { after_tugs, slow_cup }
 
 test "following the hints wins every bag at par" {
   set_time_limit(120s)
@@ -9,7 +9,7 @@ test "following the hints wins every bag at par" {
   for _ in 0..puzzle.par() {
     expect outcome_of(bag) == :undecided
     :make(tug) = advise(bag, puzzle.route) else panic("there was no hint")
-    bag = after_tug(bag, tug) else panic("the tug was refused")
+    bag = after_tugs(bag, [tug])
   }
 
   expect outcome_of(bag) == :feast
@@ -19,7 +19,7 @@ test "off the known route, a hint still finds a tug that wins" {
   // With no route to go by, the first bag has no hint until it's one tug from a win.
   start = puzzles[0].hang()
   expect advise(start, []) == :go_back
-  bag = after_tug(start, Tug(0, 9)) else panic("the tug was refused")
+  bag = after_tugs(start, [Tug(0, 9)])
   :make(tug) = advise(bag, []) else panic("there was no hint")
   expect after_tug(bag, tug) is some(end) and outcome_of(end) == :feast
 }
@@ -29,10 +29,10 @@ test "after any first tug, hints either say to go back or lead all the way to a 
   puzzle = puzzles[each(0..6)]
   start = puzzle.hang()
   for first in every_tug(start) {
-    var bag = after_tug(start, first) else panic("the tug was refused")
+    var bag = after_tugs(start, [first])
     var followed = 0
     while outcome_of(bag) == :undecided and advise(bag, puzzle.route) is :make(tug) {
-      bag = after_tug(bag, tug) else panic("the tug was refused")
+      bag = after_tugs(bag, [tug])
       followed += 1
       expect followed <= puzzle.par()
     }

@@ -1,5 +1,5 @@
-import ./jumbles { jumble }
 import ./puzzles { puzzles }
+import ./samples { jumble }
 import ./sewing { fault_in }
 
 test "a press on any item, point, ring or end takes something that's there" {

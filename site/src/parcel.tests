@@ -13,7 +13,7 @@ test "a bag comes out of its link just as it went in" {
 }
 
 test "a draft has no link, and nor has a bag whose route doesn't win it" {
-  expect wrap(Puzzle { ..supper, route: [] }) is none
+  expect wrap(supper.as_draft()) is none
   expect wrap(Puzzle { ..supper, contents: supper.contents[1..] }) is none
 }
 

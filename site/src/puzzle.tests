@@ -1,12 +1,9 @@
 import random
-import ./jumbles { jumble, new_bag }
 import ./link { Link }
 import ./puzzles { puzzles }
+import ./samples { any_puzzle, new_bag }
 import ./sewing { fault_in }
 import ./trial { has_true_par }
-
-// The sixteen, and then made bags.
-fn any_puzzle(number: Int) -> Puzzle { puzzles.get(number) else jumble(number) }
 
 test "a flip mirrors seams, items and tugs, but the hem's notches still count from the left" {
   expect puzzles[3].flipped() == Puzzle {

@@ -1,10 +1,10 @@
 import random
 import ./advice { every_tug }
 import ./bag { Bag }
-import ./jumbles { jumble }
 import ./link { links_between }
 import ./pattern { outline }
 import ./puzzle { after_tug, outcome_of }
+import ./samples { after_tugs, any_puzzle, puzzle_named }
 import ./vector { Vector }
 
 fn can_win_within(bag: Bag, tugs: Int) -> Bool {
@@ -27,7 +27,7 @@ test "each bag starts full and still, and its route wins on the last tug" {
   expect bag.is_settled and not bag.items.any(item => item.has_fallen)
   for tug in puzzle.route {
     expect outcome_of(bag) == :undecided
-    bag = after_tug(bag, tug) else panic("the tug was refused")
+    bag = after_tugs(bag, [tug])
   }
 
   expect outcome_of(bag) == :feast
@@ -42,12 +42,8 @@ test "a par of up to three can't be beaten" {
 }
 
 test "Rolling Hills can be won in four tugs, so its par is no more than that" {
-  puzzle = puzzles.first_where(it => it.name == "Rolling Hills") else panic("there's no such bag")
-  var bag = puzzle.hang()
-  for tug in [Tug(1, 14), Tug(1, 11), Tug(0, 5), Tug(0, 10)] {
-    bag = after_tug(bag, tug) else panic("the tug was refused")
-  }
-
+  puzzle = puzzle_named("Rolling Hills")
+  bag = after_tugs(puzzle.hang(), [Tug(1, 14), Tug(1, 11), Tug(0, 5), Tug(0, 10)])
   expect outcome_of(bag) == :feast
   expect puzzle.par() <= 4
 }
@@ -60,8 +56,7 @@ test "the bags play as they did when the slow searches last checked their pars" 
   for puzzle in puzzles {
     start = puzzle.hang()
     for plan in [puzzle.route] + every_tug(start).map(tug => List.filled(1, tug)) {
-      var bag = copy start
-      for tug in plan { bag = after_tug(bag, tug) else panic("the tug was refused") }
+      bag = after_tugs(start, plan)
       for place in bag.items.flat_map(item => [item.position.x, item.position.y]) {
         fingerprint =
           (31 * fingerprint + (place * 1000.0).to_int_clamped() + plan.size).floor_mod(999_999_937)
@@ -73,13 +68,12 @@ test "the bags play as they did when the slow searches last checked their pars" 
 }
 
 test "dropping a pot loses the raid" {
-  bag = after_tug(puzzles[2].hang(), Tug(0, 11)) else panic("it was refused")
+  bag = after_tugs(puzzles[2].hang(), [Tug(0, 11)])
   expect outcome_of(bag) == :caught
 }
 
 test "marshmallows don't jam in an arch over a gap that they fit" {
-  dropped = after_tug(puzzles[0].hang(), Tug(0, each(8, 9))) else panic("refused")
-  emptied = after_tug(dropped, Tug(1, each(1, 2))) else panic("refused")
+  emptied = after_tugs(puzzles[0].hang(), [Tug(0, each(8, 9)), Tug(1, each(1, 2))])
   expect outcome_of(emptied) == :feast
 }
 
@@ -97,9 +91,6 @@ fn is_in_outline(point: Vector) -> Bool {
 
   is_inside
 }
-
-// The sixteen, and then as many made bags.
-fn any_puzzle(number: Int) -> Puzzle { puzzles.get(number) else jumble(number) }
 
 test "each bag's outline is stitched or zipped all the way round, with everything inside it" {
   puzzle = any_puzzle(each(0..2 * puzzles.size))

@@ -4,9 +4,9 @@ import random
 import ./advice { every_tug }
 import ./bag { Bag }
 import ./item { Kind }
-import ./jumbles { jumble, new_bag }
 import ./pattern { Piece, links_of }
 import ./puzzle { Puzzle, after_tug }
+import ./samples { jumble, new_bag }
 import ./sewing { fault_in }
 import ./tugs { Tug }
 import ./tumble { seam_radius }
@@ -54,7 +54,7 @@ fn is_held_up(bag: Bag, item: Item) -> Bool {
     or lefts.any(left => rights.any(right => left.cross(right) > -0.1))
 }
 
-fn is_anything_sunk(bag: Bag) -> Bool {
+fn is_anything_in_a_seam(bag: Bag) -> Bool {
   bag.items.any(item => not item.has_fallen and item.is_cut_by(bag.seams.walls()))
 }
 
@@ -74,7 +74,8 @@ fn expect_to_come_to_rest(edit bag: Bag) {
 
   // What's jammed into a seam is held there by the jam.
   for item in bag.items.filter(it => not it.has_fallen) {
-    expect is_held_up(bag, item) or (is_anything_sunk(bag) and not pushes_on(bag, item).is_empty())
+    expect is_held_up(bag, item)
+      or (is_anything_in_a_seam(bag) and not pushes_on(bag, item).is_empty())
   }
 }
 
@@ -134,7 +135,7 @@ test "however squarely a zipper shuts on something, it's left clear of the teeth
       var bag = copy before
       expect bag.tug(tug)
       expect_to_come_to_rest(edit bag)
-      expect not is_anything_sunk(bag)
+      expect not is_anything_in_a_seam(bag)
     }
   }
 }

@@ -1,11 +1,11 @@
 import test_tabs { BrowserTab, css, role }
 import ./item { Kind }
-import ./jumbles { slow_cup, slow_spill }
 import ./parcel { forged }
 import ./playing {
   blue, gold, notch, open_game, open_saved, own_bags, score, take_link, try_copy, tug, win_in_two,
 }
 import ./puzzles { puzzles }
+import ./samples { slow_cup, slow_spill }
 import ./tugs { Tug }
 
 with test_tabs

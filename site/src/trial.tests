@@ -1,5 +1,5 @@
-import ./jumbles { slow_cup, slow_spill }
 import ./puzzles { puzzles }
+import ./samples { slow_cup, slow_spill }
 
 fn half_and_half(notch: Size) -> Puzzle {
   var puzzle = copy puzzles[2]
@@ -48,7 +48,7 @@ test "a par can be twelve, but not thirteen" {
 
 test "a flip keeps a par only if the flipped route wins" {
   expect checked_flip(puzzles[0]).route == [Tug(0, 8), Tug(1, 9)]
-  draft = Puzzle { ..puzzles[0], route: [] }
+  draft = puzzles[0].as_draft()
   expect checked_flip(draft) == draft.flipped()
   expect checked_flip(Puzzle { ..draft, route: [Tug(0, 8)] }) == draft.flipped()
 }

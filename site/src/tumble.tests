@@ -3,10 +3,10 @@ import random
 import ./advice { every_tug }
 import ./bag { Bag }
 import ./item { Kind }
-import ./jumbles { jumble, new_bag }
 import ./link { joints_along, links_between }
 import ./puzzle { Puzzle, after_tug, outcome_of }
 import ./puzzles { puzzles }
+import ./samples { after_tugs, jumble, new_bag, puzzle_named }
 import ./tugs { Tug }
 
 fn expect_no_overlaps(bag: Bag) {
@@ -59,7 +59,7 @@ test "after any tugs, things are at rest, don't overlap, and have only left if t
   hem = bag.seams.zippers[bag.seams.zippers.size - 1]
   for _ in 0..15 {
     tugs = every_tug(bag)
-    bag = after_tug(bag, tugs[rng.below(tugs.size)]) else panic("the tug was refused")
+    bag = after_tugs(bag, [tugs[rng.below(tugs.size)]])
     expect_no_overlaps(bag)
     expect_at_rest(bag)
     expect bag.items.all(item => not item.has_fallen or item.kind.width <= 25 * hem.span)
@@ -171,15 +171,8 @@ test "in a made bag too, nothing gets through a gap that's narrower than it is" 
   }
 }
 
-fn after_tugs(name: Str, tugs: [Tug]) -> Bag {
-  var bag = (puzzles.first_where(it => it.name == name) else panic("there's no such bag")).hang()
-  for tug in tugs { bag = after_tug(bag, tug) else panic("the tug was refused") }
-
-  bag
-}
-
 test "a marshmallow that's pinched where two zippers cross is squeezed back out" {
-  bag = after_tugs("Patchwork", [Tug(2, 3), Tug(2, each(0, 7))])
+  bag = after_tugs(puzzle_named("Patchwork").hang(), [Tug(2, 3), Tug(2, each(0, 7))])
   expect_no_overlaps(bag)
   expect_at_rest(bag)
 }
@@ -204,7 +197,7 @@ test "a zipper that shuts on an item in a corner leaves nothing sunk" {
     start = puzzle.hang()
     for bag in [start] + every_tug(start).filter_map(tug => after_tug(start, tug)) {
       for tug in every_tug(bag).filter(it => pinches_in_a_corner(bag, it)) {
-        expect_no_overlaps(after_tug(bag, tug) else panic("the tug was refused"))
+        expect_no_overlaps(after_tugs(bag, [tug]))
         pinches += 1
       }
     }
@@ -226,7 +219,7 @@ test "a bag doesn't settle while something is creeping, or is about to roll" {
   ]
 
   (name, tugs) = cases[each(0..cases.size)]
-  expect_at_rest(after_tugs(name, tugs))
+  expect_at_rest(after_tugs(puzzle_named(name).hang(), tugs))
 }
 
 test "a marshmallow that crawls toward an opening isn't left to fall at the next tug" {
@@ -239,7 +232,7 @@ test "a marshmallow that crawls toward an opening isn't left to fall at the next
   ]
 
   (name, tugs) = cases[each(0..cases.size)]
-  expect_at_rest(after_tugs(name, tugs))
+  expect_at_rest(after_tugs(puzzle_named(name).hang(), tugs))
 }
 
 test "something that drops into an opening's loose end doesn't hang there" {
@@ -267,7 +260,7 @@ test "something that only brushes past a loose end isn't turned aside" {
 test "an apple that's lifted off a level opening rests on both sliders, through tugs of the hem" {
   var bag = new_bag([:zipped(2, 0, [(-15, 250), (150, 250)])], [(:apple, 0, 150)]).hang()
   for notch in [5, 9] {
-    bag = after_tug(bag, Tug(1, notch)) else panic("the tug was refused")
+    bag = after_tugs(bag, [Tug(1, notch)])
     apple = bag.items[0].position
     expect apple.y < 250.0
     for x in [-15.0, 35.0] {
@@ -279,8 +272,8 @@ test "an apple that's lifted off a level opening rests on both sliders, through 
 test "an upright zipper that shuts on a marshmallow pushes it aside, the other way if flipped" {
   puzzle = new_bag([:zipped(2, 0, [(0, 300), (0, 500)])], [(:marshmallow, 0, 200)])
   shut = Tug(0, 6)
-  bag = after_tug(puzzle.hang(), shut) else panic("the tug was refused")
-  twin = after_tug(puzzle.flipped().hang(), shut) else panic("the tug was refused")
+  bag = after_tugs(puzzle.hang(), [shut])
+  twin = after_tugs(puzzle.flipped().hang(), [shut])
   place = bag.items[0].position
   expect place.y > 500.0 and place.x.abs() > 18.0 and not bag.items[0].has_fallen
   expect twin.items[0].position == Vector(-place.x, place.y)
@@ -291,7 +284,7 @@ fn rounded(place: Vector) -> Vector { Vector(place.x.round(), place.y.round()) }
 
 test "an upright zipper that was sewn upward also pushes a marshmallow to the right" {
   start = new_bag([:zipped(2, 6, [(0, 500), (0, 300)])], [(:marshmallow, 0, 200)]).hang()
-  bag = after_tug(start, Tug(0, 0)) else panic("the tug was refused")
+  bag = after_tugs(start, [Tug(0, 0)])
   expect rounded(bag.items[0].position) == Vector(20, 517)
 }
 
@@ -300,7 +293,7 @@ test "an apple that has been lifted off an opening rests on its sliders wherever
   var bag = new_bag([:zipped(2, 0, [(-15, 250), (150, 250)])], contents).hang()
   expect rounded(bag.items[0].position) == Vector(10, 230)
   for (notch, place) in [(4, Vector(110, 230)), (0, Vector(77, 500))] {
-    bag = after_tug(bag, Tug(0, notch)) else panic("the tug was refused")
+    bag = after_tugs(bag, [Tug(0, notch)])
     expect rounded(bag.items[0].position) == place
   }
 }

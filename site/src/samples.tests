@@ -1,9 +1,25 @@
-// Made bags for the tests.
+// The bags that the tests share, and a way to play them without a page.
 import random
+import ./bag { Bag }
 import ./item { Kind }
 import ./pattern { Piece }
-import ./puzzle { Puzzle }
+import ./puzzle { Puzzle, after_tug }
+import ./puzzles { puzzles }
 import ./sewing { fault_in }
+import ./tugs { Tug }
+
+// The bag once it has settled after each of these in turn. None may be refused.
+pub fn after_tugs(take bag: Bag, plan: [Tug]) -> Bag {
+  for tug in plan { bag = after_tug(bag, tug) else panic("the tug was refused") }
+  bag
+}
+
+pub fn puzzle_named(name: Str) -> Puzzle {
+  puzzles.first_where(it => it.name == name) else panic("there's no such bag")
+}
+
+// The sixteen, and then made bags.
+pub fn any_puzzle(number: Int) -> Puzzle { puzzles.get(number) else jumble(number) }
 
 // A new bag with these seams and items added, and its hem as it comes.
 pub fn new_bag(seams: [Piece], contents: [(Kind, Int, Int)]) -> Puzzle {
