@@ -1,5 +1,4 @@
-// One go at a puzzle: the bag, the tugs that it has had, where things have landed, and any hint.
-import ./advice { Advice, advise }
+// One go at a puzzle: the bag, the tugs that it has had, and where things have landed.
 import ./bag { Bag }
 import ./camera { bag_to_scene }
 import ./item { Kind }
@@ -20,19 +19,9 @@ pub type Attempt {
   pub readonly tugs: Int = 0,
   pub readonly plan: List<Tug> = [],
   pub readonly landings: List<Landing> = [],
-  pub readonly hint: Advice? = none,
 }
   claim if @source is :stock(number) { 0 <= number < puzzles.size and @puzzle == puzzles[number] }
   claim @plan.size == @tugs
-
-  // A hint was worked out for this very bag, as it is now. A draft has none.
-  claim if @hint is some(advice) {
-    advice == advice_for(@puzzle, @bag) and not @puzzle.is_draft()
-  }
-
-  // The player can always do what it says.
-  claim if @hint is not none { @bag.is_settled and outcome_of(@bag) == :undecided }
-  claim if @hint is some(:make(tug)) { @bag.can_tug(tug) }
 
   // An attempt stays with its bag, and only a tug moves an opening or changes the count.
   claim every method { @source == old @source and @puzzle.is_made_like(old @puzzle) }
@@ -63,7 +52,6 @@ pub fn Attempt.tug(edit self, tug: Tug) -> Bool {
   if not @is_ready() or not @bag.tug(tug) { return false }
   @tugs += 1
   @plan.push(tug)
-  @hint = none
   true
 }
 
@@ -88,16 +76,10 @@ fn stepped(take bag: Bag) -> Bag {
   bag
 }
 
-// A made bag's route can get shorter after an attempt has begun, so this takes its latest form.
-pub fn Attempt.ask_for_hint(edit self, latest: Puzzle) {
-  if not @is_ready() or @hint is not none { return }
-  if @source is :shelf(_) and latest.is_made_like(@puzzle) { @puzzle = latest }
-  if not @puzzle.is_draft() { @hint = advice_for(@puzzle, @bag) }
+// Takes the name, tip and route of a later form of the same made bag.
+pub fn Attempt.take_up(edit self, form: Puzzle) {
+  if @source is :shelf(_) and form.is_made_like(@puzzle) { @puzzle = form }
 }
-
-pub fn Attempt.drop_hint(edit self) { @hint = none }
-
-fn advice_for(puzzle: Puzzle, bag: Bag) -> Advice { advise(bag, puzzle.route) }
 
 // The raccoon waits under the hem's opening.
 pub fn Attempt.waiting_place(self) -> F64 {

@@ -1,11 +1,11 @@
-// The state of the raid that's being played.
-import extra/undo
+// The raid that's being played, kept in step with the clock and with the saved bags.
 import ./attempt { Attempt, Source }
 import ./keeping
 import ./noises { noises_between }
 import ./progress
 import ./puzzle { outcome_of }
 import ./puzzles { puzzles }
+import ./raid_rules { Raid }
 import ./sound
 import ./trial { Snag, snag_in }
 import ./tugs { Tug }
@@ -14,28 +14,17 @@ import ./tumble { step_seconds }
 const fastest_pace = 4.0
 const steps_to_look_still = 12
 
-pub var attempt = first_attempt()
-var history = undo.History<Attempt>.new()
+var current = first_raid()
 
-// Whether the bag has had a par at any time in this raid.
-var has_had_par = true
-
+pub live attempt = @current.attempt
 pub live source = @attempt.source
-pub live can_undo = @history.can_undo()
 pub live bag = @attempt.bag
 pub live outcome = outcome_of(@bag)
 pub live is_ready = @attempt.is_ready()
-
-// A made bag can get a new name or par during a raid. If it's sewn differently or deleted, as in
-// another tab, the raid goes on with the bag that was hung.
-live hung = @attempt.puzzle
-
-live latest = keeping.puzzle_of(@source)
-pub live is_outdated = not (@latest is some(it) and it.is_made_like(@hung))
-pub live puzzle = if @latest is some(it) and not @is_outdated { it } else { @hung }
-
-// The bag may have become a draft since its hint was worked out.
-pub live hint = if @puzzle.is_draft() { none } else { @attempt.hint }
+pub live puzzle = @current.puzzle()
+pub live can_undo = @current.can_undo()
+pub live hint = @current.hint()
+pub live reward = @current.reward()
 
 // A new player is shown the first tug without having to ask.
 pub live marked_tug: Tug? = match @hint {
@@ -47,68 +36,52 @@ pub live marked_tug: Tug? = match @hint {
 
 tested claim if @puzzle.is_draft() { @hint is none and @marked_tug is none }
 
-fn first_attempt() -> Attempt {
+// This runs before the page is drawn again, so a change is never shown late.
+task follow_saved_bag {
+  restart on keeping.puzzle_of(@source)
+
+  @current.follow(keeping.puzzle_of(@source))
+}
+
+fn first_raid() -> Raid {
   number = progress.first_unraided else 0
-  Attempt(:stock(number), puzzles[number])
+  Raid(:stock(number), puzzles[number])
 }
 
 // Leaves a bag that has been deleted.
-pub fn abandon() {
-  @attempt = first_attempt()
-  @history.clear()
-}
+pub fn abandon() { @current = first_raid() }
 
 // If a made bag can't be played, this says why, and the raid goes on as it was. A received one
 // can't be mended in the workshop, so it opens all the same.
 pub fn open(source: Source) -> Snag? {
   chosen = keeping.puzzle_of(source) else return none
-  has_lost_par = @has_had_par and chosen.is_draft()
-  if source == @source and chosen.is_made_like(@hung) and not has_lost_par {
-    restart()
-    return none
+  if source == @source {
+    // "Try it" may just have saved an edit, which the task hasn't yet seen.
+    @current.follow(chosen)
+    if @current.can_go_on() {
+      restart()
+      return none
+    }
   }
 
-  fresh = Attempt(source, chosen)
+  fresh = Raid(source, chosen)
   is_made = keeping.own_bag(source)?.origin is some(:made)
-  if is_made and snag_in(fresh.bag) is some(snag) { return snag }
-  @attempt = fresh
-  @history.clear()
-  @has_had_par = not chosen.is_draft()
+  if is_made and snag_in(fresh.attempt.bag) is some(snag) { return snag }
+  @current = fresh
   none
 }
 
-// A par can come from a win, from the workshop's Undo, or from another tab.
-task notice_par {
-  run while not @puzzle.is_draft()
-
-  @has_had_par = true
-}
-
-pub fn pull(tug: Tug) {
-  before = @attempt
-  if @attempt.tug(tug) { @history.record(before) }
-}
-
-pub fn take_back() {
-  @history.undo(edit @attempt)
-  @attempt.drop_hint()
-}
-
-// A restart can be undone, as a tug can.
-pub fn restart() {
-  if @attempt.tugs == 0 { return }
-  @history.record(@attempt)
-  @attempt = Attempt(@source, @puzzle)
-}
-
-pub fn ask_for_hint() { @attempt.ask_for_hint(@puzzle) }
+pub fn pull(tug: Tug) { @current.tug(tug) }
+pub fn take_back() { @current.take_back() }
+pub fn restart() { @current.restart() }
+pub fn ask_for_hint() { @current.ask_for_hint() }
 
 fn step() {
-  if @attempt.bag.is_settled { return }
-  before = @attempt.bag.items
-  @attempt.step()
-  for noise in noises_between(before, @attempt.bag.items) { sound.play(noise) }
-  if outcome_of(@attempt.bag) == :feast { celebrate(@attempt) }
+  if @current.attempt.bag.is_settled { return }
+  before = @current.attempt.bag.items
+  @current.step()
+  for noise in noises_between(before, @current.attempt.bag.items) { sound.play(noise) }
+  if outcome_of(@current.attempt.bag) == :feast { celebrate(@current.attempt) }
 }
 
 fn celebrate(win: Attempt) {

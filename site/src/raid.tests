@@ -179,3 +179,9 @@ test "a draft starts fresh if it has had a par during its raid, even only in ano
   for button in ["Workshop", "Try it"] { tab.click(button) }
   expect score(tab) == ["0", "–", "0/5"] and tab.is_disabled("Undo")
 }
+
+test "the win that gives a draft its par is never said not to be kept, even for a frame" {
+  tab = open_game()
+  try_copy(tab, "Midnight Snack")
+  always(() => not tab.has_text(css("main"), "isn't kept"), () => win_in_two(tab))
+}

@@ -42,24 +42,25 @@ view Caught(kind: Kind) {
 }
 
 view Feast(tugs: Int, par: Int) {
-  // A win this short gave the bag a par, so if it's a draft now, another tab has edited it.
-  live has_lost_par = raid.puzzle.is_draft() and tugs <= highest_par
+  live took = "That took {tugs.with_noun("tug", "tugs")}"
 
   <section class="panel verdict" role="alert">
-    if raid.is_outdated or @has_lost_par {
-      <h2>"Delicious!"</h2>
-      <p>"This bag has since been changed or deleted, so the win isn't kept."</p>
-    } else if raid.puzzle.is_draft() {
-      <h2>"Delicious!"</h2>
-      <p>
-        "That took {tugs.with_noun("tug", "tugs")}. A par takes a win in {highest_par} or fewer."
-      </p>
-    } else {
-      <div class="rating"><Stars count={stars_for(tugs, par)}/></div>
-      <h2>
-        if tugs <= par { "A perfect heist!" } else { "Delicious!" }
-      </h2>
-      <p>"That took {tugs.with_noun("tug", "tugs")}, and par is {par}."</p>
+    match raid.reward {
+      :stars => {
+        <div class="rating"><Stars count={stars_for(tugs, par)}/></div>
+        <h2>
+          if tugs <= par { "A perfect heist!" } else { "Delicious!" }
+        </h2>
+        <p>"{@took}, and par is {par}."</p>
+      }
+      :too_long_for_par => {
+        <h2>"Delicious!"</h2>
+        <p>"{@took}. A par takes a win in {highest_par} or fewer."</p>
+      }
+      :not_kept => {
+        <h2>"Delicious!"</h2>
+        <p>"This bag has since been changed or deleted, so the win isn't kept."</p>
+      }
     }
     match raid.source {
       :stock(number) => <Onward number={number}/>
