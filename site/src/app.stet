@@ -2,7 +2,8 @@ import widgets/dialog
 import widgets/shortcuts
 import widgets/toasts
 import widgets/tooltips
-import ./commands { Controls, Menu }
+import ./commands
+import ./controls { Controls, Menu }
 import ./dialogs { Dialogs }
 import ./keeping
 import ./panels { Briefing, PackingPanel, Scales }
@@ -22,7 +23,7 @@ claim never uses Storage.set except [
   keeping.remove,
   keeping.receive,
   keeping.revise,
-  keeping.restore,
+  keeping.set_form,
 ]
 
 // Deleting a bag asks first.
@@ -34,7 +35,7 @@ fn press_key(event: KeyEvent) {
   command = if workshop.is_open {
     @listener.press(event, commands.for_sewing)
   } else {
-    @listener.press(event, commands.all)
+    @listener.press(event, commands.for_play)
   }
 
   if command is some(id) { commands.run(id) }

@@ -1,5 +1,4 @@
 // What the buttons and their shortcuts do.
-import icons { Icon }
 import widgets/dialog
 import widgets/shortcuts
 import ./alterations { Tool }
@@ -17,7 +16,8 @@ import ./workshop
 pub type Topic = bags | packing | link(Source) | help
 
 pub type Command =
-  | put_back
+  // Puts back whatever is held, and closes any dialog.
+  | dismiss
   | undo
   | redo
   | restart
@@ -31,8 +31,8 @@ pub type Command =
   | try_it
   | show(Topic)
 
-pub const all: List<shortcuts.Command<Command>> = [
-  shortcuts.Command { id: Command.put_back, label: "Put a held opening back", keys: "escape" },
+pub const for_play: List<shortcuts.Command<Command>> = [
+  shortcuts.Command { id: Command.dismiss, label: "Put a held opening back", keys: "escape" },
   shortcuts.Command { id: Command.undo, label: "Undo", keys: "z" },
   shortcuts.Command { id: Command.restart, label: "Restart", keys: "r" },
   shortcuts.Command { id: Command.hint, label: "Hint", keys: "h" },
@@ -56,9 +56,9 @@ pub const for_sewing: List<shortcuts.Command<Command>> = List.filled_by(
     shortcuts.Command { id: Command.flip, label: "Flip", keys: "f" },
     shortcuts.Command { id: Command.try_it, label: "Try it", keys: "t" },
     shortcuts.Command { id: Command.redo, label: "Redo", keys: "y" },
-    shortcuts.Command { id: Command.put_back, label: "Put down what's held", keys: "escape" },
+    shortcuts.Command { id: Command.dismiss, label: "Put down what's held", keys: "escape" },
   ]
-  + all.filter(it => it.id is :undo | :mute | :show(:bags) | :show(:help))
+  + for_play.filter(it => it.id is :undo | :mute | :show(:bags) | :show(:help))
 
 pub var open_dialog: Topic? = none
 
@@ -77,7 +77,7 @@ pub fn run(command: Command) {
   if command is not :pick(_) | :mute | :show(:help) { needle.put_down() }
 
   match command {
-    :put_back => return
+    :dismiss => return
     :undo => if workshop.is_open { workshop.take_back() } else { raid.take_back() }
     :redo => workshop.do_again()
     :restart => raid.restart()
@@ -113,54 +113,4 @@ pub action ask_to_delete(id: Int, name: Text) {
     keeping.remove(id)
     if raid.source == :shelf(id) { raid.abandon() }
   }
-}
-
-pub view Controls() {
-  <div class="controls">
-    <button disabled={not raid.can_undo} on.click={run(:undo)}>
-      <Icon name={icons.undo_2}/>"Undo"
-    </button>
-    <button disabled={raid.attempt.tugs == 0} on.click={run(:restart)}>
-      <Icon name={icons.rotate_ccw}/>"Restart"
-    </button>
-    <button disabled={not raid.is_ready or raid.puzzle.is_draft()} on.click={run(:hint)}>
-      <Icon name={icons.lightbulb}/>"Hint"
-    </button>
-    <button class="packed" aria-label="Packing list" on.click={run(:show(:packing))}>
-      <Icon name={icons.clipboard_list}/>
-    </button>
-    if keeping.own_bag(raid.source) is some(bag) {
-      <div class="own-bag">
-        if bag.origin == :made {
-          <button on.click={run(:sew(bag.id))}><Icon name={icons.scissors}/>"Workshop"</button>
-        }
-        <ShareButton source={raid.source}/>
-      </div>
-    }
-  </div>
-}
-
-// A draft has no link.
-pub view ShareButton(source: Source) {
-  live has_par = keeping.puzzle_of(source) is some(puzzle) and not puzzle.is_draft()
-
-  <button disabled={not @has_par} on.click={run(:show(:link(source)))}>
-    <Icon name={icons.share_2}/>"Share"
-  </button>
-}
-
-pub view Menu() {
-  <div class="menu">
-    <button on.click={run(:show(:bags))}><Icon name={icons.backpack}/>"Bags"</button>
-    <button
-      class="icon"
-      aria-label={if sound.is_on { "Mute" } else { "Unmute" }}
-      on.click={run(:mute)}
-    >
-      <Icon name={if sound.is_on { icons.volume_2 } else { icons.volume_x }}/>
-    </button>
-    <button class="icon" aria-label="How to play" on.click={run(:show(:help))}>
-      <Icon name={icons.circle_question_mark}/>
-    </button>
-  </div>
 }

@@ -92,7 +92,7 @@ test "a raid can be played with the sound on, and muting lasts through a reload"
 // Undo is left out, since losing a tug is what it's for.
 test "no command loses a raid for good, while its bag is still the one in play" {
   set_time_limit(120s)
-  key = each(all.filter(it => it.id != :undo).map(it => it.keys))
+  key = each(for_play.filter(it => it.id != :undo).map(it => it.keys))
   tab = open_game()
   tug(tab, blue, 1)
   tab.press(key)

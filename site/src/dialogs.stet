@@ -24,10 +24,10 @@ pub view Dialogs() {
 }
 
 view Frame(title: Str, children: view()) {
-  <dialog.Dialog class="frame" aria-label={title} on.close={commands.run(:put_back)}>
+  <dialog.Dialog class="frame" aria-label={title} on.close={commands.run(:dismiss)}>
     <header>
       <h2>{title}</h2>
-      <button class="ghost icon" aria-label="Close" on.click={commands.run(:put_back)}>
+      <button class="ghost icon" aria-label="Close" on.click={commands.run(:dismiss)}>
         <Icon name={icons.x}/>
       </button>
     </header>
@@ -66,5 +66,5 @@ view Help() {
     <li>"From the list of bags, you can sew one of your own, and send it to a friend."</li>
   </ul>
   <p>"With a keyboard, Tab picks a zipper, the arrow keys slide it, and Enter lets go."</p>
-  <shortcuts.Sheet commands={commands.all}/>
+  <shortcuts.Sheet commands={commands.for_play}/>
 }

@@ -22,7 +22,7 @@ pub fn puzzle_of(source: Source) -> Puzzle? {
 
 pub fn add_copy(original: Puzzle) -> Int { @saved.change(it => it.add_copy(original)) }
 pub fn revise(id: Int, form: Puzzle) -> Fault? { @saved.change(it => it.revise(id, form)) }
-pub fn restore(id: Int, form: Puzzle) { @saved.change(it => it.restore(id, form)) }
+pub fn set_form(id: Int, form: Puzzle) { @saved.change(it => it.set_form(id, form)) }
 pub fn remove(id: Int) { @saved.change(it => it.remove(id)) }
 
 pub fn receive(puzzle: Puzzle) -> Int {

@@ -81,12 +81,13 @@ pub fn Shelf.revise(edit self, id: Int, form: Puzzle) -> Fault? {
   }
 
   if fault_in(form) is some(fault) { return fault }
-  @restore(id, form.as_draft())
+  @set_form(id, form.as_draft())
   none
 }
 
-// This is for Undo and Flip, whose forms come with a route of their own.
-pub fn Shelf.restore(edit self, id: Int, form: Puzzle) {
+// Every change of form ends here. `revise` first checks it and makes it a draft, while the forms of
+// Undo, Redo and Flip come straight here, with routes of their own.
+pub fn Shelf.set_form(edit self, id: Int, form: Puzzle) {
   claim takes_form(id, form, old @bags, @bags)
 
   @bags = @bags.map(bag => {

@@ -99,6 +99,6 @@ test "any other change makes a draft, even if the new form comes with the old ro
   win(edit shelf, id, short_win)
   expect shelf.revise(id, Puzzle { ..without_pot, route: short_win }) is none
   expect bag_in(shelf, id).puzzle == without_pot and bag_in(shelf, id).best() is none
-  shelf.restore(id, puzzles[0])
+  shelf.set_form(id, puzzles[0])
   expect bag_in(shelf, id).best() == 2
 }

@@ -57,7 +57,7 @@ pub view Guidance() {
         }
       </p>
       <div class="actions">
-        <button on.click={commands.run(:put_back)}>"Cancel"</button>
+        <button on.click={commands.run(:dismiss)}>"Cancel"</button>
         if tool is not :item(_) {
           <button class="primary" disabled={needle.pins.size < 2} on.click={_ = needle.finish()}>
             "Finish"

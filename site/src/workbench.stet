@@ -1,6 +1,7 @@
 // The workshop's screen: the bag that's being sewn, and the panels around it.
 import icons { Icon }
-import ./commands { ShareButton }
+import ./commands
+import ./controls { ShareButton }
 import ./hand
 import ./inspector { Inspector }
 import ./sewing_table { SewingTable }

@@ -82,7 +82,7 @@ pub fn flip() {
   form = checked_flip(before)
   if not @is_history_fresh { @history.clear() }
   @history.record(before)
-  restore(form)
+  set_form(form)
   if form.is_draft() and not before.is_draft() {
     refuse("Your win doesn't work flipped, so this is a draft. Win it again, or undo.")
   }
@@ -92,7 +92,7 @@ pub fn take_back() {
   if not @can_undo { return }
   var form = copy @puzzle
   @history.undo(edit form)
-  restore(form)
+  set_form(form)
 }
 
 // Undoing an edit loses any par that was won after it, so there has to be a way forward again.
@@ -100,12 +100,12 @@ pub fn do_again() {
   if not @can_redo { return }
   var form = copy @puzzle
   @history.redo(edit form)
-  restore(form)
+  set_form(form)
 }
 
-fn restore(form: Puzzle) {
+fn set_form(form: Puzzle) {
   own_id = @id else return
-  keeping.restore(own_id, form)
+  keeping.set_form(own_id, form)
   @left_as = (own_id, form.as_draft())
   @complaint = none
 }
