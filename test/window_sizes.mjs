@@ -5,7 +5,8 @@
 import assert from 'node:assert/strict'
 import { spawn } from 'node:child_process'
 import { once } from 'node:events'
-import { mkdtempSync, readFileSync, rmSync } from 'node:fs'
+import { mkdtempSync, readFileSync } from 'node:fs'
+import { rm } from 'node:fs/promises'
 import { createServer } from 'node:http'
 import { tmpdir } from 'node:os'
 import { extname, join } from 'node:path'
@@ -186,5 +187,7 @@ try {
   chromium.kill()
   await once(chromium, 'exit')
   server.close()
-  rmSync(profile, { recursive: true, force: true, maxRetries: 10 })
+
+  // Chromium's helpers can write a little longer. Unlike rmSync, this looks again on each retry.
+  await rm(profile, { recursive: true, force: true, maxRetries: 10 })
 }
