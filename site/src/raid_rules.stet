@@ -27,12 +27,19 @@ pub type Raid {
   }
   claim if @advice is some(:make(tug)) { @attempt.bag.can_tug(tug) }
 
-  // Neither a hint nor a change to the saved bag moves anything, or changes the count.
+  // Only a tug, an Undo or a restart moves an opening or changes the count.
+  claim every method except [tug, take_back, restart] {
+    identical(@attempt.bag.seams, old @attempt.bag.seams) and @attempt.plan == old @attempt.plan
+  }
+
+  // Neither a hint nor a change to the saved bag moves anything.
   claim every method except [tug, step, take_back, restart] {
-    identical(@attempt.bag, old @attempt.bag) and @attempt.plan == old @attempt.plan
+    identical(@attempt.bag, old @attempt.bag)
   }
 
 pub fn Raid.new(source: Source, puzzle: Puzzle) -> Raid {
+  claim result.attempt.tugs == 0 and identical(result.attempt.bag, puzzle.hang())
+
   Raid {
     attempt: Attempt(source, puzzle),
     history: undo.History<Attempt>.new(),
@@ -88,6 +95,13 @@ pub fn Raid.ask_for_hint(edit self) {
 fn advice_for(attempt: Attempt) -> Advice { advise(attempt.bag, attempt.puzzle.route) }
 
 pub fn Raid.tug(edit self, tug: Tug) {
+  spec is_accepted = (old @attempt).is_ready() and (old @attempt).bag.can_tug(tug)
+  claim if is_accepted {
+    @attempt.plan == old @attempt.plan + [tug]
+  } else {
+    identical(@attempt, old @attempt)
+  }
+
   before = @attempt
   if not @attempt.tug(tug) { return }
   @history.record(before)
