@@ -32,6 +32,34 @@ test "a dragged opening follows the pointer, and nothing falls until it's let go
   expect notch(tab, blue) == 1 and marshmallows_inside(tab) == 4
 }
 
+// The next two play the example in README.md.
+test "two drags win the first bag" {
+  tab = open_game()
+  for (from, to) in [((253.0, 229.0), (33.0, 361.0)), ((231.0, 512.0), (2.0, 560.0))] {
+    tab.point_at(css(".stage"), from.0, from.1)
+    tab.pointer_down()
+    tab.point_at(css(".stage"), to.0, to.1)
+    tab.pointer_up()
+    let_settle(tab)
+  }
+
+  expect notch(tab, gold) == 8 and notch(tab, blue) == 1
+  expect tab.is_visible("A perfect heist!") and tab.is_visible("That took 2 tugs, and par is 2.")
+}
+
+test "nine presses of Left on each zipper win the first bag" {
+  tab = open_game()
+  tab.focus(gold)
+  for zipper in [gold, blue] {
+    if zipper == blue { tab.press("tab") }
+    for _ in 0..9 { tab.press("left") }
+    tab.press("enter")
+    let_settle(tab)
+  }
+
+  expect tab.is_visible("That took 2 tugs, and par is 2.")
+}
+
 test "a click on the teeth brings the opening there, and a click elsewhere does nothing" {
   tab = open_game()
   for (x, y, expected) in [(50.0, 430.0, 10), (231.0, 512.0, 10), (2.0, 540.0, 1)] {
